@@ -1,0 +1,150 @@
+// What the four singers sing at one moment, and how three of them move to fit the fourth.
+import ./pitch { Key, Letter, Pitch, Voice }
+
+// A chord is the triad on `root`. The singers are always in order from low to high, each within
+// their range and on a note of the chord.
+pub type Harmony {
+  pub readonly root: Letter,
+  pub readonly bass: Pitch,
+  pub readonly tenor: Pitch,
+  pub readonly alto: Pitch,
+  pub readonly soprano: Pitch,
+}
+  claim @bass < @tenor < @alto < @soprano
+  claim Voice.bass.can_sing(@bass) and Voice.tenor.can_sing(@tenor)
+  claim Voice.alto.can_sing(@alto) and Voice.soprano.can_sing(@soprano)
+  claim fits(@root, @bass) and fits(@root, @tenor) and fits(@root, @alto) and fits(@root, @soprano)
+
+pub fn Harmony.pitch(self, voice: Voice) -> Pitch {
+  match voice {
+    :bass => @bass
+    :tenor => @tenor
+    :alto => @alto
+    :soprano => @soprano
+  }
+}
+
+// Which step of the chord's scale a pitch is on, where the root is 0.
+fn degree(root: Letter, pitch: Pitch) -> Int { (pitch + 7 - root) % 7 }
+
+pub fn fits(root: Letter, pitch: Pitch) -> Bool {
+  claim result == (pitch % 7 == root or pitch % 7 == (root + 2) % 7 or pitch % 7 == (root + 4) % 7)
+
+  degree(root, pitch) is 0 | 2 | 4
+}
+
+// How many steps the singers move in all, from one harmony to another.
+pub fn distance(from: Harmony, to: Harmony) -> Int {
+  (from.bass - to.bass).abs()
+    + (from.tenor - to.tenor).abs()
+    + (from.alto - to.alto).abs()
+    + (from.soprano - to.soprano).abs()
+}
+
+// Whether no other way of singing `to`'s chord, with `voice` on the same note, is nearer to `from`.
+pub spec fn is_nearest(from: Harmony, to: Harmony, voice: Voice) -> Bool {
+  every other: Harmony {
+    if other.root == to.root and other.pitch(voice) == to.pitch(voice) {
+      distance(from, to) <= distance(from, other)
+    }
+  }
+}
+
+// Every way to sing the chord on `root`.
+pub fn voicings(root: Letter) -> List<Harmony> {
+  claim every harmony: Harmony { result.has(harmony) == (harmony.root == root) }
+
+  var found = List<Harmony>()
+  for bass in Voice.bass.low..=Voice.bass.high {
+    invariant every it: Harmony { found.has(it) == (it.root == root and it.bass < bass) }
+
+    if not fits(root, bass) { continue }
+    for tenor in max(bass + 1, Voice.tenor.low)..=Voice.tenor.high {
+      invariant every it: Harmony {
+        found.has(it) == (it.root == root and (it.bass, it.tenor) < (bass, tenor))
+      }
+
+      if fits(root, tenor) { found.append(voicings_over(root, bass, tenor)) }
+    }
+  }
+
+  found
+}
+
+fn voicings_over(root: Letter, bass: Pitch, tenor: Pitch) -> List<Harmony> {
+  require bass < tenor and Voice.bass.can_sing(bass) and Voice.tenor.can_sing(tenor)
+  require fits(root, bass) and fits(root, tenor)
+  claim every it: Harmony {
+    result.has(it) == (it.root == root and it.bass == bass and it.tenor == tenor)
+  }
+
+  var found = List<Harmony>()
+  for alto in max(tenor + 1, Voice.alto.low)..=Voice.alto.high {
+    invariant every it: Harmony {
+      found.has(it)
+        == (it.root == root and it.bass == bass and it.tenor == tenor and it.alto < alto)
+    }
+
+    if not fits(root, alto) { continue }
+    for soprano in max(alto + 1, Voice.soprano.low)..=Voice.soprano.high {
+      invariant every it: Harmony {
+        found.has(it)
+          == (it.root == root
+            and it.bass == bass
+            and it.tenor == tenor
+            and (it.alto, it.soprano) < (alto, soprano))
+      }
+
+      if fits(root, soprano) { found.push(Harmony { root, bass, tenor, alto, soprano }) }
+    }
+  }
+
+  found
+}
+
+// How thin or muddy a harmony sounds, where 0 is a full chord over its root. This is a matter of
+// taste, so it only ever decides between choices that the rules allow.
+pub fn Harmony.roughness(self) -> Int {
+  degrees = Voice.all.map(voice => degree(@root, @pitch(voice)))
+  penalty(not degrees.has(0), 8)
+    + penalty(not degrees.has(2), 8)
+    + penalty(not degrees.has(4), 3)
+    + penalty(degrees[0] == 2, 2)
+    + penalty(degrees[0] == 4, 4)
+    + penalty(@bass < 7 and @tenor - @bass < 4, 3)
+}
+
+fn penalty(applies: Bool, cost: u8) -> Int {
+  if applies { cost } else { 0 }
+}
+
+// Moves `voice` to `pitch`. The choir picks a chord that has that note, and the other singers take
+// the nearest notes that fit it. Where there's a choice, the soprano stays close to `tune`.
+pub fn Harmony.bent(self, voice: Voice, pitch: Pitch, key: Key, tune: Pitch) -> Harmony {
+  require voice.can_sing(pitch)
+  claim result.pitch(voice) == pitch and result.root != key.sour_root
+  claim is_nearest(self, result, voice)
+
+  var answers = List<Harmony>()
+  for root in 0..7 {
+    if root != key.sour_root and fits(root, pitch) {
+      answers.push(@nearest(root, voice, pitch, tune))
+    }
+  }
+
+  // A chord that moves nobody else is a dull answer.
+  answers.min_by(answer => answer.dislike(tune) + penalty(distance(self, answer) <= 1, 4))
+    else panic("every note is in two chords that aren't sour")
+}
+
+fn Harmony.nearest(self, root: Letter, voice: Voice, pitch: Pitch, tune: Pitch) -> Harmony {
+  claim result.root == root and result.pitch(voice) == pitch
+  claim is_nearest(self, result, voice)
+
+  voicings(root)
+      .filter(other => other.pitch(voice) == pitch)
+      .min_by(other => (distance(self, other), other.dislike(tune)))
+    else panic("the ranges leave room for every chord")
+}
+
+fn Harmony.dislike(self, tune: Pitch) -> Int { @roughness() + 5 * (@soprano - tune).abs() }

@@ -1,0 +1,73 @@
+// The notes that can be sung, and the singers who sing them.
+
+pub const lowest = 3
+pub const highest = 26
+
+// A pitch counts steps of the scale up from the C two octaves below middle C, as the lines and
+// spaces of a stave do. The choir reaches from F2 to A5.
+pub type Pitch = Int where lowest <= it <= highest
+
+// A pitch without its octave. C is 0, D is 1, and so on up to B.
+pub type Letter = Int where 0 <= it < 7
+
+const letter_names = "CDEFGAB"
+const semitones_above_c = [0, 2, 4, 5, 7, 9, 11]
+
+// The ranges are staggered, so that whatever one singer holds, there's room for the other three.
+pub table Voice | title: Str | low: Pitch | high: Pitch {
+  bass          | "Bass"     | 3          | 14
+  tenor         | "Tenor"    | 7          | 18
+  alto          | "Alto"     | 11         | 22
+  soprano       | "Soprano"  | 14         | 26
+}
+
+pub fn Voice.can_sing(self, pitch: Int) -> Bool { @low <= pitch <= @high }
+
+pub table Voice.above(self) -> Voice? {
+  :bass    => :tenor
+  :tenor   => :alto
+  :alto    => :soprano
+  :soprano => none
+}
+
+pub table Voice.below(self) -> Voice? {
+  :bass    => none
+  :tenor   => :bass
+  :alto    => :tenor
+  :soprano => :alto
+}
+
+// A key signature. The triad on its `sour_root` is diminished, so the choir never chooses that one.
+pub table Key | sour_root: Letter {
+  natural     | 6
+  one_flat    | 2
+  one_sharp   | 3
+}
+
+// How many semitones the key raises a letter by.
+table Key.accidental(self, letter: Letter) -> Int {
+  :one_flat  | 6 => -1
+  :one_sharp | 3 => 1
+  _          | _ => 0
+}
+
+// The pitch's number on a keyboard, where middle C is 60.
+pub fn Key.semitone(self, pitch: Pitch) -> Int {
+  letter = pitch % 7
+  36 + pitch / 7 * 12 + semitones_above_c[letter] + @accidental(letter)
+}
+
+// A higher pitch always sounds higher, and one step is a semitone or a tone.
+claim every key: Key {
+  every pitch in lowest..highest { 1 <= key.semitone(pitch + 1) - key.semitone(pitch) <= 2 }
+}
+
+pub fn Key.hertz(self, pitch: Pitch) -> F64 { 440.0 * (F64(@semitone(pitch) - 69) / 12.0).exp2() }
+
+pub fn parse_letter(name: u8) -> Letter? { Letter.of(try letter_names.bytes.find(name)) }
+
+// Reads a name such as "G4". Sharps and flats are left to the key.
+pub fn parse_pitch(name: Str) -> Pitch? {
+  [letter, octave] = name.bytes else return none
+  Pitch.of((Int(try octave.to_digit(10)) - 2) * 7 + try parse_letter(letter))
+}

@@ -1,0 +1,12 @@
+test "pitches sound at their concert frequencies, with the key's sharp or flat" {
+  expect Key.natural.hertz(19) == 440.0
+  expect Key.natural.hertz(14).is_near(261.63, 0.01)
+  expect Key.natural.hertz(20).is_near(493.88, 0.01)
+  expect Key.one_flat.hertz(20).is_near(466.16, 0.01)
+  expect Key.one_sharp.hertz(3).is_near(92.50, 0.01)
+}
+
+test "only the names of pitches that the choir can sing are read" {
+  expect parse_pitch("C4") == 14 and parse_pitch("F2") == 3 and parse_pitch("A5") == 26
+  expect parse_pitch(each("E2", "B5", "H4", "C", "C44", "")) is none
+}

@@ -1,0 +1,152 @@
+// The carol as the journey has bent it. The ribbons and the sound are both read from here.
+import ./carol { Beat, Carol }
+import ./harmony { Harmony }
+import ./pitch { Key, Pitch, Voice }
+
+pub table Direction | steps: Int {
+  down              | -1
+  up                | 1
+}
+
+pub data Bend { beat: Int, voice: Voice, direction: Direction }
+
+// One singer holds `pitch` from the beat `start` up to the beat `end`.
+pub data Note { voice: Voice, pitch: Pitch, start: Int, end: Int }
+
+// The first `sung` beats have been given to the choir, and nothing changes them after that.
+pub type Score { pub readonly key: Key, pub readonly beats: List<Beat>, pub readonly sung: Int }
+  claim 0 <= @sung <= @beats.size
+
+pub fn Score.new(carol: Carol) -> Score { Score { key: carol.key, beats: carol.beats, sung: 0 } }
+
+pub fn Score.pitch(self, voice: Voice, beat: Int) -> Pitch { @beats[beat].harmony.pitch(voice) }
+
+// Counts every beat before `end` as sung.
+pub fn Score.sing_until(edit self, end: Int) {
+  claim identical(@beats, old @beats)
+  claim @sung == max(old @sung, min(end, @beats.size))
+
+  @sung = max(@sung, min(end, @beats.size))
+}
+
+// Moves `voice` by one step, from the first beat that isn't sung to the end of that line. It gives
+// none, and changes nothing, if the singer can't reach the first of those notes.
+pub fn Score.bend(edit self, voice: Voice, direction: Direction) -> Bend? {
+  spec is_possible =
+    old @sung < old @beats.size and voice.can_sing(old @pitch(voice, @sung) + direction.steps)
+  claim result == if is_possible { some(Bend { beat: @sung, voice, direction }) } else { none }
+  claim @sung == old @sung and @beats.size == old @beats.size
+  claim every beat in 0..@beats.size {
+    if is_possible and @sung <= beat < old @line_end(@sung) {
+      is_bent(old @beats[beat], @beats[beat], voice, direction)
+    } else {
+      @beats[beat] == old @beats[beat]
+    }
+  }
+
+  // The harm to avoid is a note that's drawn one way after it has been heard another.
+  claim every beat in 0..@sung { @beats[beat] == old @beats[beat] }
+
+  if @sung == @beats.size or not voice.can_sing(@pitch(voice, @sung) + direction.steps) {
+    return none
+  }
+
+  for beat in @sung..@line_end(@sung) { @beats[beat] = bent(@beats[beat], voice, direction, @key) }
+
+  Bend { beat: @sung, voice, direction }
+}
+
+// The singer has moved exactly one step and the others as little as they can, unless that step is
+// out of the singer's range. The words and the rhythm are as they were.
+spec fn is_bent(before: Beat, after: Beat, voice: Voice, direction: Direction) -> Bool {
+  wanted = before.harmony.pitch(voice) + direction.steps
+  if not (voice.low <= wanted <= voice.high) { return after == before }
+  after.harmony.pitch(voice) == wanted
+    and harmony.is_nearest(before.harmony, after.harmony, voice)
+    and after.onset == before.onset
+    and after.vowel == before.vowel
+}
+
+fn bent(beat: Beat, voice: Voice, direction: Direction, key: Key) -> Beat {
+  claim is_bent(beat, result, voice, direction)
+
+  wanted = beat.harmony.pitch(voice) + direction.steps
+  if not voice.can_sing(wanted) { return beat }
+  Beat { ..beat, harmony: beat.harmony.bent(voice, wanted, key, beat.tune) }
+}
+
+// Where the next line begins. The singers breathe there, and go back to the carol as it's written.
+fn Score.line_end(self, beat: Int) -> Int {
+  require 0 <= beat < @beats.size
+  claim beat < result <= @beats.size
+  claim every later in beat + 1..result { @beats[later].onset != :line }
+  claim result == @beats.size or @beats[result].onset == :line
+
+  for later in beat + 1..@beats.size {
+    if @beats[later].onset == :line { return later }
+  }
+
+  @beats.size
+}
+
+// The soprano has a new note for each syllable. The others hold a repeated pitch through its bar.
+pub fn Score.starts_note(self, voice: Voice, beat: Int) -> Bool {
+  if beat == 0 or @pitch(voice, beat) != @pitch(voice, beat - 1) { return true }
+  match @beats[beat].onset {
+    :nothing => false
+    :syllable => voice == :soprano
+    :bar | :line => true
+  }
+}
+
+// The note that `voice` is singing on a beat.
+pub fn Score.note_at(self, voice: Voice, beat: Int) -> Note {
+  require 0 <= beat < @beats.size
+  claim result.voice == voice and result.start <= beat < result.end
+  claim @is_whole(result)
+
+  var start = beat, end = beat + 1
+  while not @starts_note(voice, start) {
+    invariant 0 <= start <= beat
+    invariant every held in start + 1..=beat { not @starts_note(voice, held) }
+    invariant every held in start..=beat { @pitch(voice, held) == @pitch(voice, beat) }
+
+    start -= 1
+  }
+
+  while end < @beats.size and not @starts_note(voice, end) {
+    invariant beat < end <= @beats.size
+    invariant every held in beat + 1..end { not @starts_note(voice, held) }
+    invariant every held in beat..end { @pitch(voice, held) == @pitch(voice, beat) }
+
+    end += 1
+  }
+
+  Note { voice, pitch: @pitch(voice, beat), start, end }
+}
+
+// Whether a note has the pitch that's sung all through it, and lasts from one attack to the next.
+pub spec fn Score.is_whole(self, note: Note) -> Bool {
+  0 <= note.start < note.end <= @beats.size
+    and @starts_note(note.voice, note.start)
+    and (note.end == @beats.size or @starts_note(note.voice, note.end))
+    and every beat in note.start + 1..note.end { not @starts_note(note.voice, beat) }
+    and every beat in note.start..note.end { @pitch(note.voice, beat) == note.pitch }
+}
+
+// The notes of `voice` that sound at any time from the beat `from` up to the beat `to`, in order.
+pub fn Score.notes(self, voice: Voice, from: Int, to: Int) -> List<Note> {
+  claim every note in result { note.voice == voice and @is_whole(note) }
+  claim every beat in max(from, 0)..min(to, @beats.size) {
+    any note in result { note.start <= beat < note.end }
+  }
+
+  var notes = List<Note>(), beat = max(from, 0)
+  while beat < min(to, @beats.size) {
+    note = @note_at(voice, beat)
+    notes.push(note)
+    beat = note.end
+  }
+
+  notes
+}

@@ -1,0 +1,39 @@
+import ./songbook { Song }
+
+fn silent_night() -> Score { Score(Song.silent_night.carol()) }
+
+fn spans(score: Score, voice: Voice, from: Int, to: Int) -> List<(Int, Int, Int)> {
+  score.notes(voice, from, to).map(note => (Int(note.pitch), note.start, note.end))
+}
+
+test "the soprano's notes are the tune's, and a note that's half over is given whole" {
+  expect spans(silent_night(), :soprano, 1, 7) == [(18, 0, 3), (19, 3, 4), (18, 4, 6), (16, 6, 12)]
+}
+
+test "a repeated pitch is two notes for the soprano, and one for the alto" {
+  expect spans(silent_night(), :soprano, 24, 30) == [(22, 24, 28), (22, 28, 30)]
+  expect silent_night().notes(:alto, 24, 30).map(note => (note.start, note.end)) == [(24, 30)]
+}
+
+test "a bend splits the note where the singing has got to, and lasts to the end of the line" {
+  var score = silent_night()
+  score.sing_until(20)
+  expect score.bend(:soprano, :up) == Bend { beat: 20, voice: :soprano, direction: :up }
+  expect spans(score, :soprano, 18, 25) == [(16, 18, 20), (17, 20, 24), (22, 24, 28)]
+}
+
+test "a singer at the end of their range won't go further" {
+  var score = silent_night()
+  for _ in 0..4 { expect score.bend(:soprano, :down) is not none }
+  before = copy score
+  expect score.bend(:soprano, :down) is none and score == before
+
+  // The long E reached middle C two bends before the G did, and has stayed there.
+  expect spans(score, :soprano, 0, 12) == [(14, 0, 3), (15, 3, 4), (14, 4, 6), (14, 6, 12)]
+}
+
+test "nothing can be bent once it has all been sung" {
+  var score = silent_night()
+  score.sing_until(1000)
+  expect score.bend(:bass, :up) is none
+}

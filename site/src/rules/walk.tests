@@ -1,0 +1,103 @@
+// In Silent Night a beat is 400 ms. The tenor opens on G3, which is pitch 11.
+
+fn bends(walk: Walk) -> List<Bend> { walk.marks.map(mark => mark.bend) }
+
+test "lingering presses the ribbon down a step after every four beats" {
+  var walk = Walk(:silent_night)
+  walk.run_until(1400)
+  expect bends(walk) == []
+  walk.run_until(3300)
+  expect bends(walk) == [
+    Bend { beat: 4, voice: :tenor, direction: :down },
+    Bend { beat: 8, voice: :tenor, direction: :down },
+  ]
+  expect [0, 4, 7, 8].map(beat => Int(walk.score.pitch(:tenor, beat))) == [11, 10, 10, 9]
+}
+
+test "a hop bends nothing, and starts the lingering over" {
+  var walk = Walk(:silent_night)
+  walk.run_until(1400)
+  walk.make(:hop)
+  walk.run_until(3200)
+  expect bends(walk) == [] and walk.voice == :tenor
+  walk.run_until(3300)
+  expect bends(walk).size == 1
+}
+
+test "a spring flicks up the ribbon that's left, and lands on the one above" {
+  var walk = Walk(:silent_night)
+  walk.run_until(100)
+  walk.make(:spring)
+  expect bends(walk) == [Bend { beat: 1, voice: :tenor, direction: :up }] and walk.voice == :alto
+  expect walk.score.pitch(:tenor, 0) == 11 and walk.score.pitch(:tenor, 1) == 12
+}
+
+test "a spring just before a beat is too late for it, and bends the next" {
+  var walk = Walk(:silent_night)
+  walk.run_until(390)
+  walk.make(:spring)
+  expect bends(walk)[0].beat == 2
+}
+
+test "a drop bends nothing, and the wren never leaves the four ribbons" {
+  var walk = Walk(:silent_night)
+  for step in 0..3 {
+    walk.run_until(step * 400)
+    walk.make(:drop)
+  }
+
+  expect bends(walk) == [] and walk.voice == :bass
+  for step in 3..8 {
+    walk.run_until(step * 400)
+    walk.make(:spring)
+  }
+
+  expect bends(walk).map(bend => bend.voice) == [:bass, :tenor, :alto, :soprano, :soprano]
+}
+
+test "of the moves that are asked for in the air, the last is made on landing" {
+  var walk = Walk(:silent_night)
+  walk.run_until(0)
+  walk.make(:spring)
+  walk.make(:spring)
+  walk.make(:drop)
+  expect walk.voice == :alto
+  walk.run_until(1000)
+  expect walk.voice == :tenor and bends(walk).size == 1
+}
+
+test "the first lantern is lit by pressing the tenor once, and missed by pressing twice" {
+  var careful = Walk(:silent_night), idle = Walk(:silent_night)
+  careful.run_until(2400)
+  careful.make(:hop)
+  careful.run_until(4000)
+  idle.run_until(4000)
+  expect careful.lightings.map(it => it.lantern) == [Lantern { beat: 8, pitch: 10 }]
+  expect idle.lightings == []
+}
+
+test "a walk stops at the end of its carol, and takes no more moves" {
+  var walk = Walk(:silent_night)
+  walk.run_until(100_000)
+  expect walk.is_over() and walk.now_ms == 57_600 and walk.trail.size == 144
+  finished = copy walk
+  walk.make(:spring)
+  expect walk == finished
+}
+
+test "a walk is the same at any frame rate" (song: Song, moves: List<(Move, u8)>) {
+  var smooth = Walk(song), jerky = Walk(song), time = 0
+  for (move, pause) in moves[..min(moves.size, 12)] {
+    for _ in 0..pause / 4 {
+      time += 16
+      smooth.run_until(time)
+    }
+
+    jerky.run_until(time)
+    smooth.run_until(time)
+    smooth.make(move)
+    jerky.make(move)
+  }
+
+  expect smooth == jerky
+}

@@ -124,8 +124,8 @@ const three_kings: List<Notation> = [
     chords: "E A E E B E B E E A E C B E B E",
     lanterns: [
       Hook { beat: 7, voice: :bass, steps: 1 },
-      Hook { beat: 15, voice: :alto, steps: -1 },
-      Hook { beat: 22, voice: :soprano, steps: 3 },
+      Hook { beat: 16, voice: :alto, steps: -1 },
+      Hook { beat: 23, voice: :soprano, steps: 3 },
     ],
   },
   Notation {
@@ -134,9 +134,8 @@ const three_kings: List<Notation> = [
     tune: "G4:2 G4:1 A4:2 A4:1 B4:2 B4:1 D5:1 C5:1 B4:1 A4:1 B4:1 A4:1 G4:2 F4:1 E4:3 F4:2 A4:1",
     chords: "E E D D G G G C G A G A E B E D D",
     lanterns: [
-      Hook { beat: 7, voice: :tenor, steps: -1 },
-      Hook { beat: 14, voice: :soprano, steps: 2 },
-      Hook { beat: 22, voice: :bass, steps: -1 },
+      Hook { beat: 10, voice: :tenor, steps: -1 },
+      Hook { beat: 19, voice: :soprano, steps: 4 },
     ],
   },
   Notation {
@@ -146,8 +145,7 @@ const three_kings: List<Notation> = [
     chords: "G G G G E C G G G G G E C G",
     lanterns: [
       Hook { beat: 7, voice: :soprano, steps: 3 },
-      Hook { beat: 14, voice: :tenor, steps: 1 },
-      Hook { beat: 22, voice: :soprano, steps: 5 },
+      Hook { beat: 21, voice: :bass, steps: -1 },
     ],
   },
   Notation {
@@ -156,8 +154,8 @@ const three_kings: List<Notation> = [
     tune: "G4:2 G4:1 A4:2 B4:1 C5:2 B4:1 A4:2 B4:1 G4:2 G4:1 G4:2 D4:1 G4:2 E4:1 G4:6",
     chords: "E E D G C G D G G G E G E C G",
     lanterns: [
-      Hook { beat: 7, voice: :alto, steps: -1 },
-      Hook { beat: 15, voice: :bass, steps: 1 },
+      Hook { beat: 7, voice: :bass, steps: 2 },
+      Hook { beat: 15, voice: :alto, steps: 1 },
       Hook { beat: 24, voice: :soprano, steps: 4 },
     ],
   },

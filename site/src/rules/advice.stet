@@ -1,0 +1,46 @@
+// What to tell the player about the next lantern.
+import ./carol { Lantern }
+import ./pitch { Voice }
+import ./walk { Walk }
+
+// The ribbon that comes nearest to a lantern, which hangs `steps` above it.
+pub data Approach { lantern: Lantern, voice: Voice, steps: Int }
+
+// The next lantern that hasn't been lit or passed, and the way to it.
+pub fn next_approach(walk: Walk) -> Approach? {
+  lantern =
+    try walk.song.carol().lanterns.first_where(it => it.beat >= walk.beat() and not walk.is_lit(it))
+
+  // Of two ribbons that are equally near, the one that's closer to the wren is less trouble.
+  Voice.all
+    .filter(voice => voice.can_sing(lantern.pitch))
+    .map(voice => Approach {
+      lantern,
+      voice,
+      steps: lantern.pitch - walk.score.pitch(voice, lantern.beat),
+    })
+    .min_by(it => (it.steps.abs(), (Int(it.voice) - Int(walk.voice)).abs()))
+}
+
+pub fn advise(walk: Walk) -> Text {
+  approach =
+    next_approach(walk) else return "No lanterns are left ahead. Bend the ending as you like."
+  if approach.voice != walk.voice {
+    way = if Int(approach.voice) > Int(walk.voice) { "Spring up" } else { "Drop down" }
+    return "{way} to the {approach.voice.name}. {describe(approach, "that")}"
+  }
+
+  if approach.steps == 0 { return "Hop to stay light. {describe(approach, "this")}" }
+  if approach.lantern.beat >= walk.song.carol().line_at(walk.score.sung).end {
+    return "Hop on. A bend won't reach the lantern until the next line begins."
+  }
+
+  remedy = if approach.steps < 0 { "Linger to press it down." } else { "Spring to flick it up." }
+  "{remedy} {describe(approach, "this")}"
+}
+
+fn describe(approach: Approach, which: Str) -> Text {
+  if approach.steps == 0 { return "The lantern is on {which} ribbon's path." }
+  side = if approach.steps < 0 { "below" } else { "above" }
+  "The lantern is {approach.steps.abs().with_noun("step", "steps")} {side} {which} ribbon."
+}

@@ -1,0 +1,38 @@
+import ./songbook { Song }
+
+test "the advice follows the first lantern from out of reach to lit" {
+  var walk = Walk(:silent_night)
+  expect advise(walk) == "Linger to press it down. The lantern is 1 step below this ribbon."
+  walk.run_until(1600)
+  expect advise(walk) == "Hop to stay light. The lantern is on this ribbon's path."
+  walk.make(:drop)
+  expect advise(walk) == "Spring up to the tenor. The lantern is on that ribbon's path."
+}
+
+// This player reads only the first word of the advice, and reads it once in each `reaction_ms`.
+fn follow_advice(song: Song, reaction_ms: Int) -> Walk {
+  var walk = Walk(song)
+  while not walk.is_over() {
+    walk.run_until(walk.now_ms + reaction_ms)
+    match advise(walk).cut(' ').0 {
+      "Spring" => walk.make(:spring)
+      "Drop" => walk.make(:drop)
+      "Hop" => walk.make(:hop)
+      else => {}
+    }
+  }
+
+  walk
+}
+
+test "doing as the advice says lights every lantern, even for a slow player" {
+  song = each(Song.silent_night, Song.midwinter, Song.three_kings)
+  walk = follow_advice(song, each(350, 500, 650))
+  expect song.carol().lanterns.filter(lantern => not walk.is_lit(lantern)) == []
+}
+
+test "doing nothing lights few of them" {
+  var walk = Walk(each(Song.silent_night, Song.midwinter, Song.three_kings))
+  walk.run_until(100_000)
+  expect walk.lightings.size <= 2
+}

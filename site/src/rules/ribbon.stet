@@ -1,0 +1,74 @@
+// Turns the score into the ribbons that are drawn.
+import ./pitch { Voice }
+import ./score { Note }
+import ./stage { Stage }
+import ./walk { Walk }
+
+const melting_ms = 2200
+const settling_ms = 300
+
+pub data Ribbon {
+  note: Note,
+  // This is measured from the start of the carol.
+  x: Int,
+  y: Int,
+  width: Int,
+  // A percentage, which falls to 0 as the ribbon melts.
+  opacity: Int,
+}
+
+// One singer's ribbons, from the left of the window to the right.
+pub fn ribbons(walk: Walk, stage: Stage, voice: Voice) -> List<Ribbon> {
+  claim every ribbon in result {
+    ribbon.note.voice == voice and is_true_to(ribbon, walk, stage)
+  }
+
+  // No note is missing, from the one that's being heard to the edge of the window.
+  claim every beat in max(walk.beat(), 0)..min(
+    walk.beat() + stage.beats_ahead(),
+    walk.score.beats.size,
+  ) {
+    any ribbon in result { ribbon.note.start <= beat < ribbon.note.end }
+  }
+
+  notes =
+    walk.score.notes(voice, walk.beat() - stage.beats_behind(), walk.beat() + stage.beats_ahead())
+  notes.map(note => place(note, walk, stage))
+}
+
+// A ribbon is as long as its note, and doesn't begin to melt until the note is over. It may slide
+// after a bend, but it's at its note's height by the time that the note is heard.
+spec fn is_true_to(ribbon: Ribbon, walk: Walk, stage: Stage) -> Bool {
+  note = ribbon.note
+  walk.score.is_whole(note)
+    and ribbon.x == note.start * stage.beat_width
+    and ribbon.x + ribbon.width == note.end * stage.beat_width
+    and (walk.now_ms < note.start * walk.beat_ms or ribbon.y == stage.y(note.pitch))
+    and (walk.now_ms > note.end * walk.beat_ms or ribbon.opacity == 100)
+}
+
+fn place(note: Note, walk: Walk, stage: Stage) -> Ribbon {
+  require 0 <= note.start
+  claim result.note == note
+  claim if walk.score.is_whole(note) { is_true_to(result, walk, stage) }
+
+  melted_ms = (walk.now_ms - note.end * walk.beat_ms).clamp(0, melting_ms)
+  Ribbon {
+    note,
+    x: note.start * stage.beat_width,
+    y: stage.y(note.pitch) + slide(note, walk, stage),
+    width: (note.end - note.start) * stage.beat_width,
+    opacity: 100 - 100 * melted_ms / melting_ms,
+  }
+}
+
+// How far a ribbon still has to slide from where it was before the latest bend.
+fn slide(note: Note, walk: Walk, stage: Stage) -> Int {
+  mark = walk.marks.last() else return 0
+  settled_at = min(mark.at_ms + settling_ms, note.start * walk.beat_ms)
+  if walk.now_ms >= settled_at { return 0 }
+
+  (left, whole) = (settled_at - walk.now_ms, settled_at - mark.at_ms)
+  gap = stage.y(walk.unbent.pitch(note.voice, note.start)) - stage.y(note.pitch)
+  gap * left * left / (whole * whole)
+}

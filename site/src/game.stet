@@ -1,0 +1,53 @@
+// The state of the page, and the clock that drives it.
+import ./rules/songbook { Song }
+import ./rules/stage { Stage }
+import ./rules/walk { Move, Walk }
+
+// A frame that takes longer than this counts as this long, so a stall can't skip a stretch of
+// carol.
+const longest_frame_ms = 250.0
+
+pub type Phase = choosing | walking
+
+pub var phase = Phase.choosing
+pub var journey = Walk(:silent_night)
+pub var stage = Stage.fitting(Window.size())
+
+var is_hop_held = false
+
+// How many beats have been sung, with the fraction of this one.
+pub live position = F64(max(@journey.now_ms, 0)) / F64(@journey.beat_ms)
+
+pub fn begin(song: Song) {
+  @journey = Walk(song)
+  @is_hop_held = false
+  @phase = :walking
+}
+
+pub fn make(move: Move) {
+  if @phase == :walking { @journey.make(move) }
+}
+
+pub fn hold_hop(is_held: Bool) { @is_hop_held = is_held }
+
+task walk_on {
+  run while @phase == :walking
+
+  var time = F64(@journey.now_ms), last_frame = await Window.next_frame()
+  while not @journey.is_over() {
+    now = await Window.next_frame()
+    time += min(now - last_frame, longest_frame_ms)
+    last_frame = now
+    if @is_hop_held { @journey.make(:hop) }
+    @journey.run_until(time.to_int_clamped())
+  }
+
+  @phase = :choosing
+}
+
+task follow_window {
+  loop {
+    await Window.wait_for(["resize"])
+    @stage = Stage.fitting(Window.size())
+  }
+}

@@ -1,0 +1,31 @@
+// Ways to read the picture back. In a test's window a beat is 51 pixels wide, a step is 21 high,
+// and the lowest pitch is at 586.
+import test_tabs { BrowserTab, css, open_tab }
+
+pub fn begin_walk() -> BrowserTab {
+  tab = open_tab("/")
+  tab.set_frame_rate(20)
+  tab.click("Begin")
+  tab
+}
+
+// Reads the two numbers of a transform that's written "translate(X Y)".
+pub fn place_of(tab: BrowserTab, selector: Str) -> (F64, F64) {
+  transform = tab.attribute(css(selector), "transform") else panic("{selector} has no transform")
+  (x, some(y)) =
+    transform.replace("translate(", "").replace(")", "").cut(' ') else panic("{transform}")
+  (x.to_float() else panic("{transform}"), y.to_float() else panic("{transform}"))
+}
+
+pub fn number_of(tab: BrowserTab, selector: Str, attribute: Str) -> F64 {
+  tab.attribute(css(selector), attribute)?.to_float() else panic("{selector} has no {attribute}")
+}
+
+// The pitch that a singer's sounding ribbon is drawn at.
+pub fn drawn_pitch(tab: BrowserTab, voice: Str) -> F64 {
+  3.0 + (586.0 - place_of(tab, ".{voice} .sounding").1) / 21.0
+}
+
+pub fn drawn_chord(tab: BrowserTab) -> List<F64> {
+  ["bass", "tenor", "alto", "soprano"].map(voice => drawn_pitch(tab, voice))
+}

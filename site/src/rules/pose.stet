@@ -30,7 +30,7 @@ pub fn pose(walk: Walk, stage: Stage) -> Pose {
 }
 
 // The height of the wren's feet as it follows one singer's ribbons.
-fn footing(walk: Walk, stage: Stage, voice: Voice) -> F64 {
+pub fn footing(walk: Walk, stage: Stage, voice: Voice) -> F64 {
   ahead_ms = max(walk.now_ms + lookahead_ms, 0)
   beat = min(ahead_ms / walk.beat_ms, walk.score.beats.size - 1)
   to = F64(stage.y(walk.score.pitch(voice, beat)))

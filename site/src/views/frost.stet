@@ -47,6 +47,7 @@ view Frost(voice: Voice, width: Int, seed: Int) {
   live depth = F64(min(game.stage.step_height, 28))
 
   <path class="veil" fill={veil_paint(voice)} d={veil(F64(width), @depth, seed)}/>
+  <path class="twist" d={twist(F64(width), @depth)}/>
   <path class="crystals" d={crystals(F64(width), @depth, seed)}/>
   <rect class="glow" y="-5" width={width} height="12" rx="6"/>
   <rect class="edge" y="-1" width={width} height="4" rx="2"/>
@@ -69,6 +70,25 @@ fn veil(width: F64, depth: F64, seed: Int) -> Text {
   }
 
   path
+}
+
+// Two strands that cross and recross, like a ribbon turning over in the air.
+fn twist(width: F64, depth: F64) -> Text {
+  turns = (width / 64.0).to_int_clamped(1, 100)
+  span = width / F64(turns)
+  var out = "M 0 2", back = ""
+  for index in 0..turns {
+    (left, right) = (F64(index) * span, F64(index + 1) * span)
+    (start, end) = (
+      if index == 0 { 2.0 } else { depth * 0.3 },
+      if index == turns - 1 { 2.0 } else { depth * 0.3 },
+    )
+    out.add(" C {left + span * 0.4} {depth} {right - span * 0.4} {depth * -0.1} {right} {end}")
+    back = " C {right - span * 0.3} {depth * 0.8} {left + span * 0.3} {depth * -0.1} {left} {start}"
+      + back
+  }
+
+  out + back
 }
 
 // Icicles hang under a ribbon, and here and there one has grown feathers.

@@ -65,3 +65,22 @@ test "the ribbon that's being sung is always whole, and under the wren" {
     }
   }
 }
+
+test "a lantern hangs at its own height, and lights when the wren is brought to it" {
+  tab = begin_walk()
+  wait(500ms)
+  expect place_of(tab, ".lantern:not(.reached)") == (433.5, 439.0)
+  wait(1500ms)
+  expect tab.texts(css(".bend")) == ["↓ F"] and tab.count(css(".lit")) == 0
+  tab.press("right")
+  wait(1600ms)
+  expect place_of(tab, ".lit") == (433.5, 439.0) and tab.count(css(".awake")) == 1
+}
+
+test "a lantern stays dark if the wren passes it on another ribbon" {
+  tab = begin_walk()
+  wait(2s)
+  tab.press("down")
+  wait(2s)
+  expect tab.count(css(".missed")) == 1 and tab.count(css(".lit")) == 0
+}

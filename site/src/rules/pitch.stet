@@ -64,6 +64,12 @@ claim every key: Key {
 
 pub fn Key.hertz(self, pitch: Pitch) -> F64 { 440.0 * (F64(@semitone(pitch) - 69) / 12.0).exp2() }
 
+// The pitch's name without its octave, such as "G" or "B♭".
+pub fn Key.spell(self, pitch: Pitch) -> Text {
+  letter = pitch % 7
+  "{letter_names[letter..letter + 1]}{["♭", "", "♯"][@accidental(letter) + 1]}"
+}
+
 pub fn parse_letter(name: u8) -> Letter? { Letter.of(try letter_names.bytes.find(name)) }
 
 // Reads a name such as "G4". Sharps and flats are left to the key.

@@ -10,3 +10,8 @@ test "only the names of pitches that the choir can sing are read" {
   expect parse_pitch("C4") == 14 and parse_pitch("F2") == 3 and parse_pitch("A5") == 26
   expect parse_pitch(each("E2", "B5", "H4", "C", "C44", "")) is none
 }
+
+test "a pitch is spelled with its key's sharp or flat" {
+  expect Key.natural.spell(20) == "B" and Key.one_flat.spell(20) == "B♭"
+  expect Key.one_sharp.spell(3) == "F♯"
+}

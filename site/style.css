@@ -22,3 +22,6 @@ main:focus-visible { outline: none }
 .tenor { --voice: #74c4ff }
 .alto { --voice: #86f0cf }
 .soprano { --voice: #ffb5d6 }
+
+kbd { border: 1px solid #9db4f050; border-radius: 7px; background: #1a2552 }
+dialog { background: #111a40; color: var(--snow) }

@@ -1,13 +1,17 @@
 // A wren walks on the frozen breath of four singers, and bends their carol as it goes.
 import ./game
+import ./views/hud { Hud }
+import ./views/menus { PauseDialog, Welcome }
 import ./views/scene { Scene }
 
 view Page() {
   <main class="dark" on.keydown={press(event)} on.keyup={release(event)}>
     <Scene/>
-    if game.phase == :choosing {
-      <button class="primary" autofocus on.click={game.begin(:silent_night)}>"Begin"</button>
+    match game.phase {
+      :choosing => <Welcome/>
+      :walking | :paused => <Hud/>
     }
+    if game.phase == :paused { <PauseDialog/> }
   </main>
 }
 
@@ -20,6 +24,7 @@ fn press(event: KeyEvent) {
       game.make(:hop)
       game.hold_hop(true)
     }
+    "Escape" | "KeyP" => if not event.repeat { game.pause() }
     else => return
   }
 

@@ -84,3 +84,84 @@ test "a lantern stays dark if the wren passes it on another ribbon" {
   wait(2s)
   expect tab.count(css(".missed")) == 1 and tab.count(css(".lit")) == 0
 }
+
+test "the bars show the lanterns, the advice and the words as the walk goes on" {
+  tab = begin_walk()
+  wait(500ms)
+  expect tab.texts(css(".tally p")) == ["0 of 9 lanterns"]
+  expect tab.texts(role(:status))
+    == ["Linger to press it down. The lantern is 1 step below this ribbon."]
+  expect tab.texts(css(".words")) == ["Silent night, holy night,"]
+  expect tab.texts(css(".words .sung")) == ["Si"]
+  wait(1500ms)
+  tab.click("Hop")
+  wait(1600ms)
+  expect tab.texts(css(".tally p")) == ["1 of 9 lanterns"]
+  expect tab.texts(css(".words .sung")).join("") == "Silentnight,"
+  wait(7s)
+  expect tab.texts(css(".words")) == ["all is calm, all is bright"]
+}
+
+test "the buttons steer the wren, and Space still springs after one is clicked" {
+  tab = begin_walk()
+  tab.click("Drop")
+  wait(500ms)
+  expect tab.is_visible(role(:img, "A wren on the bass's ribbon"))
+  tab.press("space")
+  wait(500ms)
+  tab.click("Spring")
+  expect tab.is_visible(role(:img, "A wren on the alto's ribbon"))
+}
+
+test "a pause holds everything still, however it began" {
+  tab = begin_walk()
+  wait(1s)
+  match each("button", "key", "hidden") {
+    "button" => tab.click("Pause")
+    "key" => tab.press("escape")
+    else => {
+      tab.hide()
+      tab.show()
+    }
+  }
+
+  paused_at = place_of(tab, ".carol")
+  tab.press("up")
+  wait(5s)
+  expect place_of(tab, ".carol") == paused_at
+  tab.click("Walk on")
+  wait(1s)
+  expect (paused_at.0 - place_of(tab, ".carol").0).is_near(127.5, 7.0)
+  expect tab.is_visible(role(:img, "A wren on the tenor's ribbon"))
+}
+
+test "a hop key that's let go during a pause doesn't stay held" {
+  tab = begin_walk()
+  tab.key_down("right")
+  tab.click("Pause")
+  tab.hide()
+  tab.show()
+  tab.click("Walk on")
+  wait(2700ms)
+  expect drawn_pitch(tab, "tenor") == 10.0
+}
+
+test "starting over forgets every bend, and the keys still work" {
+  tab = begin_walk()
+  wait(4s)
+  tab.press("p")
+  tab.click("Start over")
+  wait(600ms)
+  expect drawn_chord(tab) == [7.0, 11.0, 16.0, 18.0] and tab.count(css(".missed")) == 0
+  tab.press("space")
+  expect tab.is_visible(role(:img, "A wren on the alto's ribbon"))
+}
+
+test "another carol can be chosen from the pause" {
+  tab = begin_walk()
+  tab.click("Pause")
+  tab.click("All carols")
+  tab.click(css(".song", showing: "Midwinter"))
+  expect tab.texts(css(".words")) == ["In the bleak midwinter, frosty wind made moan,"]
+  expect tab.texts(css(".tally p")) == ["0 of 10 lanterns"]
+}

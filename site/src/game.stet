@@ -7,7 +7,7 @@ import ./rules/walk { Move, Walk }
 // carol.
 const longest_frame_ms = 250.0
 
-pub type Phase = choosing | walking
+pub type Phase = choosing | walking | paused
 
 pub var phase = Phase.choosing
 pub var journey = Walk(:silent_night)
@@ -22,6 +22,21 @@ pub fn begin(song: Song) {
   @journey = Walk(song)
   @is_hop_held = false
   @phase = :walking
+}
+
+pub fn pause() {
+  // A key that's let go during the pause may never be reported.
+  @is_hop_held = false
+  if @phase == :walking { @phase = :paused }
+}
+
+pub fn resume() {
+  if @phase == :paused { @phase = :walking }
+}
+
+pub fn leave() {
+  @journey = Walk(:silent_night)
+  @phase = :choosing
 }
 
 pub fn make(move: Move) {
@@ -42,12 +57,19 @@ task walk_on {
     @journey.run_until(time.to_int_clamped())
   }
 
-  @phase = :choosing
+  leave()
 }
 
 task follow_window {
   loop {
     await Window.wait_for(["resize"])
     @stage = Stage.fitting(Window.size())
+  }
+}
+
+task pause_when_away {
+  loop {
+    await Window.wait_for(["blur", "visibilitychange"])
+    pause()
   }
 }

@@ -5,7 +5,7 @@ import test_tabs { BrowserTab, css, open_tab }
 pub fn begin_walk() -> BrowserTab {
   tab = open_tab("/")
   tab.set_frame_rate(20)
-  tab.click("Begin")
+  tab.click(css(".song", showing: "Silent Night"))
   tab
 }
 

@@ -14,6 +14,13 @@ pub data Beat { harmony: Harmony, tune: Pitch, vowel: Vowel, onset: Onset }
 pub data Syllable { text: Text, start: Int, end: Int }
 pub data Line { start: Int, end: Int, syllables: List<Syllable> }
 
+// How a syllable reads in its line. In the notation, a hyphen joins it to the next, and a tilde
+// stands for the last syllable carried on to a new note.
+pub fn Syllable.spelling(self) -> Text {
+  if @text == "~" { return "" }
+  if @text.strip_suffix("-") is some(stem) { stem } else { "{@text} " }
+}
+
 pub data Lantern { beat: Int, pitch: Pitch }
 
 pub type BeatLength = Int where 200 <= it <= 1000

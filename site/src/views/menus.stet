@@ -1,0 +1,52 @@
+// The first screen, and the dialog that's shown while a walk is paused.
+import icons { Icon }
+import widgets/dialog
+import ../game
+import ../rules/songbook { Song }
+
+pub view Welcome() {
+  <div class="welcome">
+    <header>
+      <h1>"Walking on the Carol"</h1>
+      <p>
+        "Steer a wren along the singers' frozen breath. Bend their notes to reach the lanterns, and they'll find a new harmony."
+      </p>
+      <HowToPlay/>
+    </header>
+    <nav aria-label="Carols">
+      for song in Song.all { <SongButton song={song}/> }
+    </nav>
+  </div>
+}
+
+view SongButton(song: Song) {
+  live is_first = song == :silent_night
+
+  <button class="song" class.first={@is_first} autofocus={@is_first} on.click={game.begin(song)}>
+    <Icon name={icons.play}/>
+    <span><b>{song.title}</b><small>{song.difficulty}</small></span>
+  </button>
+}
+
+view HowToPlay() {
+  <ul class="how">
+    <li>
+      <kbd><Icon name={icons.hourglass}/></kbd><span><b>"Linger"</b>" to press a ribbon down"</span>
+    </li>
+    <li><kbd>"↑"</kbd><span><b>"Spring"</b>" off to flick it up"</span></li>
+    <li><kbd>"→"</kbd><span><b>"Hop"</b>" to leave it as it is"</span></li>
+    <li><kbd>"↓"</kbd><span><b>"Drop"</b>" to the voice below"</span></li>
+  </ul>
+}
+
+pub view PauseDialog() {
+  <dialog.Dialog aria-label="Paused" on.close={game.resume()}>
+    <h2>"The singers are catching their breath"</h2>
+    <HowToPlay/>
+    <footer>
+      <button on.click={game.leave()}>"All carols"</button>
+      <button on.click={game.begin(game.journey.song)}>"Start over"</button>
+      <button class="primary" autofocus on.click={game.resume()}>"Walk on"</button>
+    </footer>
+  </dialog.Dialog>
+}

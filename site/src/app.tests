@@ -70,7 +70,9 @@ test "a lantern hangs at its own height, and lights when the wren is brought to 
   tab = begin_walk()
   wait(500ms)
   expect place_of(tab, ".lantern:not(.reached)") == (433.5, 439.0)
+  expect tab.texts(css(".signpost")) == ["tenor ↓1"]
   wait(1500ms)
+  expect tab.count(css(".signpost")) == 0
   expect tab.texts(css(".bend")) == ["↓ F"] and tab.count(css(".lit")) == 0
   tab.press("right")
   wait(1600ms)

@@ -33,7 +33,7 @@ pub fn Stage.fitting(window: (Int, Int)) -> Stage {
     floor,
     step_height: ((floor - top) / (pitch.highest - pitch.lowest)).clamp(1, 60),
     beat_width: max(width / 25, 20),
-    wren_x: if width < 760 { width * 3 / 10 } else { width * 27 / 100 },
+    wren_x: if width < 760 { width / 3 } else { width * 27 / 100 },
     zoom,
   }
 }

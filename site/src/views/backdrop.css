@@ -22,6 +22,9 @@
   filter: drop-shadow(0 0 18px #f6efd8a0);
 }
 
+/* On a narrow screen the title needs the moon's corner. */
+@media (width < 1100px) { :global(main:has(.welcome)) .moon { display: none } }
+
 .far-hills { fill: #1b275c }
 .near-hills { fill: #243470 }
 .far-pines { fill: #17234f }

@@ -98,7 +98,7 @@ fn crystals(width: F64, depth: F64, seed: Int) -> Text {
     length = depth * (0.15 + 0.7 * scatter(seed + 1, index).powi(2))
     x = F64(index) * 9.0 + 5.0 * scatter(seed + 2, index) - 1.0
     path.add("M {x.to_fixed(1)} 2 v {length.to_fixed(1)} ")
-    if length > depth * 0.55 { path.add("m -3 -3 l 3 -4 l 3 4 m -7 -4 l 4 -5 l 4 5 ") }
+    if length > 11.0 { path.add("m -3 -3 l 3 -4 l 3 4 m -7 -4 l 4 -5 l 4 5 ") }
   }
 
   path

@@ -1,4 +1,3 @@
-.cord { stroke: var(--flame); stroke-opacity: 0.16 }
 .perch { stroke: var(--flame); stroke-width: 3; stroke-linecap: round; stroke-dasharray: 0 7 }
 .reached .perch { stroke-width: 5; stroke-dasharray: none }
 .glass { fill: #1a1c3ad0; stroke: #d9a860; stroke-width: 1.6; transition: fill 0.3s }

@@ -3,12 +3,16 @@ import ../game
 import ../rules/carol { Lantern }
 import ../rules/pitch { Voice }
 
-pub view LampLight() {
+pub view LampPaints() {
   <radialGradient id="lamplight">
     <stop offset="0" stop-color="#ffd98f" stop-opacity="0.85"/>
     <stop offset="0.3" stop-color="#ffb050" stop-opacity="0.3"/>
     <stop offset="1" stop-color="#ff9a3c" stop-opacity="0"/>
   </radialGradient>
+  <linearGradient id="cord" x2="0" y2="1">
+    <stop offset="0" stop-color="#d9a860" stop-opacity="0"/>
+    <stop offset="1" stop-color="#d9a860" stop-opacity="0.7"/>
+  </linearGradient>
 }
 
 fn middle_x(lantern: Lantern) -> F64 { (F64(lantern.beat) + 0.5) * F64(game.stage.beat_width) }
@@ -28,9 +32,9 @@ pub view Lamp(lantern: Lantern) {
     )}
     transform="translate({middle_x(lantern)} {@y})"
   >
-    <path class="cord" d="M 0 {-46.0 * game.stage.zoom} V {-@y}"/>
     <path class="perch" d="M {-@reach} 1 H {@reach}"/>
     <g transform="scale({game.stage.zoom}) translate(0 -21)">
+      <rect x="-0.6" y="-176" width="1.2" height="150" fill="url(#cord)"/>
       <circle class="light" r="120" fill="url(#lamplight)"/>
       if @is_lit { <circle class="burst" r="90"/> }
       <path class="glass" d="M -11 -11 H 11 L 8 13 H -8 Z"/>

@@ -1,5 +1,6 @@
-// Signs among the ribbons: where a note was just bent, and where the singers will breathe.
+// Signs among the ribbons.
 import ../game
+import ../rules/advice
 
 const mark_lifetime_ms = 1400
 
@@ -10,16 +11,30 @@ pub view BendMark() {
 
   if @latest is some(mark) {
     pitch = game.journey.score.pitch(mark.bend.voice, mark.bend.beat)
+    age = F64(game.journey.now_ms - mark.at_ms) / F64(mark_lifetime_ms)
     <g
-      key={mark.at_ms}
+      opacity={1.0 - age * age}
       class="bend {mark.bend.voice.name}"
       transform="translate({mark.bend.beat * game.stage.beat_width} {game.stage.y(pitch)}) scale({game.stage.zoom})"
     >
-      <circle r="40"/>
+      <circle r={70.0 * age.sqrt()} opacity={max(1.0 - 2.0 * age, 0.0)}/>
       <text x="34" y="-12">
         "{if mark.bend.direction == :up { "↑" } else { "↓" }} {game.journey.score.key.spell(pitch)}"
       </text>
     </g>
+  }
+}
+
+// Beside the next lantern, this says which ribbon is nearest and how far it has to move.
+pub view Signpost() {
+  if advice.next_approach(game.journey) is some(next) and next.steps != 0 {
+    <text
+      class="signpost {next.voice.name}"
+      x={(next.lantern.beat + 1) * game.stage.beat_width + 8}
+      y={game.stage.y(next.lantern.pitch) + 6}
+    >
+      "{next.voice.name} {if next.steps > 0 { "↑" } else { "↓" }}{next.steps.abs()}"
+    </text>
   }
 }
 

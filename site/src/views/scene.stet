@@ -3,9 +3,9 @@ import ../game
 import ../rules/pitch { Voice }
 import ./backdrop { Landscape, Sky, Snowfall }
 import ./frost { Breath }
-import ./lanterns { Cottage, Lamp, LampLight }
-import ./marks { BendMark, BreathMarks }
-import ./singers { Plume, Singer }
+import ./lanterns { Cottage, Lamp, LampPaints }
+import ./marks { BendMark, BreathMarks, Signpost }
+import ./singers { NameTag, Plume, Singer }
 import ./wren { Wren }
 
 pub view Scene() {
@@ -20,17 +20,21 @@ pub view Scene() {
     role="img"
     aria-label="A wren on the {game.journey.voice.name}'s ribbon"
   >
-    <LampLight/>
+    <LampPaints/>
     <Landscape/>
     <g transform={@scroll}>
       for lantern in @nearby key lantern.beat { <Cottage lantern={lantern}/> }
     </g>
     for voice in Voice.all { <Plume voice={voice}/> }
-    for voice in Voice.all { <Singer voice={voice}/> }
+    for voice in Voice.all {
+      <Singer voice={voice}/>
+      <NameTag voice={voice}/>
+    }
     <g class="carol" transform={@scroll}>
       <BreathMarks/>
       for voice in Voice.all { <Breath voice={voice}/> }
       for lantern in @nearby key lantern.beat { <Lamp lantern={lantern}/> }
+      <Signpost/>
       <BendMark/>
     </g>
     <Wren/>

@@ -7,6 +7,9 @@
   stroke-dasharray: 0 13 0 22 0 9;
   opacity: 0.6;
 }
+.name { fill: var(--voice); font: italic 15px var(--font-heading); text-anchor: middle }
+@media (width < 1000px) or (height < 600px) { .name { display: none } }
+
 .shadow { fill: #101838; opacity: 0.5 }
 .wool { fill: var(--voice) }
 .fur, .beard { fill: #eef2fb }

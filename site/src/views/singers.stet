@@ -30,12 +30,13 @@ table mouth_for(vowel: Vowel) -> (F64, F64) {
 }
 
 // The bass leads, so that the singers' breaths never cross on their way up.
-fn stand_x(voice: Voice) -> F64 {
-  spacing = min(62.0 * game.stage.zoom, F64(game.stage.wren_x) / 4.6)
-  F64(game.stage.wren_x) - spacing * (F64(Int(voice)) + 0.9)
-}
+fn stand_x(voice: Voice) -> F64 { F64(game.stage.wren_x) - spacing() * (F64(Int(voice)) + 0.8) }
 
-fn size_of(voice: Voice) -> F64 { game.stage.zoom * build_of(voice).height }
+fn spacing() -> F64 { min(62.0 * game.stage.zoom, F64(game.stage.wren_x) / 4.5) }
+
+fn size_of(voice: Voice) -> F64 {
+  min(game.stage.zoom, spacing() / 48.0) * build_of(voice).height
+}
 
 fn feet_y() -> F64 { F64(game.stage.ground) + 16.0 * game.stage.zoom }
 
@@ -54,6 +55,11 @@ pub view Plume(voice: Voice) {
     />
     <path class="motes" d={@rise} stroke-dashoffset={game.position * -34.0}/>
   </g>
+}
+
+// The advice calls the singers by these names.
+pub view NameTag(voice: Voice) {
+  <text class="name {voice.name}" x={stand_x(voice)} y={feet_y() + 20.0}>{voice.name}</text>
 }
 
 pub view Singer(voice: Voice) {

@@ -1,8 +1,12 @@
 // A wren walks on the frozen breath of four singers, and bends their carol as it goes.
+import ./audio/speakers { Speakers, WebSpeakers }
+import ./conductor
 import ./game
 import ./views/hud { Hud }
 import ./views/menus { PauseDialog, Welcome }
 import ./views/scene { Scene }
+
+with Speakers = WebSpeakers {}
 
 view Page() {
   <main class="dark" on.keydown={press(event)} on.keyup={release(event)}>
@@ -25,6 +29,7 @@ fn press(event: KeyEvent) {
       game.hold_hop(true)
     }
     "Escape" | "KeyP" => if not event.repeat { game.pause() }
+    "KeyM" => if not event.repeat { conductor.toggle_mute() }
     else => return
   }
 

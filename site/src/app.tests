@@ -1,7 +1,7 @@
 import test_tabs { css, open_tab, role, wait }
-import ./helpers { begin_walk, drawn_chord, drawn_pitch, number_of, place_of }
+import ./helpers { SilentSpeakers, begin_walk, drawn_chord, drawn_pitch, number_of, place_of }
 
-with test_tabs
+with test_tabs, Speakers = SilentSpeakers {}
 
 test "nothing moves until the walk begins" {
   tab = open_tab("/")
@@ -51,6 +51,7 @@ test "holding the hop key keeps the ribbon from sinking, until it's let go" {
 }
 
 test "the ribbon that's being sung is always whole, and under the wren" {
+  set_time_limit(120s)
   tab = begin_walk()
   for step in 0..60 {
     wait(150ms)

@@ -1,4 +1,5 @@
 // The state of the page, and the clock that drives it.
+import ./conductor
 import ./rules/songbook { Song }
 import ./rules/stage { Stage }
 import ./rules/walk { Move, Walk }
@@ -19,6 +20,8 @@ var is_hop_held = false
 pub live position = F64(max(@journey.now_ms, 0)) / F64(@journey.beat_ms)
 
 pub fn begin(song: Song) {
+  conductor.hush()
+  conductor.wake()
   @journey = Walk(song)
   @is_hop_held = false
   @phase = :walking
@@ -27,14 +30,19 @@ pub fn begin(song: Song) {
 pub fn pause() {
   // A key that's let go during the pause may never be reported.
   @is_hop_held = false
-  if @phase == :walking { @phase = :paused }
+  if @phase != :walking { return }
+  conductor.hush()
+  @phase = :paused
 }
 
 pub fn resume() {
-  if @phase == :paused { @phase = :walking }
+  if @phase != :paused { return }
+  conductor.wake()
+  @phase = :walking
 }
 
 pub fn leave() {
+  conductor.hush()
   @journey = Walk(:silent_night)
   @phase = :choosing
 }
@@ -53,11 +61,21 @@ task walk_on {
     now = await Window.next_frame()
     time += min(now - last_frame, longest_frame_ms)
     last_frame = now
-    if @is_hop_held { @journey.make(:hop) }
-    @journey.run_until(time.to_int_clamped())
+    advance(time.to_int_clamped())
   }
 
   leave()
+}
+
+fn advance(time_ms: Int) {
+  already_lit = @journey.lightings.size
+  if @is_hop_held { @journey.make(:hop) }
+  @journey.run_until(time_ms)
+  conductor.feature(@journey.voice)
+  conductor.conduct(@journey.score, @journey.beat_ms, @journey.now_ms)
+  for lighting in @journey.lightings[already_lit..] {
+    conductor.ring(@journey.score.key.hertz(lighting.lantern.pitch))
+  }
 }
 
 task follow_window {

@@ -1,6 +1,9 @@
 // Ways to read the picture back. In a test's window a beat is 51 pixels wide, a step is 21 high,
 // and the lowest pitch is at 586.
 import test_tabs { BrowserTab, css, open_tab }
+import ./audio/speakers { Speakers }
+import ./rules/cue { Cue }
+import ./rules/pitch { Voice }
 
 pub fn begin_walk() -> BrowserTab {
   tab = open_tab("/")
@@ -28,4 +31,15 @@ pub fn drawn_pitch(tab: BrowserTab, voice: Str) -> F64 {
 
 pub fn drawn_chord(tab: BrowserTab) -> List<F64> {
   ["bass", "tenor", "alto", "soprano"].map(voice => drawn_pitch(tab, voice))
+}
+
+// Speakers that make no sound. A test reads what they were asked for from the port's calls.
+pub data SilentSpeakers {}
+
+pub SilentSpeakers is Speakers {
+  fn wake(self) {}
+  fn sing(self, _cue: Cue, _in_ms: Int) {}
+  fn hush(self) {}
+  fn chime(self, _hertz: F64) {}
+  fn mix(self, _soloist: Voice?, _is_muted: Bool) {}
 }

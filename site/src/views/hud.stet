@@ -1,5 +1,6 @@
 // What's shown over the picture during a walk.
 import icons { Icon }
+import ../conductor
 import ../game
 import ../rules/advice
 import ../rules/walk { Move }
@@ -20,6 +21,7 @@ pub view Hud() {
       </div>
       <p class="advice" role="status">{advice.advise(game.journey)}</p>
       <div class="tools" on.keydown.space={event.stop_propagation()}>
+        <MuteButton/>
         <button class="icon ghost" aria-label="Pause" on.click={game.pause()}>
           <Icon name={icons.pause}/>
         </button>
@@ -42,6 +44,16 @@ pub view Hud() {
       </div>
     </footer>
   </div>
+}
+
+pub view MuteButton() {
+  <button
+    class="icon ghost"
+    aria-label={if conductor.is_muted { "Unmute" } else { "Mute" }}
+    on.click={conductor.toggle_mute()}
+  >
+    <Icon name={if conductor.is_muted { icons.volume_x } else { icons.volume_2 }}/>
+  </button>
 }
 
 view MoveButton(move: Move, label: Str, effect: Str, children: view()) {

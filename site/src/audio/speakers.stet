@@ -1,0 +1,61 @@
+// The page's way to the speakers, which a test can replace in order to listen.
+import browser
+import ../rules/cue { Cue }
+import ../rules/pitch { Voice }
+import ./choir { Choir }
+
+pub port Speakers {
+  // A browser only allows sound after a click or a key press, so call this from a handler.
+  wake()
+  sing(cue: Cue, in_ms: Int)
+  hush()
+  chime(hertz: F64)
+  mix(soloist: Voice?, is_muted: Bool)
+}
+
+// These stay empty, and the page stays silent, in a browser that has no Web Audio.
+var context: AudioContext? = none
+var singers: Choir? = none
+
+fn time_in(ms: Int) -> F64 { (@context?.current_time else 0.0) + F64(ms) / 1000.0 }
+
+// The browser may suspend the sound, as it does for a phone call.
+action unsuspend(audio: AudioContext) {
+  restart if running
+
+  await audio.resume() catch _ { return }
+}
+
+pub data WebSpeakers {}
+
+pub WebSpeakers is Speakers {
+  fn wake(self) {
+    if speakers.context is none and window.supports("AudioContext") {
+      audio = AudioContext()
+      speakers.singers = Choir(audio)
+      speakers.context = audio
+    }
+
+    if speakers.context is some(audio) { unsuspend(audio) }
+  }
+
+  fn sing(self, cue: Cue, in_ms: Int) {
+    at = time_in(in_ms)
+    if edit speakers.singers is some(choir) { choir.sing(cue, at) }
+  }
+
+  fn hush(self) {
+    at = time_in(0)
+    if edit speakers.singers is some(choir) { choir.hush(at) }
+  }
+
+  fn chime(self, hertz: F64) {
+    if speakers.singers is some(choir) { choir.chime(hertz, time_in(0)) }
+  }
+
+  fn mix(self, soloist: Voice?, is_muted: Bool) {
+    choir = speakers.singers else return
+    choir.feature(soloist, time_in(0))
+    choir.set_volume(if is_muted { 0.0 } else { 1.0 }, time_in(0))
+  }
+}

@@ -1,0 +1,49 @@
+// Gives the choir each beat of a score, a little before it's due.
+import ./audio/speakers { Speakers }
+import ./rules/cue
+import ./rules/pitch { Voice }
+import ./rules/score { Score }
+import ./rules/walk { lookahead_ms }
+
+pub var is_muted = false
+
+var soloist: Voice? = none
+
+// This is none while the choir is silent.
+var next_beat: Int? = none
+
+pub fn wake() {
+  Speakers.wake()
+  Speakers.mix(@soloist, @is_muted)
+}
+
+// Call this on every frame while the score is playing.
+pub fn conduct(score: Score, beat_ms: Int, now_ms: Int) {
+  last = min((now_ms + lookahead_ms) / beat_ms, score.beats.size - 1)
+  for beat in (@next_beat else max(now_ms, 0) / beat_ms)..=last {
+    for note in cue.cues(score, beat, @next_beat is none) {
+      Speakers.sing(note, max(beat * beat_ms - now_ms, 0))
+    }
+
+    @next_beat = beat + 1
+  }
+}
+
+pub fn hush() {
+  Speakers.hush()
+  @next_beat = none
+}
+
+pub fn feature(voice: Voice?) {
+  if voice == @soloist { return }
+  @soloist = voice
+  Speakers.mix(@soloist, @is_muted)
+}
+
+// A lantern rings two octaves above its ribbon.
+pub fn ring(ribbon_hertz: F64) { Speakers.chime(ribbon_hertz * 4.0) }
+
+pub fn toggle_mute() {
+  @is_muted = not @is_muted
+  Speakers.mix(@soloist, @is_muted)
+}

@@ -2,6 +2,7 @@
 import ./audio/speakers { Speakers, WebSpeakers }
 import ./conductor
 import ./game
+import ./views/finale { Finale }
 import ./views/hud { Hud }
 import ./views/menus { PauseDialog, Welcome }
 import ./views/scene { Scene }
@@ -14,6 +15,7 @@ view Page() {
     match game.phase {
       :choosing => <Welcome/>
       :walking | :paused => <Hud/>
+      :finished(keepsake) => <Finale keepsake={keepsake}/>
     }
     if game.phase == :paused { <PauseDialog/> }
   </main>

@@ -1,14 +1,17 @@
 // The state of the page, and the clock that drives it.
 import ./conductor
+import ./encore
+import ./rules/carol { Vowel }
+import ./rules/keepsake { Keepsake }
 import ./rules/songbook { Song }
 import ./rules/stage { Stage }
+import ./rules/stopwatch { Stopwatch }
 import ./rules/walk { Move, Walk }
 
-// A frame that takes longer than this counts as this long, so a stall can't skip a stretch of
-// carol.
-const longest_frame_ms = 250.0
+// The last chord's echo dies away before the carol is sung back.
+const breath_before_encore = 1800ms
 
-pub type Phase = choosing | walking | paused
+pub type Phase = choosing | walking | paused | finished(Keepsake)
 
 pub var phase = Phase.choosing
 pub var journey = Walk(:silent_night)
@@ -19,8 +22,16 @@ var is_hop_held = false
 // How many beats have been sung, with the fraction of this one.
 pub live position = F64(max(@journey.now_ms, 0)) / F64(@journey.beat_ms)
 
+// The vowel on the singers' lips, unless they're resting.
+pub live vowel: Vowel? = match @phase {
+  :finished(keepsake) =>
+    encore.now_ms.map(ms => keepsake.score.beats[ms / keepsake.song.carol().beat_ms].vowel)
+  :paused => none
+  else => @journey.score.beats[@journey.beat()].vowel
+}
+
 pub fn begin(song: Song) {
-  conductor.hush()
+  encore.stop()
   conductor.wake()
   @journey = Walk(song)
   @is_hop_held = false
@@ -42,9 +53,16 @@ pub fn resume() {
 }
 
 pub fn leave() {
-  conductor.hush()
+  encore.stop()
   @journey = Walk(:silent_night)
   @phase = :choosing
+}
+
+pub fn toggle_encore() {
+  :finished(keepsake) = @phase else return
+  if encore.sing.running { return encore.stop() }
+  conductor.wake()
+  encore.sing(keepsake, 0s)
 }
 
 pub fn make(move: Move) {
@@ -56,15 +74,16 @@ pub fn hold_hop(is_held: Bool) { @is_hop_held = is_held }
 task walk_on {
   run while @phase == :walking
 
-  var time = F64(@journey.now_ms), last_frame = await Window.next_frame()
-  while not @journey.is_over() {
-    now = await Window.next_frame()
-    time += min(now - last_frame, longest_frame_ms)
-    last_frame = now
-    advance(time.to_int_clamped())
-  }
+  var stopwatch = Stopwatch(@journey.now_ms)
+  while not @journey.is_over() { advance(stopwatch.read(await Window.next_frame())) }
+  finish()
+}
 
-  leave()
+fn finish() {
+  keepsake = Keepsake.of(@journey)
+  conductor.hush()
+  encore.sing(keepsake, breath_before_encore)
+  @phase = :finished(keepsake)
 }
 
 fn advance(time_ms: Int) {
@@ -89,5 +108,8 @@ task pause_when_away {
   loop {
     await Window.wait_for(["blur", "visibilitychange"])
     pause()
+
+    // A hidden tab has no frames to move the encore on, and its last chord would sound forever.
+    if not Window.is_visible() { encore.stop() }
   }
 }

@@ -22,7 +22,8 @@
   filter: drop-shadow(0 0 18px #f6efd8a0);
 }
 
-/* On a narrow screen the title needs the moon's corner. */
+/* The finished carol needs the moon's corner, and so does the title on a narrow screen. */
+:global(main:has(.finale)) .moon { display: none }
 @media (width < 1100px) { :global(main:has(.welcome)) .moon { display: none } }
 
 .far-hills { fill: #1b275c }

@@ -15,7 +15,7 @@ pub view LampPaints() {
   </linearGradient>
 }
 
-fn middle_x(lantern: Lantern) -> F64 { (F64(lantern.beat) + 0.5) * F64(game.stage.beat_width) }
+pub fn middle_x(lantern: Lantern) -> F64 { (F64(lantern.beat) + 0.5) * F64(game.stage.beat_width) }
 
 // The perch under a lantern shows the height that a ribbon needs, and turns solid once one has it.
 pub view Lamp(lantern: Lantern) {
@@ -45,11 +45,11 @@ pub view Lamp(lantern: Lantern) {
   </g>
 }
 
-pub view Cottage(lantern: Lantern) {
+pub view Cottage(x: F64, size: F64, is_awake: Bool) {
   <g
     class="cottage"
-    class.awake={game.journey.is_lit(lantern)}
-    transform="translate({middle_x(lantern) + 70.0 * game.stage.zoom} {game.stage.ground}) scale({game.stage.zoom})"
+    class.awake={is_awake}
+    transform="translate({x} {game.stage.ground}) scale({size})"
   >
     <ellipse class="spill" cy="-8" rx="110" ry="52" fill="url(#lamplight)"/>
     <path class="walls" d="M -38 6 V -30 H 38 V 6 Z M 16 -44 V -64 H 25 V -44 Z"/>

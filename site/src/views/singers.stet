@@ -65,7 +65,6 @@ pub view NameTag(voice: Voice) {
 pub view Singer(voice: Voice) {
   live build = build_of(voice)
   live stride = (game.position * pi / 2.0 + F64(Int(voice)) * 0.8).sin_full_range()
-  live vowel = game.journey.score.beats[game.journey.beat()].vowel
 
   <g
     class="singer {voice.name}"
@@ -83,7 +82,7 @@ pub view Singer(voice: Voice) {
         d="M -8 -60 C -15 -50 -17 -28 -18 -12 Q 0 -7 17 -12 C 16 -30 14 -50 8 -60 Z"
       />
       <path class="scarf" d="M -7 -58 Q -16 {-54.0 + 2.0 * @stride} -22 {-44.0 - 3.0 * @stride}"/>
-      <Head voice={voice} vowel={@vowel}/>
+      <Head voice={voice} vowel={game.vowel}/>
       <path class="scarf" d="M -8 -59 Q 0 -54 8 -58"/>
       <path class="book" d="M 9 -37 L 21 -39 L 25 -52 L 13 -50 Z"/>
       <path class="sleeve" d="M -2 -49 Q 0 -36 11 -39"/>
@@ -92,8 +91,8 @@ pub view Singer(voice: Voice) {
   </g>
 }
 
-view Head(voice: Voice, vowel: Vowel) {
-  live mouth = mouth_for(vowel)
+view Head(voice: Voice, vowel: Vowel?) {
+  live mouth = vowel.map(mouth_for) else (2.8, 0.7)
 
   <g transform="translate(1 -70) rotate(-14)">
     <circle r="11.5" fill={build_of(voice).skin}/>

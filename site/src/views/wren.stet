@@ -33,7 +33,7 @@ view Halo(weight: F64) {
   />
 }
 
-view Body(wing: F64) {
+pub view Body(wing: F64) {
   <path class="dark" d="M -7 -15 Q -18 -22 -20 -36 Q -16 -39 -12 -37 Q -10 -28 -3 -23 Z"/>
   <path class="bars" d="M -18 -32 l 5 -2 M -16 -27 l 5 -2 M -13 -23 l 4 -2"/>
   <path

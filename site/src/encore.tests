@@ -1,0 +1,77 @@
+import test_tabs { BrowserTab, becomes_true, css, open_tab, role, wait }
+import ./audio/speakers { Speakers }
+import ./helpers { SilentSpeakers, number_of }
+
+with test_tabs, Speakers = SilentSpeakers {}
+
+// Flicks the tenor up at beat 3, and hops along the alto for the rest of Silent Night.
+fn finish_walk() -> BrowserTab {
+  tab = open_tab("/")
+  tab.set_frame_rate(4)
+  tab.click(css(".song", showing: "Silent Night"))
+  wait(1300ms)
+  tab.press("up")
+  tab.key_down("right")
+  expect becomes_true(60s, () => tab.count(css(".finale")) == 1)
+  tab
+}
+
+test "the page sings back the very notes that the journey made, and then stops" {
+  set_time_limit(120s)
+  tab = finish_walk()
+  journey = Speakers.sing.calls.map(call => call.args.cue)
+  wait(58s)
+  hushes = Speakers.hush.calls.size
+  expect tab.is_visible("Stop")
+  wait(3s)
+  expect Speakers.sing.calls[journey.size..].map(call => call.args.cue) == journey
+  expect tab.is_visible("Sing it") and Speakers.hush.calls.size == hushes + 1
+}
+
+test "the last screen shows the bent carol and what the walk did" {
+  tab = finish_walk()
+  expect tab.texts(role(:status))
+    == ["1 of 9 lanterns lit. 0 ribbons pressed down, and 1 flicked up."]
+  expect tab.count(css(".spark.lit")) == 1 and tab.count(css(".awake")) == 1
+  expect tab.texts(css(".words")).size == 6
+
+  // The tenor's G3 is written at a height of 131, and a step is 7. A beat is 400 / 24 wide.
+  last_note = "#line-0 .tenor .note:last-of-type"
+  expect number_of(tab, last_note, "y") + 2.0 == 124.0
+  expect number_of(tab, last_note, "x").is_near(300.0, 0.01)
+  expect number_of(tab, last_note, "width").is_near(100.0, 0.01)
+}
+
+test "the singing follows the words, and can be stopped and begun again" {
+  tab = finish_walk()
+  wait(13s)
+  expect tab.texts(css(".current .words")) == ["all is calm, all is bright"]
+  tab.click("Stop")
+  notes = Speakers.sing.calls.size
+  wait(2s)
+  expect Speakers.sing.calls.size == notes and tab.count(css(".current")) == 0
+  tab.click("Sing it")
+  wait(1s)
+  expect tab.texts(css(".current .words")) == ["Silent night, holy night,"]
+}
+
+test "leaving or hiding the last screen ends the singing" {
+  tab = finish_walk()
+  wait(each(500ms, 4s))
+  if each(true, false) { tab.click("All carols") } else { tab.hide() }
+  notes = Speakers.sing.calls.size
+  tab.show()
+  wait(5s)
+  expect Speakers.sing.calls.size == notes and not tab.is_visible("Stop")
+}
+
+test "the next carol starts afresh, without the last one being sung over it" {
+  tab = finish_walk()
+  wait(2500ms)
+  notes = Speakers.sing.calls.size
+  tab.click("Next carol")
+  wait(900ms)
+  expect tab.texts(css("h1")) == ["In the Bleak Midwinter"]
+  expect Speakers.sing.calls[notes..].map(call => call.args.cue.voice)
+    == [:bass, :tenor, :alto, :soprano]
+}

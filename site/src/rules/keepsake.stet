@@ -1,0 +1,36 @@
+// What's left of a walk once it's over.
+import ./carol { Lantern }
+import ./pitch { Voice }
+import ./score { Bend, Score }
+import ./songbook { Song }
+import ./walk { Walk }
+
+// `trail` has the wren's ribbon for each beat.
+pub data Route { trail: List<Voice>, lit: List<Lantern> }
+
+pub data Keepsake { song: Song, score: Score, bends: List<Bend>, route: Route? }
+
+pub fn Keepsake.of(walk: Walk) -> Keepsake {
+  claim identical(result.score, walk.score)
+
+  Keepsake {
+    song: walk.song,
+    score: walk.score,
+    bends: walk.marks.map(mark => mark.bend),
+    route: Route { trail: walk.trail, lit: walk.lightings.map(it => it.lantern) },
+  }
+}
+
+pub fn Keepsake.summary(self) -> Text {
+  pressed = @bends.count(bend => bend.direction == :down)
+  bends = if @bends.is_empty() {
+    "Not one ribbon was bent."
+  } else {
+    "{pressed.with_noun("ribbon", "ribbons")} pressed down, and {@bends.size - pressed} flicked up."
+  }
+
+  route = @route else return bends
+  lanterns = @song.carol().lanterns.size
+  if route.lit.size == lanterns { return "All {lanterns} lanterns lit! {bends}" }
+  "{route.lit.size} of {lanterns} lanterns lit. {bends}"
+}

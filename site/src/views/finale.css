@@ -1,0 +1,29 @@
+.finale {
+  position: absolute;
+  inset: 0;
+  display: flex;
+  flex-direction: column;
+  gap: 10px;
+  padding: 18px 24px 24px;
+  text-align: center;
+  animation: appear 1.2s;
+}
+@keyframes appear { from { opacity: 0 } }
+
+header { display: flex; gap: 8px; justify-content: space-between; align-items: start }
+h1 { margin: 0; font-size: clamp(21px, min(3.4vw, 6vh), 46px); font-weight: 400; line-height: 1.15 }
+h1 i { color: var(--mist); white-space: nowrap }
+hgroup p { margin: 6px 0 4px; color: var(--flame); font-size: 16px; text-wrap: balance }
+.legend { margin: 0 0 auto; color: var(--mist); font-size: 13px }
+
+footer { display: flex; flex-wrap: wrap; gap: 8px; justify-content: center }
+footer button { min-width: 110px; height: 46px; padding-inline: 16px; font-size: 15px }
+footer button:not(.primary) { border: 1px solid #9db4f050; background: #0b1232d8 }
+
+@media (width < 760px) or (height < 600px) {
+  .finale { gap: 6px; padding: 10px 10px 12px }
+  hgroup p { margin: 2px 0; font-size: 13px }
+  footer button { min-width: 0; height: 42px; padding-inline: 12px; font-size: 14px }
+  /* There's no room for the singers here, so the landscape is dimmed behind the carol. */
+  .finale { background: #070b22b8 }
+}

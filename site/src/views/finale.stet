@@ -1,0 +1,41 @@
+// The last screen, where the carol is shown whole and sung back.
+import icons { Icon }
+import ../encore
+import ../game
+import ../rules/keepsake { Keepsake }
+import ./hud { MuteButton }
+import ./sheet { Sheet }
+
+pub view Finale(keepsake: Keepsake) {
+  live position = encore.now_ms.map(ms => F64(ms) / F64(keepsake.song.carol().beat_ms))
+
+  <div class="finale">
+    <header>
+      <button class="icon ghost" aria-label="All carols" on.click={game.leave()}>
+        <Icon name={icons.arrow_left}/>
+      </button>
+      <hgroup>
+        <h1>"{keepsake.song.title}, " <i>"as the wren left it"</i></h1>
+        <p role="status">{keepsake.summary()}</p>
+      </hgroup>
+      <MuteButton/>
+    </header>
+    <Sheet keepsake={keepsake} position={@position}/>
+    <p class="legend">"The dotted lines are the carol as it was written."</p>
+    <footer>
+      <button on.click={game.toggle_encore()}>
+        if encore.sing.running {
+          <Icon name={icons.square}/>"Stop"
+        } else {
+          <Icon name={icons.play}/>"Sing it"
+        }
+      </button>
+      <button on.click={game.begin(keepsake.song)}>
+        <Icon name={icons.bird}/>"Walk this carol"
+      </button>
+      <button class="primary" on.click={game.begin(keepsake.song.next())}>
+        "Next carol"<Icon name={icons.arrow_right}/>
+      </button>
+    </footer>
+  </div>
+}

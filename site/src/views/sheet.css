@@ -1,0 +1,29 @@
+.sheet {
+  display: grid;
+  grid-template-columns: repeat(var(--columns, 3), minmax(0, 1fr));
+  gap: 10px;
+  /* The width follows the window's height, so that two rows fit above the singers. */
+  width: min(100%, var(--columns, 3) * max(300px, 100vh - 420px));
+  min-height: 0;
+  margin: 0 auto;
+  padding: 0;
+  overflow-y: auto;
+  list-style: none;
+}
+.sheet:has(> :nth-child(4):last-child) { --columns: 2 }
+
+li { margin: 0; padding: 2px 4px 10px; border: 1px solid #9db4f024; border-radius: 14px; background: #080d2ac8; font-size: 17px; line-height: 1.2 }
+li.current { border-color: #ffd48980 }
+svg { display: block; width: 100%; overflow: visible }
+
+.written { stroke: var(--voice); stroke-opacity: 0.45; stroke-dasharray: 1.5 3 }
+.note { fill: var(--voice) }
+.note.ahead { opacity: 0.65 }
+.note.sounding { fill: white; stroke: var(--voice); stroke-width: 6; stroke-opacity: 0.4; paint-order: stroke }
+.spark path { fill: #1a1c3a; stroke: #a5875c }
+.spark circle { opacity: 0 }
+.spark.lit path { fill: #ffe3a8; stroke: var(--flame) }
+.spark.lit circle { opacity: 1 }
+
+@media (width < 900px) { .sheet { --columns: 2 } }
+@media (width < 560px) { .sheet, .sheet:has(> :nth-child(4):last-child) { --columns: 1; width: 100% } }

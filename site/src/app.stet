@@ -1,13 +1,20 @@
 // A wren walks on the frozen breath of four singers, and bends their carol as it goes.
+import site
+import widgets/toasts
 import ./audio/speakers { Speakers, WebSpeakers }
 import ./conductor
 import ./game
+import ./sharing
 import ./views/finale { Finale }
 import ./views/hud { Hud }
 import ./views/menus { PauseDialog, Welcome }
 import ./views/scene { Scene }
 
+const config = site.Config { base: "./" }
+
 with Speakers = WebSpeakers {}
+
+task check_link { sharing.warn_if_damaged() }
 
 view Page() {
   <main class="dark" on.keydown={press(event)} on.keyup={release(event)}>
@@ -18,6 +25,7 @@ view Page() {
       :finished(keepsake) => <Finale keepsake={keepsake}/>
     }
     if game.phase == :paused { <PauseDialog/> }
+    <toasts.ToastList/>
   </main>
 }
 

@@ -92,7 +92,7 @@ test "the bars show the lanterns, the advice and the words as the walk goes on" 
   tab = begin_walk()
   wait(500ms)
   expect tab.texts(css(".tally p")) == ["0 of 9 lanterns"]
-  expect tab.texts(role(:status))
+  expect tab.texts(css(".advice"))
     == ["Linger to press it down. The lantern is 1 step below this ribbon."]
   expect tab.texts(css(".words")) == ["Silent night, holy night,"]
   expect tab.texts(css(".words .sung")) == ["Si"]

@@ -30,6 +30,7 @@ pub fn conduct(score: Score, beat_ms: Int, now_ms: Int) {
 }
 
 pub fn hush() {
+  if @next_beat is none { return }
   Speakers.hush()
   @next_beat = none
 }

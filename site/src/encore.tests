@@ -1,10 +1,10 @@
-import test_tabs { BrowserTab, becomes_true, css, open_tab, role, wait }
+import test_tabs { BrowserTab, becomes_true, css, open_tab, wait }
 import ./audio/speakers { Speakers }
 import ./helpers { SilentSpeakers, number_of }
 
 with test_tabs, Speakers = SilentSpeakers {}
 
-// Flicks the tenor up at beat 3, and hops along the alto for the rest of Silent Night.
+// Flicks the tenor up from beat 4, and hops along the alto for the rest of Silent Night.
 fn finish_walk() -> BrowserTab {
   tab = open_tab("/")
   tab.set_frame_rate(4)
@@ -30,7 +30,7 @@ test "the page sings back the very notes that the journey made, and then stops" 
 
 test "the last screen shows the bent carol and what the walk did" {
   tab = finish_walk()
-  expect tab.texts(role(:status))
+  expect tab.texts(css("hgroup p"))
     == ["1 of 9 lanterns lit. 0 ribbons pressed down, and 1 flicked up."]
   expect tab.count(css(".spark.lit")) == 1 and tab.count(css(".awake")) == 1
   expect tab.texts(css(".words")).size == 6
@@ -74,4 +74,17 @@ test "the next carol starts afresh, without the last one being sung over it" {
   expect tab.texts(css("h1")) == ["In the Bleak Midwinter"]
   expect Speakers.sing.calls[notes..].map(call => call.args.cue.voice)
     == [:bass, :tenor, :alto, :soprano]
+}
+
+test "the finished carol outlasts a reload, and is forgotten by the next walk" {
+  tab = finish_walk()
+  expect tab.address() == "/?carol=silent_night&bends=043"
+  tab.reload()
+  expect tab.texts(css("hgroup p")) == ["0 ribbons pressed down, and 1 flicked up."]
+  tab.click("Walk this carol")
+
+  // A page that's unloading can't reach a test's fake speakers. speakers.tests reloads in mid-song.
+  tab.click("Pause")
+  tab.reload()
+  expect tab.is_visible("Walking on the Carol")
 }

@@ -7,13 +7,14 @@ import ./rules/songbook { Song }
 import ./rules/stage { Stage }
 import ./rules/stopwatch { Stopwatch }
 import ./rules/walk { Move, Walk }
+import ./sharing
 
 // The last chord's echo dies away before the carol is sung back.
 const breath_before_encore = 1800ms
 
 pub type Phase = choosing | walking | paused | finished(Keepsake)
 
-pub var phase = Phase.choosing
+pub var phase = sharing.from_address().map(keepsake => Phase.finished(keepsake)) else :choosing
 pub var journey = Walk(:silent_night)
 pub var stage = Stage.fitting(Window.size())
 
@@ -32,6 +33,7 @@ pub live vowel: Vowel? = match @phase {
 
 pub fn begin(song: Song) {
   encore.stop()
+  sharing.clear_address()
   conductor.wake()
   @journey = Walk(song)
   @is_hop_held = false
@@ -54,6 +56,7 @@ pub fn resume() {
 
 pub fn leave() {
   encore.stop()
+  sharing.clear_address()
   @journey = Walk(:silent_night)
   @phase = :choosing
 }
@@ -83,6 +86,7 @@ fn finish() {
   keepsake = Keepsake.of(@journey)
   conductor.hush()
   encore.sing(keepsake, breath_before_encore)
+  sharing.put_in_address(keepsake)
   @phase = :finished(keepsake)
 }
 

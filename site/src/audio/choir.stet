@@ -5,7 +5,7 @@ import ../rules/cue { Cue }
 import ../rules/pitch { Voice }
 import ./timbre
 
-const voice_level = 0.1
+const voice_level = 0.11
 pub const echo_seconds = 2.4
 
 // A note that's sounding, or is about to.
@@ -22,12 +22,14 @@ pub type Choir {
 
 pub fn Choir.new(context: BaseAudioContext) -> Choir {
   (volume, hall) = (GainNode(context), GainNode(context))
-  hall.connect(volume)
+  hall.connect(volume).connect(context.destination)
+
+  // An echo cancels some frequencies and swells others, so the low notes are kept out of it.
   hall
+    .connect(BiquadFilterNode(context, type: :highpass, frequency: 420, q: -3))
     .connect(ConvolverNode(context, buffer: echo(context)))
-    .connect(GainNode(context, gain: 0.6))
+    .connect(GainNode(context, gain: 0.45))
     .connect(volume)
-  volume.connect(context.destination)
 
   var stands = List<GainNode>()
   for pan in [0.35, -0.35, 0.2, -0.15] {

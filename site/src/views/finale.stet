@@ -1,12 +1,16 @@
 // The last screen, where the carol is shown whole and sung back.
 import icons { Icon }
+import ../audio/recording
 import ../encore
 import ../game
 import ../rules/keepsake { Keepsake }
+import ../sharing
 import ./hud { MuteButton }
 import ./sheet { Sheet }
 
 pub view Finale(keepsake: Keepsake) {
+  // A carol that came by a link is there to be heard first.
+  live is_gift = keepsake.route is none
   live position = encore.now_ms.map(ms => F64(ms) / F64(keepsake.song.carol().beat_ms))
 
   <div class="finale">
@@ -23,17 +27,21 @@ pub view Finale(keepsake: Keepsake) {
     <Sheet keepsake={keepsake} position={@position}/>
     <p class="legend">"The dotted lines are the carol as it was written."</p>
     <footer>
-      <button on.click={game.toggle_encore()}>
+      <button class.primary={@is_gift} autofocus={@is_gift} on.click={game.toggle_encore()}>
         if encore.sing.running {
           <Icon name={icons.square}/>"Stop"
         } else {
           <Icon name={icons.play}/>"Sing it"
         }
       </button>
+      <button on.click={sharing.copy_link()}><Icon name={icons.link}/>"Copy link"</button>
+      <button aria-busy={recording.save.running} on.click={recording.save(keepsake)}>
+        <Icon name={icons.download}/>"Save sound"
+      </button>
       <button on.click={game.begin(keepsake.song)}>
         <Icon name={icons.bird}/>"Walk this carol"
       </button>
-      <button class="primary" on.click={game.begin(keepsake.song.next())}>
+      <button class.primary={not @is_gift} on.click={game.begin(keepsake.song.next())}>
         "Next carol"<Icon name={icons.arrow_right}/>
       </button>
     </footer>

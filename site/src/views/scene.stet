@@ -1,6 +1,7 @@
 // The picture that fills the window.
 import ../game
 import ../rules/carol { Lantern }
+import ../rules/keepsake { Keepsake }
 import ../rules/pitch { Voice }
 import ./backdrop { Landscape, Sky, Snowfall }
 import ./frost { Breath }
@@ -28,8 +29,8 @@ pub view Scene() {
   >
     <LampPaints/>
     <Landscape/>
-    if game.phase is :finished(_) {
-      <Village lanterns={@lanterns}/>
+    if game.phase is :finished(keepsake) {
+      <Village keepsake={keepsake}/>
     } else {
       <Lane lanterns={@lanterns}/>
     }
@@ -65,15 +66,17 @@ view Lane(lanterns: [Lantern]) {
   <Wren/>
 }
 
-// The walk ends in a village, which has a cottage for each lantern.
-view Village(lanterns: [Lantern]) {
-  live plot = F64(game.stage.width - game.stage.wren_x) / F64(lanterns.size + 1)
+// The walk ends in a village, which has a cottage for each lantern. A link doesn't say which were
+// lit, so its carol finds them all awake.
+view Village(keepsake: Keepsake) {
+  live lanterns = keepsake.song.carol().lanterns
+  live plot = F64(game.stage.width - game.stage.wren_x) / F64(@lanterns.size + 1)
 
-  for index, lantern in lanterns key index {
+  for index, lantern in @lanterns key index {
     <Cottage
       x={F64(game.stage.wren_x) + @plot * (F64(index) + 0.8)}
       size={min(game.stage.zoom, @plot / 92.0) * (0.7 + 0.3 * scatter(7, index))}
-      is_awake={game.journey.is_lit(lantern)}
+      is_awake={keepsake.route?.lit.has(lantern) else true}
     />
   }
   for voice in Voice.all { <Singer voice={voice}/> }

@@ -1,0 +1,30 @@
+import test_tabs { css, open_tab, wait }
+import ./audio/speakers { Speakers }
+import ./helpers { SilentSpeakers }
+
+with test_tabs, Speakers = SilentSpeakers {}
+
+test "a link's carol waits to be asked for, and is then sung with its bends" {
+  tab = open_tab("/?carol=midwinter&bends=007")
+  wait(3s)
+  expect tab.texts(css("h1")) == ["In the Bleak Midwinter, as the wren left it"]
+  expect Speakers.sing.calls.is_empty()
+  tab.click("Sing it")
+  wait(200ms)
+
+  // The tune's first A has been flicked up to B flat.
+  expect Speakers.sing.calls[3].args.cue.hertz.is_near(466.16, 0.01)
+}
+
+test "the link can be copied" {
+  tab = open_tab("/?carol=three_kings&bends=042")
+  tab.click("Copy link")
+  expect tab.copied()?.ends_with("/?carol=three_kings&bends=042") == true
+  expect tab.is_visible("Copied. Whoever opens the link can hear your carol.")
+}
+
+test "a damaged link says so, and leaves the carols to choose from" {
+  tab = open_tab("/?carol=midwinter&bends=04")
+  expect tab.is_visible("That link is damaged, so its carol can't be sung.")
+  expect tab.count(css(".song")) == 3
+}

@@ -5,8 +5,9 @@ import ./helpers { SilentSpeakers, number_of }
 with test_tabs, Speakers = SilentSpeakers {}
 
 // Flicks the tenor up from beat 4, and hops along the alto for the rest of Silent Night.
-fn finish_walk() -> BrowserTab {
-  tab = open_tab("/")
+fn finish_walk() -> BrowserTab { walk_in(open_tab("/")) }
+
+fn walk_in(tab: BrowserTab) -> BrowserTab {
   tab.set_frame_rate(4)
   tab.click(css(".song", showing: "Silent Night"))
   wait(1300ms)
@@ -87,4 +88,14 @@ test "the finished carol outlasts a reload, and is forgotten by the next walk" {
   tab.click("Pause")
   tab.reload()
   expect tab.is_visible("Walking on the Carol")
+}
+
+test "the first screen remembers each carol's best walk, and not its latest" {
+  (earlier, best) = each((0, 1), (5, 5))
+  tab = open_tab("/")
+  tab.store(:local, "records", `{"lanterns":{"silent_night":` + "{earlier}" + "}}")
+  walk_in(tab).click("All carols")
+  tab.reload()
+  expect tab.texts(css(".song small"))
+    == ["Best: {best} of 9 lanterns", "Deeper snow", "The long way round"]
 }

@@ -1,6 +1,7 @@
 // The state of the page, and the clock that drives it.
 import ./conductor
 import ./encore
+import ./records
 import ./rules/carol { Vowel }
 import ./rules/keepsake { Keepsake }
 import ./rules/songbook { Song }
@@ -86,6 +87,7 @@ fn finish() {
   keepsake = Keepsake.of(@journey)
   conductor.hush()
   encore.sing(keepsake, breath_before_encore)
+  records.note(@journey.song, @journey.lightings.size)
   sharing.put_in_address(keepsake)
   @phase = :finished(keepsake)
 }

@@ -2,6 +2,7 @@
 import icons { Icon }
 import widgets/dialog
 import ../game
+import ../records
 import ../rules/songbook { Song }
 
 pub view Welcome() {
@@ -21,10 +22,14 @@ pub view Welcome() {
 
 view SongButton(song: Song) {
   live is_first = song == :silent_night
+  live caption = match records.best(song) {
+    some(lit) => "Best: {lit} of {song.carol().lanterns.size} lanterns"
+    none => song.difficulty
+  }
 
   <button class="song" class.first={@is_first} autofocus={@is_first} on.click={game.begin(song)}>
     <Icon name={icons.play}/>
-    <span><b>{song.title}</b><small>{song.difficulty}</small></span>
+    <span><b>{song.title}</b><small>{@caption}</small></span>
   </button>
 }
 

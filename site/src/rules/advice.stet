@@ -6,10 +6,9 @@ import ./walk { Walk }
 // The ribbon that comes nearest to a lantern, which hangs `steps` above it.
 pub data Approach { lantern: Lantern, voice: Voice, steps: Int }
 
-// The next lantern that hasn't been lit or passed, and the way to it.
+// The next lantern that can still be lit, and the way to it.
 pub fn next_approach(walk: Walk) -> Approach? {
-  lantern =
-    try walk.song.carol().lanterns.first_where(it => it.beat >= walk.beat() and not walk.is_lit(it))
+  lantern = try walk.song.carol().lanterns.first_where(it => is_still_open(it, walk))
 
   // Of two ribbons that are equally near, the one that's closer to the wren is less trouble.
   Voice.all
@@ -20,6 +19,12 @@ pub fn next_approach(walk: Walk) -> Approach? {
       steps: lantern.pitch - walk.score.pitch(voice, lantern.beat),
     })
     .min_by(it => (it.steps.abs(), (Int(it.voice) - Int(walk.voice)).abs()))
+}
+
+// Once a lantern's beat is past bending, it can only be lit from a ribbon that's already there.
+fn is_still_open(lantern: Lantern, walk: Walk) -> Bool {
+  if lantern.beat < walk.beat() or walk.is_lit(lantern) { return false }
+  lantern.beat >= walk.score.sung or walk.score.reaches(lantern)
 }
 
 pub fn advise(walk: Walk) -> Text {

@@ -36,3 +36,15 @@ test "doing nothing lights few of them" {
   walk.run_until(100_000)
   expect walk.lightings.size <= 2
 }
+
+test "the advice moves on once it's too late to bend a ribbon to a lantern" {
+  var walk = Walk(:silent_night)
+  for _ in 0..30 {
+    walk.run_until(walk.now_ms + 100)
+    walk.make(:hop)
+  }
+
+  expect next_approach(walk)?.lantern.beat == 8
+  walk.run_until(3100)
+  expect next_approach(walk)?.lantern.beat == 21
+}

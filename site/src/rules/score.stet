@@ -1,5 +1,5 @@
 // The carol as the journey has bent it. The ribbons and the sound are both read from here.
-import ./carol { Beat, Carol }
+import ./carol { Beat, Carol, Lantern }
 import ./harmony { Harmony }
 import ./pitch { Key, Pitch, Voice }
 
@@ -21,6 +21,11 @@ pub fn Score.new(carol: Carol) -> Score { Score { key: carol.key, beats: carol.b
 
 pub fn Score.pitch(self, voice: Voice, beat: Int) -> Pitch { @beats[beat].harmony.pitch(voice) }
 
+// Whether some singer's ribbon is at a lantern's height as it passes.
+pub fn Score.reaches(self, lantern: Lantern) -> Bool {
+  Voice.all.any(voice => @pitch(voice, lantern.beat) == lantern.pitch)
+}
+
 // Counts every beat before `end` as sung.
 pub fn Score.sing_until(edit self, end: Int) {
   claim identical(@beats, old @beats)
@@ -35,7 +40,7 @@ pub fn Score.bend(edit self, voice: Voice, direction: Direction) -> Bend? {
   spec is_possible =
     old @sung < old @beats.size and voice.can_sing(old @pitch(voice, @sung) + direction.steps)
   claim result == if is_possible { some(Bend { beat: @sung, voice, direction }) } else { none }
-  claim @sung == old @sung and @beats.size == old @beats.size
+  claim @key == old @key and @sung == old @sung and @beats.size == old @beats.size
   claim every beat in 0..@beats.size {
     if is_possible and @sung <= beat < old @line_end(@sung) {
       is_bent(old @beats[beat], @beats[beat], voice, direction)

@@ -39,7 +39,7 @@ pub view Finale(keepsake: Keepsake) {
         <Icon name={icons.download}/>"Save sound"
       </button>
       <button on.click={game.begin(keepsake.song)}>
-        <Icon name={icons.bird}/>"Walk this carol"
+        <Icon name={icons.bird}/>if @is_gift { "Walk this carol" } else { "Walk again" }
       </button>
       <button class.primary={not @is_gift} on.click={game.begin(keepsake.song.next())}>
         "Next carol"<Icon name={icons.arrow_right}/>

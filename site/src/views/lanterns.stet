@@ -1,7 +1,6 @@
 // The lanterns, and the cottages that wake when they're lit.
 import ../game
 import ../rules/carol { Lantern }
-import ../rules/pitch { Voice }
 
 pub view LampPaints() {
   <radialGradient id="lamplight">
@@ -27,9 +26,7 @@ pub view Lamp(lantern: Lantern) {
     class="lantern"
     class.lit={@is_lit}
     class.missed={not @is_lit and lantern.beat < game.journey.beat()}
-    class.reached={Voice.all.any(
-      voice => game.journey.score.pitch(voice, lantern.beat) == lantern.pitch
-    )}
+    class.reached={game.journey.score.reaches(lantern)}
     transform="translate({middle_x(lantern)} {@y})"
   >
     <path class="perch" d="M {-@reach} 1 H {@reach}"/>

@@ -1,4 +1,4 @@
-import test_tabs { css, open_tab, role, wait }
+import test_tabs { BrowserTab, css, open_tab, role, wait }
 import ./helpers { SilentSpeakers, begin_walk, drawn_chord, drawn_pitch, number_of, place_of }
 
 with test_tabs, Speakers = SilentSpeakers {}
@@ -167,4 +167,28 @@ test "another carol can be chosen from the pause" {
   tab.click(css(".song", showing: "Midwinter"))
   expect tab.texts(css(".words")) == ["In the bleak midwinter, frosty wind made moan,"]
   expect tab.texts(css(".tally p")) == ["0 of 10 lanterns"]
+}
+
+test "every screen's buttons fit in the window, and the bars keep clear of the ribbons" {
+  set_time_limit(120s)
+  (width, height) = each((1280, 800), (360, 640), (844, 390), (780, 1024))
+  tab = open_tab("/?carol=three_kings&bends=042")
+  tab.resize(width, height)
+  expect_buttons_inside(tab, width, height)
+  tab.click("All carols")
+  expect_buttons_inside(tab, width, height)
+  tab.click(css(".song", showing: "Kings"))
+  expect_buttons_inside(tab, width, height)
+
+  for bar in [".advice", ".words", ".moves"] {
+    box = tab.bounding_box(css(bar))
+    expect not tab.bounding_boxes(css(".edge")).any(ribbon => ribbon.overlaps(box))
+  }
+}
+
+fn expect_buttons_inside(tab: BrowserTab, width: Int, height: Int) {
+  for box in tab.bounding_boxes(css("button")) {
+    expect box.x >= 0.0 and box.x + box.width <= F64(width)
+    expect box.y >= 0.0 and box.y + box.height <= F64(height)
+  }
 }

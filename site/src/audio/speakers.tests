@@ -1,4 +1,4 @@
-import test_tabs { css, wait }
+import test_tabs { css, open_tab, wait }
 import ../helpers { begin_walk }
 
 test "the real synthesizer takes notes, a bell, a pause, muting and a reload" with test_tabs {
@@ -12,4 +12,11 @@ test "the real synthesizer takes notes, a bell, a pause, muting and a reload" wi
   expect tab.texts(css(".tally p")) == ["1 of 9 lanterns"]
   tab.reload()
   expect tab.is_visible("Walking on the Carol")
+}
+
+test "nothing that's clicked or pressed at random breaks the page" with test_tabs {
+  set_time_limit(120s)
+  tab = open_tab(each("/", "/?carol=midwinter&bends=042"))
+  tab.set_frame_rate(4)
+  tab.run_random_steps(25)
 }

@@ -12,9 +12,9 @@
 
 header { display: flex; gap: 8px; justify-content: space-between; align-items: start }
 h1 { margin: 0; font-size: clamp(21px, min(3.4vw, 6vh), 46px); font-weight: 400; line-height: 1.15 }
-h1 i { color: var(--mist); white-space: nowrap }
+h1 i { display: inline-block; color: var(--mist) }
 hgroup p { margin: 6px 0 4px; color: var(--flame); font-size: 16px; text-wrap: balance }
-.legend { margin: 0 0 auto; color: var(--mist); font-size: 13px }
+.legend { margin: auto 0 0; color: var(--mist); font-size: 13px }
 
 footer { display: flex; flex-wrap: wrap; gap: 8px; justify-content: center }
 footer button { min-width: 110px; height: 46px; padding-inline: 16px; font-size: 15px }

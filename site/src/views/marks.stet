@@ -1,6 +1,7 @@
 // Signs among the ribbons.
 import ../game
 import ../rules/advice
+import ./lanterns { middle_x }
 
 const mark_lifetime_ms = 1400
 
@@ -25,16 +26,18 @@ pub view BendMark() {
   }
 }
 
-// Beside the next lantern, this says which ribbon is nearest and how far it has to move.
+// Under the next lantern, this says which ribbon is nearest and how far it has to move.
 pub view Signpost() {
   if advice.next_approach(game.journey) is some(next) and next.steps != 0 {
-    <text
+    <g
       class="signpost {next.voice.name}"
-      x={(next.lantern.beat + 1) * game.stage.beat_width + 8}
-      y={game.stage.y(next.lantern.pitch) + 6}
+      transform="translate({middle_x(next.lantern)} {game.stage.y(next.lantern.pitch) + 20})"
     >
-      "{next.voice.name} {if next.steps > 0 { "↑" } else { "↓" }}{next.steps.abs()}"
-    </text>
+      <rect x="-43" y="-11" width="86" height="22" rx="11"/>
+      <text y="5">
+        "{next.voice.name} {if next.steps > 0 { "↑" } else { "↓" }}{next.steps.abs()}"
+      </text>
+    </g>
   }
 }
 

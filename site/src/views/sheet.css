@@ -12,7 +12,16 @@
 }
 .sheet:has(> :nth-child(4):last-child) { --columns: 2 }
 
-li { margin: 0; padding: 2px 4px 10px; border: 1px solid #9db4f024; border-radius: 14px; background: #080d2ac8; font-size: 17px; line-height: 1.2 }
+li {
+  margin: 0;
+  padding: 2px 8px 10px;
+  border: 1px solid #9db4f024;
+  border-radius: 14px;
+  background: #080d2ac8;
+  font-size: 17px;
+  line-height: 1.2;
+  text-wrap: balance;
+}
 li.current { border-color: #ffd48980 }
 svg { display: block; width: 100%; overflow: visible }
 
@@ -25,5 +34,8 @@ svg { display: block; width: 100%; overflow: visible }
 .spark.lit path { fill: #ffe3a8; stroke: var(--flame) }
 .spark.lit circle { opacity: 1 }
 
+@media (width >= 1100px) and (height < 780px) {
+  .sheet:has(> :nth-child(4):last-child) { --columns: 4; margin-top: 6vh }
+}
 @media (width < 900px) { .sheet { --columns: 2 } }
 @media (width < 560px) { .sheet, .sheet:has(> :nth-child(4):last-child) { --columns: 1; width: 100% } }

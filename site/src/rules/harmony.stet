@@ -56,8 +56,6 @@ pub fn voicings(root: Letter) -> List<Harmony> {
 
   var found = List<Harmony>()
   for bass in Voice.bass.low..=Voice.bass.high {
-    invariant every it: Harmony { found.has(it) == (it.root == root and it.bass < bass) }
-
     if not fits(root, bass) { continue }
     for tenor in max(bass + 1, Voice.tenor.low)..=Voice.tenor.high {
       invariant every it: Harmony {

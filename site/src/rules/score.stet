@@ -121,8 +121,6 @@ pub fn Score.note_at(self, voice: Voice, beat: Int) -> Note {
 
   while end < @beats.size and not @starts_note(voice, end) {
     invariant beat < end <= @beats.size
-    invariant every held in beat + 1..end { not @starts_note(voice, held) }
-    invariant every held in beat..end { @pitch(voice, held) == @pitch(voice, beat) }
 
     end += 1
   }

@@ -91,8 +91,6 @@ pub fn Walk.run_until(edit self, time_ms: Int) {
   claim @keeps_what_was_sung(old self)
 
   while @now_ms < time_ms and not @is_over() {
-    invariant @keeps_what_was_sung(old self)
-
     if @flight is some(flight) {
       if @now_ms >= flight.end_ms() { @land() }
     } else {

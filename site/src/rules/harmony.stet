@@ -24,6 +24,10 @@ pub fn Harmony.pitch(self, voice: Voice) -> Pitch {
   }
 }
 
+pub proof fn singers_keep_their_order(harmony: Harmony, lower: Voice, upper: Voice) {
+  claim (Int(lower) < Int(upper)) == (harmony.pitch(lower) < harmony.pitch(upper))
+}
+
 // Which step of the chord's scale a pitch is on, where the root is 0.
 fn degree(root: Letter, pitch: Pitch) -> Int { (pitch + 7 - root) % 7 }
 
@@ -45,10 +49,20 @@ pub fn distance(from: Harmony, to: Harmony) -> Int {
 pub spec fn is_nearest(from: Harmony, to: Harmony, voice: Voice) -> Bool {
   every other: Harmony {
     if other.root == to.root and other.pitch(voice) == to.pitch(voice) {
-      distance(from, to) <= distance(from, other)
+      steps_moved(from, to) <= steps_moved(from, other)
     }
   }
 }
+
+// The claims measure with this and not with `distance`, so that a slip in one can't hide in both.
+spec fn steps_moved(from: Harmony, to: Harmony) -> Int {
+  apart(from.bass, to.bass)
+    + apart(from.tenor, to.tenor)
+    + apart(from.alto, to.alto)
+    + apart(from.soprano, to.soprano)
+}
+
+spec fn apart(one: Int, other: Int) -> Int { max(one, other) - min(one, other) }
 
 // Every way to sing the chord on `root`.
 pub fn voicings(root: Letter) -> List<Harmony> {

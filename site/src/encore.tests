@@ -1,6 +1,6 @@
 import test_tabs { BrowserTab, becomes_true, css, open_tab, wait }
 import ./audio/speakers { Speakers }
-import ./helpers { SilentSpeakers, number_of }
+import ./helpers { SilentSpeakers, number_of, place_of }
 
 with test_tabs, Speakers = SilentSpeakers {}
 
@@ -41,6 +41,26 @@ test "the last screen shows the bent carol and what the walk did" {
   expect number_of(tab, last_note, "y") + 2.0 == 124.0
   expect number_of(tab, last_note, "x").is_near(300.0, 0.01)
   expect number_of(tab, last_note, "width").is_near(100.0, 0.01)
+  expect tab.attribute(css("#line-0 .tenor .written:last-of-type"), "d")?.contains(" 131 H ")
+    == true
+}
+
+test "the carol is sung back at its own tempo, with the wren on the note that's sounding" {
+  tab = finish_walk()
+  tab.set_frame_rate(50)
+  tab.click("Stop")
+  notes = Speakers.sing.calls.size
+  tab.click("Sing it")
+
+  // The tune's fifth note is on beat 12, at 4.8 seconds.
+  wait(4700ms)
+  expect Speakers.sing.calls[notes..].count(call => call.args.cue.voice == :soprano) == 4
+  wait(200ms)
+  expect Speakers.sing.calls[notes..].count(call => call.args.cue.voice == :soprano) == 5
+
+  wait(400ms)
+  (x, y) = place_of(tab, ".playhead")
+  expect x.is_near(13.0 * 400.0 / 24.0, 3.0) and y == number_of(tab, ".alto .sounding", "y") + 2.0
 }
 
 test "the singing follows the words, and can be stopped and begun again" {

@@ -44,10 +44,7 @@ view Stave(keepsake: Keepsake, line: Line, position: F64?) {
         for voice in Voice.all {
           <g class={voice.name}>
             for note in @written.notes(voice, line.start, line.end) key note.start {
-              <path
-                class="written"
-                d="M {F64(note.start) * @beat_width} {height_of(note.pitch)} H {F64(note.end) * @beat_width}"
-              />
+              <Dots note={note} beat_width={@beat_width}/>
             }
             for note in keepsake.score.notes(voice, line.start, line.end) key note.start {
               <Bar note={note} beat_width={@beat_width} beat={@beat}/>
@@ -56,18 +53,28 @@ view Stave(keepsake: Keepsake, line: Line, position: F64?) {
         }
         <Lanterns keepsake={keepsake} line={line} beat_width={@beat_width}/>
         if @is_current and position is some(beats) {
-          voice = keepsake.route?.trail[@beat] else :soprano
-          <g
-            class="playhead"
-            transform="translate({beats * @beat_width} {height_of(keepsake.score.pitch(voice, @beat))}) scale(0.55)"
-          >
-            <Body wing={0.0}/>
-          </g>
+          <Playhead keepsake={keepsake} beat={@beat} x={beats * @beat_width}/>
         }
       </g>
     </svg>
     <Words line={line} beat={@beat}/>
   </li>
+}
+
+// The wren retraces its trail. A link has no trail, so there it follows the tune.
+view Playhead(keepsake: Keepsake, beat: Int, x: F64) {
+  live voice = keepsake.route?.trail[beat] else :soprano
+
+  <g class="playhead" transform="translate({x} {height_of(keepsake.score.pitch(@voice, beat))})">
+    <g transform="scale(0.55)"><Body wing={0.0}/></g>
+  </g>
+}
+
+view Dots(note: Note, beat_width: F64) {
+  <path
+    class="written"
+    d="M {F64(note.start) * beat_width} {height_of(note.pitch)} H {F64(note.end) * beat_width}"
+  />
 }
 
 view Bar(note: Note, beat_width: F64, beat: Int) {

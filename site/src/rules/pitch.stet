@@ -14,11 +14,11 @@ const letter_names = "CDEFGAB"
 const semitones_above_c = [0, 2, 4, 5, 7, 9, 11]
 
 // The ranges are staggered, so that whatever one singer holds, there's room for the other three.
-pub table Voice | title: Str | low: Pitch | high: Pitch {
-  bass          | "Bass"     | 3          | 14
-  tenor         | "Tenor"    | 7          | 18
-  alto          | "Alto"     | 11         | 22
-  soprano       | "Soprano"  | 14         | 26
+pub table Voice | low: Pitch | high: Pitch {
+  bass          | 3          | 14
+  tenor         | 7          | 18
+  alto          | 11         | 22
+  soprano       | 14         | 26
 }
 
 pub fn Voice.can_sing(self, pitch: Int) -> Bool { @low <= pitch <= @high }

@@ -1,5 +1,14 @@
 import math { tau }
-import test_tabs { becomes_true, open_tab }
+import test_tabs { BrowserTab, TestFile, open_tab, wait }
+
+// The browser records in real time, of which a slow machine needs more. A deadline on the page's
+// clock would pass at once, so this waits for the button, and only the test's time limit bounds it.
+fn saved_sound(tab: BrowserTab) -> TestFile {
+  tab.click("Save sound")
+  while tab.attribute("Save sound", "aria-busy") == "true" { wait(100ms) }
+  expect tab.downloads().size == 1
+  tab.downloads()[0]
+}
 
 // How strong one frequency is in both channels of a WAV file, over a third of a second.
 fn strength(file: [u8], from_seconds: F64, hertz: F64) -> F64 {
@@ -21,13 +30,10 @@ fn sample(file: [u8], index: Int) -> Int {
 
 test "the saved sound has the bent notes in it, lasts the whole carol and never clips"
     with test_tabs {
-  set_time_limit(120s)
+  set_time_limit(5m)
 
   // The tenor is pressed from G to F at 1.6 seconds, which turns C major into D minor.
-  tab = open_tab("/?carol=silent_night&bends=042")
-  tab.click("Save sound")
-  expect becomes_true(60s, () => tab.downloads().size == 1)
-  file = tab.downloads()[0]
+  file = saved_sound(open_tab("/?carol=silent_night&bends=042"))
   expect file.name == "Silent Night.wav" and file.body.size == 44 + 60 * 24_000 * 4
 
   (c_major, d_minor) = ([130.81, 196.0, 329.63, 392.0], [146.83, 174.61, 293.66, 440.0])

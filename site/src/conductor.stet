@@ -19,7 +19,8 @@ pub fn wake() {
 
 // Call this on every frame while the score is playing.
 pub fn conduct(score: Score, beat_ms: Int, now_ms: Int) {
-  last = min((now_ms + lookahead_ms) / beat_ms, score.beats.size - 1)
+  // A walk starts before its first beat is due, when that beat can still be bent.
+  last = min((now_ms + lookahead_ms).floor_div(beat_ms), score.beats.size - 1)
   for beat in (@next_beat else max(now_ms, 0) / beat_ms)..=last {
     for note in cue.cues(score, beat, @next_beat is none) {
       Speakers.sing(note, max(beat * beat_ms - now_ms, 0))

@@ -57,6 +57,13 @@ test "the notes that are heard are the ribbons that are drawn, in pitch, start a
   expect heard[..heard.size - 1] == drawn.values()[..heard.size - 1]
 }
 
+test "a spring on the very first frame can't part the first chord from its ribbons" {
+  tab = begin_walk()
+  tab.press("up")
+  wait(200ms)
+  expect sung_hertz(0) == drawn_chord(tab).map(white_key)
+}
+
 test "a pause silences the choir, and all four come back in on the notes that are drawn" {
   tab = begin_walk()
   wait(3s)

@@ -1,60 +1,63 @@
-import test_tabs { BrowserTab, wait }
+import test_tabs { BrowserTab, css, open_tab, wait }
 import ./helpers { SilentSpeakers, begin_walk, drawn_chord, number_of, place_of }
+import ./listening {
+  Listener, Sample, Span, expect_same_notes, first_note_ms, heard_notes, nearest, sheet_notes,
+}
 
 with test_tabs, Speakers = SilentSpeakers {}
 
-// The frequency of a white key, counted in steps from C2. This doesn't use the page's own sums.
-fn white_key(step: F64) -> Int {
-  steps = step.to_int_clamped()
-  hertz = [65.406, 73.416, 82.407, 87.307, 97.999, 110.0, 123.471][steps % 7] * 2.0.powi(steps / 7)
-  hertz.round().to_int_clamped()
-}
+fn white_key(step: F64) -> Int { Sample.silent_night.hertz(step) }
 
 fn sung_hertz(from: Int) -> List<Int> {
-  Speakers.sing.calls[from..].map(call => call.args.cue.hertz.round().to_int_clamped())
+  Speakers.sing.calls[from..].map(call => nearest(call.args.cue.hertz))
 }
 
-data Span { hertz: Int, start: Int, end: Int }
-
-fn sounding_ribbon(tab: BrowserTab, voice: Voice) -> Span {
+fn sounding_ribbon(tab: BrowserTab, carol: Sample, voice: Voice) -> Span {
   (x, y) = place_of(tab, ".{voice.name} .sounding")
   width = number_of(tab, ".{voice.name} .sounding .edge", "width")
-  Span { hertz: white_key(3.0 + (586.0 - y) / 21.0), start: to_beats(x), end: to_beats(x + width) }
+  Span {
+    hertz: carol.hertz(3.0 + (586.0 - y) / 21.0),
+    start_ms: nearest(x / 51.0 * F64(carol.beat_ms)),
+    end_ms: nearest((x + width) / 51.0 * F64(carol.beat_ms)),
+  }
 }
 
-fn to_beats(pixels: F64) -> Int { (pixels / 51.0).round().to_int_clamped() }
+test "the notes that are heard are the ribbons that are drawn, in pitch, start and length"
+    with Speakers = Listener {} {
+  set_time_limit(5m)
+  carol = each(Sample.all)
+  tab = open_tab("/")
+  tab.set_frame_rate(10)
+  tab.click(css(".song", showing: carol.title))
+  var drawn = List.filled(4, Map<Int, Span>()), frame = 0
 
-test "the notes that are heard are the ribbons that are drawn, in pitch, start and length" {
-  set_time_limit(120s)
-  voice = each(Voice.bass, Voice.tenor, Voice.alto, Voice.soprano)
-  tab = begin_walk()
-  var heard = List<Span>(), drawn = Map<Int, Span>(), calls_read = 0
-  wait(25ms)
-  for frame in 0..240 {
-    wait(50ms)
-    if frame is 47 | 62 | 63 | 131 { tab.press("up") }
-    if frame is 100 | 170 { tab.press("down") }
-    ribbon = sounding_ribbon(tab, voice)
-    drawn[ribbon.start] = ribbon
+  // The picture is read halfway between frames, so it's 50 ms old.
+  wait(50ms)
+  loop {
+    wait(100ms)
+    frame += 1
+    now_ms = Clock.now().ms() - 50 - first_note_ms()
+    if now_ms >= carol.beats * carol.beat_ms { break }
 
+    // These come at all parts of a beat, some in the air, with time to linger in between.
+    if frame % 97 is 23 | 31 | 32 | 65 { tab.press("up") }
+    if frame % 97 is 50 | 85 | 90 { tab.press("down") }
+
+    // A ribbon's length is settled by the last frame of its last beat.
+    if now_ms < 0 or now_ms % carol.beat_ms < carol.beat_ms - 100 { continue }
     passed = 345.0 - place_of(tab, ".carol").0
-    for call in Speakers.sing.calls[calls_read..] {
-      if call.args.cue.voice != voice { continue }
-      due = passed + F64(call.args.in_ms) * 51.0 / 400.0
-      expect heard.is_empty() or due.is_near(F64(to_beats(due)) * 51.0, 0.1)
-      if edit heard.last() is some(previous) { previous.end = to_beats(due) }
-      heard.push(Span {
-        hertz: call.args.cue.hertz.round().to_int_clamped(),
-        start: to_beats(due),
-        end: 0,
-      })
+    expect passed.is_near(51.0 * F64(now_ms) / F64(carol.beat_ms), 0.1)
+    for voice in Voice.all {
+      ribbon = sounding_ribbon(tab, carol, voice)
+      expect ribbon.start_ms <= now_ms < ribbon.end_ms
+      drawn[Int(voice)][ribbon.start_ms] = ribbon
     }
-
-    calls_read = Speakers.sing.calls.size
   }
 
-  expect heard.size >= 8
-  expect heard[..heard.size - 1] == drawn.values()[..heard.size - 1]
+  for voice in Voice.all {
+    expect_same_notes(heard_notes(voice), drawn[Int(voice)].values(), frame_ms: 100)
+    expect sheet_notes(tab, carol, voice) == drawn[Int(voice)].values()
+  }
 }
 
 test "a spring on the very first frame can't part the first chord from its ribbons" {

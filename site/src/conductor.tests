@@ -1,8 +1,6 @@
 import test_tabs { BrowserTab, css, open_tab, wait }
 import ./helpers { SilentSpeakers, begin_walk, drawn_chord, number_of, place_of }
-import ./listening {
-  Listener, Sample, Span, expect_same_notes, first_note_ms, heard_notes, nearest, sheet_notes,
-}
+import ./listening { Sample, Span, Tape, expect_same_notes, frame_ms, nearest, sheet_notes }
 
 with test_tabs, Speakers = SilentSpeakers {}
 
@@ -22,21 +20,16 @@ fn sounding_ribbon(tab: BrowserTab, carol: Sample, voice: Voice) -> Span {
   }
 }
 
-test "the notes that are heard are the ribbons that are drawn, in pitch, start and length"
-    with Speakers = Listener {} {
+test "the notes that are heard are the ribbons that are drawn, in pitch, start and length" {
   set_time_limit(5m)
   carol = each(Sample.all)
   tab = open_tab("/")
-  tab.set_frame_rate(10)
-  tab.click(css(".song", showing: carol.title))
+  var tape = Tape.start(tab, css(".song", showing: carol.title))
   var drawn = List.filled(4, Map<Int, Span>()), frame = 0
-
-  // The picture is read halfway between frames, so it's 50 ms old.
-  wait(50ms)
   loop {
-    wait(100ms)
+    tape.play_frame()
     frame += 1
-    now_ms = Clock.now().ms() - 50 - first_note_ms()
+    now_ms = tape.now_ms()
     if now_ms >= carol.beats * carol.beat_ms { break }
 
     // These come at all parts of a beat, some in the air, with time to linger in between.
@@ -44,7 +37,7 @@ test "the notes that are heard are the ribbons that are drawn, in pitch, start a
     if frame % 97 is 50 | 85 | 90 { tab.press("down") }
 
     // A ribbon's length is settled by the last frame of its last beat.
-    if now_ms < 0 or now_ms % carol.beat_ms < carol.beat_ms - 100 { continue }
+    if now_ms < 0 or now_ms % carol.beat_ms < carol.beat_ms - frame_ms { continue }
     passed = 345.0 - place_of(tab, ".carol").0
     expect passed.is_near(51.0 * F64(now_ms) / F64(carol.beat_ms), 0.1)
     for voice in Voice.all {
@@ -55,7 +48,7 @@ test "the notes that are heard are the ribbons that are drawn, in pitch, start a
   }
 
   for voice in Voice.all {
-    expect_same_notes(heard_notes(voice), drawn[Int(voice)].values(), frame_ms: 100)
+    expect_same_notes(tape.notes(voice), drawn[Int(voice)].values())
     expect sheet_notes(tab, carol, voice) == drawn[Int(voice)].values()
   }
 }

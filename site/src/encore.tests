@@ -1,6 +1,8 @@
 import test_tabs { BrowserTab, becomes_true, css, open_tab, wait }
 import ./audio/speakers { Speakers }
 import ./helpers { SilentSpeakers, number_of, place_of }
+import ./listening { Sample, Tape, expect_same_notes, sheet_notes }
+import ./rules/pitch { Voice }
 
 with test_tabs, Speakers = SilentSpeakers {}
 
@@ -61,6 +63,26 @@ test "the carol is sung back at its own tempo, with the wren on the note that's 
   wait(400ms)
   (x, y) = place_of(tab, ".playhead")
   expect x.is_near(13.0 * 400.0 / 24.0, 3.0) and y == number_of(tab, ".alto .sounding", "y") + 2.0
+}
+
+test "every carol is sung back as it's drawn, in pitch, start and length" {
+  set_time_limit(5m)
+  carol = each(Sample.all)
+  tab = open_tab(carol.link())
+  var tape = Tape.start(tab, "Sing it")
+  while tape.now_ms() < carol.beats * carol.beat_ms {
+    if tape.now_ms() > 0 {
+      beats = F64(tape.now_ms()) / F64(carol.beat_ms)
+      expect place_of(tab, ".playhead").0.is_near(beats * 400.0 / F64(carol.longest_line), 0.1)
+    }
+
+    tape.play_frame()
+  }
+
+  expect tab.is_visible("Sing it")
+  for voice in Voice.all {
+    expect_same_notes(tape.notes(voice), sheet_notes(tab, carol, voice))
+  }
 }
 
 test "the singing follows the words, and can be stopped and begun again" {

@@ -1,8 +1,7 @@
 // Ways to compare what's heard with what's drawn. None of them uses the page's own sums or tables.
-import test_tabs { BrowserTab, css }
+import test_tabs { BrowserTab, css, wait }
 import ./audio/speakers { Speakers }
 import ./helpers { number_of }
-import ./rules/cue { Cue }
 import ./rules/pitch { Voice }
 
 // The carols differ in tempo and in key, so a slip that suits one of them shows in the others.
@@ -11,6 +10,9 @@ pub table Sample | title: Str               | beat_ms: Int | beats: Int | longes
   midwinter      | "In the Bleak Midwinter" | 380          | 128        | 32
   three_kings    | "We Three Kings"         | 420          | 99         | 27
 }
+
+// The address of the carol with one bend for each singer, the last of them late in it.
+pub fn Sample.link(self) -> Text { "/?carol={@name}&bends=0421a5331537" }
 
 // The frequency of a note that's `steps` up the carol's scale from C2, to the nearest hertz.
 pub fn Sample.hertz(self, steps: F64) -> Int {
@@ -26,48 +28,64 @@ pub fn nearest(number: F64) -> Int { number.round().to_int_clamped() }
 // A note, timed from the start of its carol.
 pub data Span { hertz: Int, start_ms: Int, end_ms: Int }
 
-// Speakers that make no sound, and tell the Ear when each note would have begun and ended.
-pub data Listener {}
+pub const frame_ms = 100
 
-pub port Ear {
-  // A singer takes up a note at this time on the page's clock, or with no `hertz`, falls silent.
-  hear(voice: Voice, hertz: F64?, at_ms: Int)
+// Lets the page run a frame at a time, and notes when each call to the speakers is due. The Clock
+// is no use for that, since a fake reads it before the frame's time has been added.
+pub type Tape {
+  elapsed_ms: Int = 0,
+  // When the first note began.
+  began_ms: Int? = none,
+  notes_read: Int = 0,
+  hushes_read: Int = 0,
+  held: Map<Voice, Span> = Map(),
+  ended: Map<Voice, List<Span>> = Map(),
 }
 
-pub Listener is Speakers {
-  fn wake(self) {}
-  fn sing(self, cue: Cue, in_ms: Int) { Ear.hear(cue.voice, cue.hertz, Clock.now().ms() + in_ms) }
-  fn chime(self, _hertz: F64) {}
-  fn mix(self, _soloist: Voice?, _is_muted: Bool) {}
-
-  fn hush(self) {
-    for voice in Voice.all { Ear.hear(voice, none, Clock.now().ms()) }
-  }
+// Clicks what starts the singing, which runs its first frame at once.
+pub fn Tape.start(tab: BrowserTab, target: Str) -> Tape {
+  tab.set_frame_rate(1000 / frame_ms)
+  tab.click(target)
+  var tape = Tape {}
+  tape.read_calls()
+  tape
 }
 
-// When the first note began, on the page's clock.
-pub fn first_note_ms() -> Int { Ear.hear.calls[0].args.at_ms }
+pub fn Tape.play_frame(edit self) {
+  wait(Duration.from_ms(frame_ms))
+  @elapsed_ms += frame_ms
+  @read_calls()
+}
+
+// How much of the carol has been heard.
+pub fn Tape.now_ms(self) -> Int { @elapsed_ms - (@began_ms else panic("nothing has been sung")) }
 
 // The notes that a singer has sung to their ends.
-pub fn heard_notes(voice: Voice) -> List<Span> {
-  changes = Ear.hear.calls.map(call => call.args).filter(change => change.voice == voice)
-  began_ms = first_note_ms()
-  var notes = List<Span>()
-  for index in 1..changes.size {
-    (change, next) = (changes[index - 1], changes[index])
-    hertz = change.hertz else continue
-    notes.push(Span {
-      hertz: nearest(hertz),
-      start_ms: change.at_ms - began_ms,
-      end_ms: next.at_ms - began_ms,
-    })
+pub fn Tape.notes(self, voice: Voice) -> List<Span> { @ended.get(voice) else [] }
+
+fn Tape.read_calls(edit self) {
+  for call in Speakers.sing.calls[@notes_read..] {
+    (cue, in_ms) = (call.args.cue, call.args.in_ms)
+    if @began_ms is none { @began_ms = @elapsed_ms + in_ms }
+    due_ms = @now_ms() + in_ms
+    @end_note(cue.voice, due_ms)
+    @held[cue.voice] = Span { hertz: nearest(cue.hertz), start_ms: due_ms, end_ms: due_ms }
+    @notes_read += 1
   }
 
-  notes
+  if Speakers.hush.calls.size > @hushes_read {
+    for voice in Voice.all { @end_note(voice, @now_ms()) }
+    @hushes_read = Speakers.hush.calls.size
+  }
+}
+
+fn Tape.end_note(edit self, voice: Voice, end_ms: Int) {
+  note = @held.swap_remove(voice) else return
+  @ended.get_or_insert(voice, []).push(Span { ..note, end_ms })
 }
 
 // The last note is ended by the first frame that comes after it, so it may be that much too long.
-pub fn expect_same_notes(heard: [Span], drawn: [Span], frame_ms: Int) {
+pub fn expect_same_notes(heard: [Span], drawn: [Span]) {
   last = drawn.size - 1
   expect heard.size == drawn.size and heard[..last] == drawn[..last]
   expect heard[last].hertz == drawn[last].hertz and heard[last].start_ms == drawn[last].start_ms

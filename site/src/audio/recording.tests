@@ -1,5 +1,7 @@
 import math { tau }
 import test_tabs { BrowserTab, TestFile, open_tab, wait }
+import ../listening { Sample, sheet_notes }
+import ../rules/pitch { Voice }
 
 // The browser records in real time, of which a slow machine needs more. A deadline on the page's
 // clock would pass at once, so this waits for the button, and only the test's time limit bounds it.
@@ -13,15 +15,27 @@ fn saved_sound(tab: BrowserTab) -> TestFile {
 // How strong one frequency is in both channels of a WAV file, over a third of a second.
 fn strength(file: [u8], from_seconds: F64, hertz: F64) -> F64 {
   first = (from_seconds * 24_000.0).to_int_clamped()
+  measure(first, 8000, hertz, index => sample(file, index * 2) + sample(file, index * 2 + 1))
+}
+
+// The same over a tenth of a second. The echo may cancel a note in one channel, so each is
+// measured by itself.
+fn brief_strength(file: [u8], from_ms: Int, hertz: Int) -> F64 {
+  [0, 1].sum(
+    side => measure(from_ms * 24, 2400, F64(hertz), index => sample(file, index * 2 + side))
+  )
+}
+
+fn measure(first: Int, count: Int, hertz: F64, sample_at: fn(Int) -> Int) -> F64 {
   var real = 0.0, imaginary = 0.0
-  for index in first..first + 8000 {
-    level = F64(sample(file, index * 2) + sample(file, index * 2 + 1)) / 32768.0
+  for index in first..first + count {
+    level = F64(sample_at(index)) / 32768.0
     angle = tau * hertz * F64(index) / 24_000.0
     real += level * angle.cos_full_range()
     imaginary += level * angle.sin_full_range()
   }
 
-  real.hypot(imaginary) / 8000.0
+  real.hypot(imaginary) / F64(count)
 }
 
 fn sample(file: [u8], index: Int) -> Int {
@@ -45,4 +59,25 @@ test "the saved sound has the bent notes in it, lasts the whole carol and never 
   var loudest = 0
   for index in 0..60 * 24_000 * 2 { loudest = max(loudest, sample(file.body, index).abs()) }
   expect 10_000 < loudest < 30_000
+}
+
+test "in every carol's saved sound, each note that's drawn is heard from its start to its end"
+    with test_tabs {
+  set_time_limit(5m)
+  carol = each(Sample.all)
+  tab = open_tab(carol.link())
+  file = saved_sound(tab)
+  expect file.name == "{carol.title}.wav"
+
+  // There are 96 bytes to a millisecond, and the echo takes 2.4 seconds to die away.
+  expect file.body.size - 44 - (carol.beats * carol.beat_ms + 2400) * 96 is 0 | 4
+
+  for voice in Voice.all {
+    notes = sheet_notes(tab, carol, voice)
+    expect notes.sum(note => note.end_ms - note.start_ms) == carol.beats * carol.beat_ms
+    for note in notes {
+      expect brief_strength(file.body, note.start_ms + 60, note.hertz) > 0.02
+      expect brief_strength(file.body, note.end_ms - 100, note.hertz) > 0.02
+    }
+  }
 }

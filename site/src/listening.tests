@@ -58,7 +58,9 @@ pub fn Tape.play_frame(edit self) {
 }
 
 // How much of the carol has been heard.
-pub fn Tape.now_ms(self) -> Int { @elapsed_ms - (@began_ms else panic("nothing has been sung")) }
+pub fn Tape.now_ms(self) -> Int {
+  @elapsed_ms - (@began_ms else panic("nothing has been sung"))
+}
 
 // The notes that a singer has sung to their ends.
 pub fn Tape.notes(self, voice: Voice) -> List<Span> { @ended.get(voice) else [] }

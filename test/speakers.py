@@ -15,8 +15,8 @@ import operator
 import os
 import pathlib
 import queue
+import re
 import shutil
-import signal
 import subprocess
 import sys
 import tempfile
@@ -48,6 +48,9 @@ def record():
     plan = {"sampleRate": SAMPLE_RATE, "frameMs": FRAME_MS, "lengthMs": LENGTH_MS, "steps": STEPS}
     tag = f'<script src="/ear.js" data-plan="{html.escape(json.dumps(plan))}"></script>'
     page = (site / "index.html").read_text().replace("<title>", tag + "<title>", 1)
+
+    # The page's own policy needn't let it post anything.
+    page = re.sub('<meta http-equiv="Content-Security-Policy"[^>]*>', "", page)
     posts = queue.Queue()
 
     class Handler(http.server.BaseHTTPRequestHandler):
@@ -79,16 +82,21 @@ def record():
     threading.Thread(target=server.serve_forever, daemon=True).start()
     with tempfile.TemporaryDirectory(ignore_cleanup_errors=True) as profile:
         browser = open_chromium(f"http://127.0.0.1:{server.server_port}/", profile)
+
+        def report_exit():
+            posts.put(("error", f"Chromium exited with {browser.wait()}".encode()))
+
+        threading.Thread(target=report_exit, daemon=True).start()
         try:
             posted = {}
             while "frames" not in posted:
-                name, body = posts.get(timeout=480)
+                name, body = posts.get(timeout=300)
                 if name == "error":
-                    sys.exit(f"The walk failed in the page: {body.decode()}")
+                    sys.exit(f"The walk couldn't be recorded: {body.decode()}")
                 posted[name] = body
             return posted
         finally:
-            os.killpg(browser.pid, signal.SIGKILL)
+            browser.terminate()
             browser.wait()
 
 
@@ -105,7 +113,6 @@ def open_chromium(address, profile):
         [program, *flags, f"--user-data-dir={profile}", address],
         stdout=subprocess.DEVNULL,
         stderr=subprocess.DEVNULL,
-        start_new_session=True,
     )
 
 

@@ -37,6 +37,18 @@ pub fn fits(root: Letter, pitch: Pitch) -> Bool {
   degree(root, pitch) is 0 | 2 | 4
 }
 
+// Whether the semitones that are sung in `key` all belong to a major or a minor triad on the root.
+pub spec fn Harmony.is_major_or_minor(self, key: Key) -> Bool {
+  @is_within(key, third: 4) or @is_within(key, third: 3)
+}
+
+spec fn Harmony.is_within(self, key: Key, third: Int) -> Bool {
+  every voice: Voice {
+    interval = (key.semitone(@pitch(voice)) - key.semitone(@root + 7)).floor_mod(12)
+    interval == 0 or interval == third or interval == 7
+  }
+}
+
 // How many steps the singers move in all, from one harmony to another.
 pub fn distance(from: Harmony, to: Harmony) -> Int {
   (from.bass - to.bass).abs()
@@ -135,6 +147,7 @@ fn penalty(applies: Bool, cost: u8) -> Int {
 pub fn Harmony.bent(self, voice: Voice, pitch: Pitch, key: Key, tune: Pitch) -> Harmony {
   require voice.can_sing(pitch)
   claim result.pitch(voice) == pitch and result.root != key.sour_root
+  claim result.is_major_or_minor(key)
   claim is_nearest(self, result, voice)
 
   var answers = List<Harmony>()

@@ -62,6 +62,16 @@ claim every key: Key {
   every pitch in lowest..highest { 1 <= key.semitone(pitch + 1) - key.semitone(pitch) <= 2 }
 }
 
+// Of the triads in a key's scale, the one on its `sour_root` is the only one that isn't major or
+// minor, which is a third of three or four semitones inside a fifth of seven.
+claim every key: Key {
+  every root in lowest..=highest - 4 {
+    third = key.semitone(root + 2) - key.semitone(root)
+    fifth = key.semitone(root + 4) - key.semitone(root)
+    (3 <= third <= 4 and fifth == 7) == (root % 7 != key.sour_root)
+  }
+}
+
 pub fn Key.hertz(self, pitch: Pitch) -> F64 { 440.0 * (F64(@semitone(pitch) - 69) / 12.0).exp2() }
 
 // The pitch's name without its octave, such as "G" or "B♭".

@@ -6,6 +6,20 @@ test "pitches sound at their concert frequencies, with the key's sharp or flat" 
   expect Key.one_sharp.hertz(3).is_near(92.50, 0.01)
 }
 
+test "every pitch of every key has its own semitone, and each semitone its frequency" {
+  (key, octave) = each(
+    (Key.natural, [36, 38, 40, 41, 43, 45, 47]),
+    (Key.one_flat, [36, 38, 40, 41, 43, 45, 46]),
+    (Key.one_sharp, [36, 38, 40, 42, 43, 45, 47]),
+  )
+
+  for pitch in lowest..=highest {
+    semitone = octave[pitch % 7] + 12 * (pitch / 7)
+    expect key.semitone(pitch) == semitone
+    expect key.hertz(pitch).is_near(440.0 * 1.059463094.powi(semitone - 69), 0.001)
+  }
+}
+
 test "only the names of pitches that the choir can sing are read" {
   expect parse_pitch("C4") == 14 and parse_pitch("F2") == 3 and parse_pitch("A5") == 26
   expect parse_pitch(each("E2", "B5", "H4", "C", "C44", "")) is none

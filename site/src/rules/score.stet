@@ -43,7 +43,7 @@ pub fn Score.bend(edit self, voice: Voice, direction: Direction) -> Bend? {
   claim @key == old @key and @sung == old @sung and @beats.size == old @beats.size
   claim every beat in 0..@beats.size {
     if is_possible and @sung <= beat < old @line_end(@sung) {
-      is_bent(old @beats[beat], @beats[beat], voice, direction)
+      is_bent(old @beats[beat], @beats[beat], voice, direction, @key)
     } else {
       @beats[beat] == old @beats[beat]
     }
@@ -61,19 +61,21 @@ pub fn Score.bend(edit self, voice: Voice, direction: Direction) -> Bend? {
   Bend { beat: @sung, voice, direction }
 }
 
-// The singer has moved exactly one step and the others as little as they can, unless that step is
-// out of the singer's range. The words and the rhythm are as they were.
-spec fn is_bent(before: Beat, after: Beat, voice: Voice, direction: Direction) -> Bool {
+// The singer has moved exactly one step and the others as little as they can, to a major or minor
+// chord, unless that step is out of the singer's range. The words and the rhythm are as they were.
+spec fn is_bent(before: Beat, after: Beat, voice: Voice, direction: Direction, key: Key) -> Bool {
   wanted = before.harmony.pitch(voice) + direction.steps
   if not (voice.low <= wanted <= voice.high) { return after == before }
   after.harmony.pitch(voice) == wanted
     and harmony.is_nearest(before.harmony, after.harmony, voice)
+    and after.harmony.is_major_or_minor(key)
     and after.onset == before.onset
     and after.vowel == before.vowel
+    and after.tune == before.tune
 }
 
 fn bent(beat: Beat, voice: Voice, direction: Direction, key: Key) -> Beat {
-  claim is_bent(beat, result, voice, direction)
+  claim is_bent(beat, result, voice, direction, key)
 
   wanted = beat.harmony.pitch(voice) + direction.steps
   if not voice.can_sing(wanted) { return beat }

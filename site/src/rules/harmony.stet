@@ -149,6 +149,7 @@ pub fn Harmony.bent(self, voice: Voice, pitch: Pitch, key: Key, tune: Pitch) -> 
   claim result.pitch(voice) == pitch and result.root != key.sour_root
   claim result.is_major_or_minor(key)
   claim is_nearest(self, result, voice)
+  claim never panics
 
   var answers = List<Harmony>()
   for root in 0..7 {
@@ -163,13 +164,39 @@ pub fn Harmony.bent(self, voice: Voice, pitch: Pitch, key: Key, tune: Pitch) -> 
 }
 
 fn Harmony.nearest(self, root: Letter, voice: Voice, pitch: Pitch, tune: Pitch) -> Harmony {
+  require voice.can_sing(pitch) and fits(root, pitch)
   claim result.root == root and result.pitch(voice) == pitch
   claim is_nearest(self, result, voice)
+  claim never panics
 
-  voicings(root)
+  choices = voicings(root)
+  prove choices.has(spread_around(root, voice, pitch))
+  choices
       .filter(other => other.pitch(voice) == pitch)
       .min_by(other => (distance(self, other), other.dislike(tune)))
     else panic("the ranges leave room for every chord")
+}
+
+// Whatever note of a chord one singer holds, there's a way to sing the chord around it: those below
+// go to the bottom of their ranges, and those above to the top.
+spec fn spread_around(root: Letter, voice: Voice, pitch: Pitch) -> Harmony {
+  require voice.can_sing(pitch) and fits(root, pitch)
+  claim result.root == root and result.pitch(voice) == pitch
+
+  Harmony {
+    root,
+    bass: out_of_the_way(root, :bass, voice, pitch),
+    tenor: out_of_the_way(root, :tenor, voice, pitch),
+    alto: out_of_the_way(root, :alto, voice, pitch),
+    soprano: out_of_the_way(root, :soprano, voice, pitch),
+  }
+}
+
+// One of any three steps in a row is in the chord.
+spec fn out_of_the_way(root: Letter, singer: Voice, holder: Voice, pitch: Pitch) -> Pitch {
+  if singer == holder { return pitch }
+  first = if Int(singer) < Int(holder) { singer.low } else { singer.high - 2 }
+  if fits(root, first) { first } else if fits(root, first + 1) { first + 1 } else { first + 2 }
 }
 
 fn Harmony.dislike(self, tune: Pitch) -> Int { @roughness() + 5 * (@soprano - tune).abs() }

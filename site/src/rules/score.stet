@@ -51,6 +51,8 @@ pub fn Score.bend(edit self, voice: Voice, direction: Direction) -> Bend? {
 
   // The harm to avoid is a note that's drawn one way after it has been heard another.
   claim every beat in 0..@sung { @beats[beat] == old @beats[beat] }
+  claim never panics
+  claim terminates
 
   if @sung == @beats.size or not voice.can_sing(@pitch(voice, @sung) + direction.steps) {
     return none

@@ -37,17 +37,15 @@ pub fn Score.sing_until(edit self, end: Int) {
 // Moves `voice` by one step, from the first beat that isn't sung to the end of that line. It gives
 // none, and changes nothing, if the singer can't reach the first of those notes.
 pub fn Score.bend(edit self, voice: Voice, direction: Direction) -> Bend? {
-  spec is_possible =
-    old @sung < old @beats.size and voice.can_sing(old @pitch(voice, @sung) + direction.steps)
-  claim result == if is_possible { some(Bend { beat: @sung, voice, direction }) } else { none }
-  claim @key == old @key and @sung == old @sung and @beats.size == old @beats.size
-  claim every beat in 0..@beats.size {
-    if is_possible and @sung <= beat < old @line_end(@sung) {
-      is_bent(old @beats[beat], @beats[beat], voice, direction, @key)
+  claim result
+    == if old @can_bend(voice, direction) {
+      some(Bend { beat: @sung, voice, direction })
     } else {
-      @beats[beat] == old @beats[beat]
+      none
     }
-  }
+
+  claim @key == old @key and @sung == old @sung and @beats.size == old @beats.size
+  claim @is_bent_from(old self, voice, direction)
 
   // The harm to avoid is a note that's drawn one way after it has been heard another.
   claim every beat in 0..@sung { @beats[beat] == old @beats[beat] }
@@ -61,6 +59,22 @@ pub fn Score.bend(edit self, voice: Voice, direction: Direction) -> Bend? {
   for beat in @sung..@line_end(@sung) { @beats[beat] = bent(@beats[beat], voice, direction, @key) }
 
   Bend { beat: @sung, voice, direction }
+}
+
+pub spec fn Score.can_bend(self, voice: Voice, direction: Direction) -> Bool {
+  @sung < @beats.size and voice.can_sing(@pitch(voice, @sung) + direction.steps)
+}
+
+// The rest of the line that `earlier` had got to is bent, if it could be, and nothing else is.
+pub spec fn Score.is_bent_from(self, earlier: Score, voice: Voice, direction: Direction) -> Bool {
+  @beats.size == earlier.beats.size and every beat in 0..@beats.size {
+    if earlier.can_bend(voice, direction)
+        and earlier.sung <= beat < earlier.line_end(earlier.sung) {
+      is_bent(earlier.beats[beat], @beats[beat], voice, direction, earlier.key)
+    } else {
+      @beats[beat] == earlier.beats[beat]
+    }
+  }
 }
 
 // The singer has moved exactly one step and the others as little as they can, to a major or minor

@@ -43,6 +43,14 @@ pub type Walk {
 }
   // Whatever is being heard, or is about to be, is past bending.
   claim @now_ms + lookahead_ms < @score.sung * @beat_ms or @score.sung == @score.beats.size
+  // Nothing later is, so a bend starts on the first beat that it can.
+  claim @score.sung == 0 or (@score.sung - 1) * @beat_ms <= @now_ms + lookahead_ms
+  claim @beat_ms == @song.carol().beat_ms and @score.key == @song.carol().key
+  claim @trail.size == @score.sung
+  claim 0 <= @lingered_ms <= linger_beats * @beat_ms
+  claim @flight is none or @lingered_ms == 0
+  claim @next_move is none
+    or (@next_move != :hop and @flight is some(flight) and flight.move != :hop)
 
 pub fn Walk.new(song: Song) -> Walk {
   score = Score(song.carol())
@@ -63,6 +71,27 @@ pub fn Walk.is_lit(self, lantern: Lantern) -> Bool { @lightings.any(it => it.lan
 pub fn Walk.is_leaping(self) -> Bool { @flight is some(flight) and flight.move != :hop }
 
 pub fn Walk.make(edit self, move: Move) {
+  // A move is made from a ribbon, and a spring or a drop can also cut a hop short.
+  spec is_made =
+    not old @is_over() and (old @flight is none or (old @flight?.move == :hop and move != :hop))
+
+  // Only a spring bends anything, and that's the ribbon that the wren leaves.
+  claim if is_made and move == :spring {
+    @has_bent(old self, :up)
+  } else {
+    @has_bent_nothing(old self)
+  }
+
+  claim @voice == if is_made { destination(old @voice, move) } else { old @voice }
+  claim if is_made {
+    @flight == Flight { move, from: old @voice, start_ms: @now_ms } and @next_move is none
+  } else if old @is_over() or move == :hop {
+    identical(self, old self)
+  } else {
+    identical(self, Walk { ..old self, next_move: move })
+  }
+
+  claim @now_ms == old @now_ms and @score.sung == old @score.sung and @lightings == old @lightings
   claim @keeps_what_was_sung(old self)
 
   if @is_over() { return }
@@ -88,17 +117,93 @@ pub fn Walk.make(edit self, move: Move) {
 
 // Time passes a millisecond at a time, so that a walk is the same at any frame rate.
 pub fn Walk.run_until(edit self, time_ms: Int) {
+  claim @now_ms == max(old @now_ms, min(time_ms, @score.beats.size * @beat_ms))
   claim @keeps_what_was_sung(old self)
 
+  // The score changes only by bends that leave marks, and the wren has earned each of those.
+  claim @marks.starts_with(old @marks)
+  claim if @marks.size == old @marks.size { @has_bent_nothing(old self) }
+  claim every index in old @marks.size..@marks.size { is_earned(@marks[index], old self) }
+
   while @now_ms < time_ms and not @is_over() {
-    if @flight is some(flight) {
-      if @now_ms >= flight.end_ms() { @land() }
+    invariant if @next_move is none {
+      @voice == destination(old @voice, old @next_move else :hop)
     } else {
-      @linger()
+      @voice == old @voice and @next_move == old @next_move
     }
 
-    @tick()
-    @light_lanterns()
+    invariant @now_ms - @lingered_ms >= old @now_ms - old @lingered_ms
+
+    @pass_millisecond()
+  }
+}
+
+fn Walk.pass_millisecond(edit self) {
+  require not @is_over()
+
+  spec is_pressing = old @flight is none and old @lingered_ms == linger_beats * old @beat_ms
+  spec is_landing = old @flight is some(flight) and old @now_ms >= flight.end_ms()
+  spec waiting_move = if is_landing { old @next_move } else { none }
+  claim if is_pressing {
+    @has_bent(old self, :down)
+  } else if waiting_move == :spring {
+    @has_bent(old self, :up)
+  } else {
+    @has_bent_nothing(old self)
+  }
+
+  claim if waiting_move is some(move) {
+    @voice == destination(old @voice, move)
+      and @flight == Flight { move, from: old @voice, start_ms: old @now_ms }
+      and @next_move is none
+  } else {
+    @voice == old @voice
+      and @next_move == old @next_move
+      and @flight == if is_landing { none } else { old @flight }
+  }
+
+  claim @lingered_ms
+    == if is_pressing { 1 } else if old @flight is none { old @lingered_ms + 1 } else { 0 }
+  claim @now_ms == old @now_ms + 1 and @beat_ms == old @beat_ms
+  claim @keeps_what_was_sung(old self)
+
+  if @flight is some(flight) {
+    if @now_ms >= flight.end_ms() { @land() }
+  } else {
+    @linger()
+  }
+
+  @tick()
+  @light_lanterns()
+}
+
+// The ribbon that the wren was on has been bent once and marked, unless it could go no further.
+spec fn Walk.has_bent(self, earlier: Walk, direction: Direction) -> Bool {
+  if not earlier.score.can_bend(earlier.voice, direction) { return @has_bent_nothing(earlier) }
+  bend = Bend { beat: earlier.score.sung, voice: earlier.voice, direction }
+  @score.is_bent_from(earlier.score, earlier.voice, direction)
+    and @marks == earlier.marks + [Mark { bend, at_ms: earlier.now_ms }]
+}
+
+spec fn Walk.has_bent_nothing(self, earlier: Walk) -> Bool {
+  @score.beats == earlier.score.beats and @marks == earlier.marks
+}
+
+// Left alone, the wren only makes the spring that it had waiting, and presses the ribbon that it
+// ends up on, after four beats there.
+spec fn is_earned(mark: Mark, earlier: Walk) -> Bool {
+  match mark.bend.direction {
+    :up => earlier.next_move == :spring and mark.bend.voice == earlier.voice
+    :down => mark.bend.voice == destination(earlier.voice, earlier.next_move else :hop)
+      and mark.at_ms >= earlier.now_ms - earlier.lingered_ms + linger_beats * earlier.beat_ms
+  }
+}
+
+spec fn destination(from: Voice, move: Move) -> Voice {
+  match move {
+    :spring => Voice.all[min(Int(from) + 1, 3)]
+    :hop => from
+    :drop => Voice.all[max(Int(from) - 1, 0)]
   }
 }
 
@@ -122,6 +227,8 @@ fn Walk.land(edit self) {
 }
 
 fn Walk.linger(edit self) {
+  require @flight is none
+
   if @lingered_ms >= linger_beats * @beat_ms {
     @bend(:down)
     @lingered_ms = 0

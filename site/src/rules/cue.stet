@@ -10,6 +10,7 @@ pub data Cue { voice: Voice, pitch: Pitch, hertz: F64, vowel: Vowel }
 pub fn cues(score: Score, beat: Int, was_silent: Bool) -> List<Cue> {
   claim every cue in result { cue.pitch == score.pitch(cue.voice, beat) }
   claim every cue in result { identical(cue.hertz, score.key.hertz(cue.pitch)) }
+  claim every cue in result { cue.vowel == score.beats[beat].vowel }
   claim every voice: Voice {
     result.any(cue => cue.voice == voice) == (was_silent or score.starts_note(voice, beat))
   }

@@ -31,8 +31,28 @@ pub fn ribbons(walk: Walk, stage: Stage, voice: Voice) -> List<Ribbon> {
     any ribbon in result { ribbon.note.start <= beat < ribbon.note.end }
   }
 
+  // The harm to avoid is hearing a note that has no whole ribbon at its height. This goes by the
+  // time alone, and not by the window or by the beat that the walk says it's on.
+  claim if 0 <= walk.now_ms < walk.score.beats.size * walk.beat_ms {
+    any ribbon in result {
+      ribbon.note.start * walk.beat_ms <= walk.now_ms < ribbon.note.end * walk.beat_ms
+        and ribbon.y == stage.y(walk.score.pitch(voice, walk.now_ms / walk.beat_ms))
+        and ribbon.opacity == 100
+    }
+  }
+
+  // Each ribbon begins where the last one ends, so no note is drawn twice.
+  claim every index in 1..result.size {
+    result[index].x == result[index - 1].x + result[index - 1].width
+  }
+
   notes =
     walk.score.notes(voice, walk.beat() - stage.beats_behind(), walk.beat() + stage.beats_ahead())
+  prove if 0 <= walk.now_ms < walk.score.beats.size * walk.beat_ms {
+    walk.beat() == walk.now_ms / walk.beat_ms
+  }
+
+  prove any note in notes { note.start <= walk.beat() < note.end }
   notes.map(note => place(note, walk, stage))
 }
 

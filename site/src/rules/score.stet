@@ -162,8 +162,16 @@ pub fn Score.notes(self, voice: Voice, from: Int, to: Int) -> List<Note> {
     any note in result { note.start <= beat < note.end }
   }
 
+  claim every index in 1..result.size { result[index].start == result[index - 1].end }
+
   var notes = List<Note>(), beat = max(from, 0)
   while beat < min(to, @beats.size) {
+    invariant if notes.last() is some(last) {
+      last.end == beat and @is_whole(last) and last.voice == voice
+    }
+
+    invariant every index in 1..notes.size { notes[index].start == notes[index - 1].end }
+
     note = @note_at(voice, beat)
     notes.push(note)
     beat = note.end

@@ -42,6 +42,7 @@ pub fn Stage.y(self, note: Pitch) -> Int { @floor - (note - pitch.lowest) * @ste
 
 pub proof fn higher_notes_float_higher(stage: Stage, low: Pitch, high: Pitch) {
   claim (low < high) == (stage.y(high) < stage.y(low))
+  claim stage.y(low) - stage.y(high) == (high - low) * stage.step_height
 }
 
 // How many beats fit on each side of the wren, rounded up.

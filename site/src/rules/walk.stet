@@ -46,7 +46,11 @@ pub type Walk {
   // Nothing later is, so a bend starts on the first beat that it can.
   claim @score.sung == 0 or (@score.sung - 1) * @beat_ms <= @now_ms + lookahead_ms
   claim @beat_ms == @song.carol().beat_ms and @score.key == @song.carol().key
+  // A link has two hex digits for a beat.
+  claim 0 < @score.beats.size <= 256
+  claim -lookahead_ms - 1 <= @now_ms <= @score.beats.size * @beat_ms
   claim @trail.size == @score.sung
+  claim if @flight is some(flight) { flight.start_ms <= @now_ms }
   claim 0 <= @lingered_ms <= linger_beats * @beat_ms
   claim @flight is none or @lingered_ms == 0
   claim @next_move is none
@@ -60,7 +64,13 @@ pub fn Walk.new(song: Song) -> Walk {
 pub fn Walk.is_over(self) -> Bool { @now_ms >= @score.beats.size * @beat_ms }
 
 // The beat that's being heard. Before the carol that's the first, and after it the last.
-pub fn Walk.beat(self) -> Int { (@now_ms / @beat_ms).clamp(0, @score.beats.size - 1) }
+pub fn Walk.beat(self) -> Int {
+  claim 0 <= result < @score.beats.size
+  claim result == 0 or result * @beat_ms <= @now_ms
+  claim result == @score.beats.size - 1 or @now_ms < (result + 1) * @beat_ms
+
+  (@now_ms / @beat_ms).clamp(0, @score.beats.size - 1)
+}
 
 // How near the wren is to pressing its ribbon down, from 0 to 1.
 pub fn Walk.weight(self) -> F64 { F64(@lingered_ms) / F64(linger_beats * @beat_ms) }
@@ -93,6 +103,7 @@ pub fn Walk.make(edit self, move: Move) {
 
   claim @now_ms == old @now_ms and @score.sung == old @score.sung and @lightings == old @lightings
   claim @keeps_what_was_sung(old self)
+  claim never panics
 
   if @is_over() { return }
   if move == :hop and @flight is not none { return }
@@ -124,6 +135,8 @@ pub fn Walk.run_until(edit self, time_ms: Int) {
   claim @marks.starts_with(old @marks)
   claim if @marks.size == old @marks.size { @has_bent_nothing(old self) }
   claim every index in old @marks.size..@marks.size { is_earned(@marks[index], old self) }
+  claim never panics
+  claim terminates
 
   while @now_ms < time_ms and not @is_over() {
     invariant if @next_move is none {
@@ -214,6 +227,8 @@ spec fn Walk.keeps_what_was_sung(self, earlier: Walk) -> Bool {
 }
 
 fn Walk.tick(edit self) {
+  require not @is_over()
+
   @now_ms += 1
   if @now_ms + lookahead_ms >= @score.sung * @beat_ms and @score.sung < @score.beats.size {
     @score.sing_until(@score.sung + 1)

@@ -14,6 +14,9 @@ const config = site.Config { base: "./" }
 
 with Speakers = WebSpeakers {}
 
+// Every note goes by way of the conductor, whose claims say which it may be.
+claim never uses Speakers.sing except [conductor.conduct]
+
 task check_link { sharing.warn_if_damaged() }
 
 view Page() {

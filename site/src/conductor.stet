@@ -1,5 +1,6 @@
 // Gives the choir each beat of a score, a little before it's due.
 import ./audio/speakers { Speakers }
+import ./rules/carol { BeatLength }
 import ./rules/cue
 import ./rules/pitch { Voice }
 import ./rules/score { Score }
@@ -18,7 +19,16 @@ pub fn wake() {
 }
 
 // Call this on every frame while the score is playing.
-pub fn conduct(score: Score, beat_ms: Int, now_ms: Int) {
+pub fn conduct(score: Score, beat_ms: BeatLength, now_ms: Int) {
+  proved require now_ms + lookahead_ms < score.sung * beat_ms or score.sung == score.beats.size
+
+  // The choir is only given notes that are past bending, each for the time of its own beat.
+  claim before Speakers.sing(note, in_ms) {
+    any beat in 0..score.sung {
+      note.pitch == score.pitch(note.voice, beat) and in_ms == max(beat * beat_ms - now_ms, 0)
+    }
+  }
+
   // A walk starts before its first beat is due, when that beat can still be bent.
   last = min((now_ms + lookahead_ms).floor_div(beat_ms), score.beats.size - 1)
   for beat in (@next_beat else max(now_ms, 0) / beat_ms)..=last {

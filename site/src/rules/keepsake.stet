@@ -8,10 +8,13 @@ import ./walk { Walk }
 // `trail` has the wren's ribbon for each beat.
 pub data Route { trail: List<Voice>, lit: List<Lantern> }
 
+// All of its score has been sung, so nothing can bend it again.
 pub data Keepsake { song: Song, score: Score, bends: List<Bend>, route: Route? }
+  where score.sung == score.beats.size
 
 pub fn Keepsake.of(walk: Walk) -> Keepsake {
-  claim identical(result.score, walk.score)
+  require walk.is_over()
+  claim result.song == walk.song and identical(result.score, walk.score)
 
   Keepsake {
     song: walk.song,

@@ -177,6 +177,8 @@ fn Walk.pass_millisecond(edit self) {
 
   claim @lingered_ms
     == if is_pressing { 1 } else if old @flight is none { old @lingered_ms + 1 } else { 0 }
+  claim @has_lit_what_it_reached(old self)
+  claim @trail == old @trail or @trail == old @trail + [@voice]
   claim @now_ms == old @now_ms + 1 and @beat_ms == old @beat_ms
   claim @keeps_what_was_sung(old self)
 
@@ -200,6 +202,18 @@ spec fn Walk.has_bent(self, earlier: Walk, direction: Direction) -> Bool {
 
 spec fn Walk.has_bent_nothing(self, earlier: Walk) -> Bool {
   @score.beats == earlier.score.beats and @marks == earlier.marks
+}
+
+// The only lantern to light is one that's still dark and that the wren is at, unless it's leaping.
+spec fn Walk.has_lit_what_it_reached(self, earlier: Walk) -> Bool {
+  here = Lantern { beat: @beat(), pitch: @score.pitch(@voice, @beat()) }
+  is_near_ribbon = @flight is none or @flight?.move == :hop
+  is_dark = every lighting in earlier.lightings { lighting.lantern != here }
+  if is_near_ribbon and is_dark and @song.carol().lanterns.has(here) {
+    @lightings == earlier.lightings + [Lighting { lantern: here, at_ms: @now_ms }]
+  } else {
+    @lightings == earlier.lightings
+  }
 }
 
 // Left alone, the wren only makes the spring that it had waiting, and presses the ribbon that it

@@ -14,6 +14,10 @@ pub fn write_bends(bends: [Bend]) -> Text {
 
 // Gives none unless every bend can be made, in order.
 pub fn read(name: Str, code: Str) -> Keepsake? {
+  // Anyone can write a link.
+  claim never panics
+  claim terminates
+
   song = try Song.from_name(name)
   if code.size % 3 != 0 or code.size > most_bends * 3 { return none }
 

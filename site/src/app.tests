@@ -40,12 +40,25 @@ test "a spring flicks the ribbon up once, however long its key is held" {
   expect place_of(tab, ".wren").1 == place_of(tab, ".alto .sounding").1
 }
 
+test "a drop goes down one ribbon, however long its key is held, and bends nothing" {
+  tab = begin_walk()
+  tab.press("up")
+  wait(500ms)
+  (chord, key) = (drawn_chord(tab), each("down", "s"))
+  tab.key_down(key)
+  wait(300ms)
+  tab.key_repeat(key)
+  wait(300ms)
+  expect drawn_chord(tab) == chord and tab.is_visible(role(:img, "A wren on the tenor's ribbon"))
+}
+
 test "holding the hop key keeps the ribbon from sinking, until it's let go" {
   tab = begin_walk()
-  tab.key_down("right")
+  key = each("right", "d")
+  tab.key_down(key)
   wait(3s)
   expect drawn_pitch(tab, "tenor") == 11.0
-  tab.key_up("right")
+  tab.key_up(key)
   wait(2700ms)
   expect drawn_pitch(tab, "tenor") == 10.0
 }
@@ -65,6 +78,33 @@ test "the ribbon that's being sung is always whole, and under the wren" {
       expect number_of(tab, ".{voice} .sounding", "opacity") == 1.0
     }
   }
+}
+
+test "the path is drawn to the edge of the window, and melts behind the wren" {
+  tab = begin_walk()
+  tab.key_down("right")
+  wait(2421ms)
+  ribbons = List.filled_by(tab.count(css(".soprano .ribbon")), index => {
+    ribbon = ".soprano .ribbon:nth-of-type({index + 1})"
+    (
+      place_of(tab, ribbon),
+      number_of(tab, "{ribbon} .edge", "width"),
+      number_of(tab, ribbon, "opacity"),
+    )
+  })
+
+  // The tune is G, A, G, E twice over and then a D, and 2.3 seconds of it have been sung.
+  expect ribbons == [
+    ((0.0, 271.0), 153.0, 0.5),
+    ((153.0, 250.0), 51.0, 0.69),
+    ((204.0, 271.0), 102.0, 1.0),
+    ((306.0, 313.0), 306.0, 1.0),
+    ((612.0, 271.0), 153.0, 1.0),
+    ((765.0, 250.0), 51.0, 1.0),
+    ((816.0, 271.0), 102.0, 1.0),
+    ((918.0, 313.0), 306.0, 1.0),
+    ((1224.0, 187.0), 204.0, 1.0),
+  ]
 }
 
 test "a lantern hangs at its own height, and lights when the wren is brought to it" {

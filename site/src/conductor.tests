@@ -73,6 +73,25 @@ test "a pause silences the choir, and all four come back in on the notes that ar
   expect sung_hertz(notes)[..4] == chord.map(white_key)
 }
 
+test "after a pause at any part of a beat, the choir is on the notes that are drawn" {
+  set_time_limit(120s)
+  carol = each(Sample.midwinter, Sample.three_kings)
+  tab = open_tab("/")
+  tab.set_frame_rate(20)
+  tab.click(css(".song", showing: carol.title))
+
+  // The pauses are 550 ms apart, so some come when the next beat has already been sent.
+  for _ in 0..16 {
+    wait(500ms)
+    tab.click("Pause")
+    (chord, notes) = (drawn_chord(tab), Speakers.sing.calls.size)
+    tab.click("Walk on")
+    wait(50ms)
+    expect Speakers.sing.calls[notes..][..4].all(call => call.args.in_ms == 0)
+    expect sung_hertz(notes)[..4] == chord.map(step => carol.hertz(step))
+  }
+}
+
 test "a lantern rings once, two octaves above its ribbon" {
   tab = begin_walk()
   wait(2s)

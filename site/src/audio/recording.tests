@@ -69,6 +69,14 @@ test "in every carol's saved sound, each note that's drawn is heard from its sta
   file = saved_sound(tab)
   expect file.name == "{carol.title}.wav"
 
+  // A player takes the pitch and the tempo from the header, where the measurements don't look.
+  size = u32(file.body.size)
+  expect file.body[..4] == "RIFF".bytes and file.body.le32(4) == size - 8
+  expect file.body[8..16] == "WAVEfmt ".bytes and file.body.le32(16) == 16
+  expect [20, 22, 32, 34].map(at => file.body.le16(at) else 0) == [1, 2, 4, 16]
+  expect file.body.le32(24) == 24_000 and file.body.le32(28) == 96_000
+  expect file.body[36..40] == "data".bytes and file.body.le32(40) == size - 44
+
   // There are 96 bytes to a millisecond, and the echo takes 2.4 seconds to die away.
   expect file.body.size - 44 - (carol.beats * carol.beat_ms + 2400) * 96 is 0 | 4
 

@@ -14,6 +14,9 @@ var soloist: Voice? = none
 var next_beat: Int? = none
 
 pub fn wake() {
+  // Speakers forget what they're told while they're asleep, which may have been to be silent.
+  claim after Speakers.wake() returned _ { Speakers.mix called }
+
   Speakers.wake()
   Speakers.mix(@soloist, @is_muted)
 }

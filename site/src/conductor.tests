@@ -100,6 +100,20 @@ test "a lantern rings once, two octaves above its ribbon" {
   expect Speakers.chime.calls.map(call => call.args.hertz.round()) == [698.0]
 }
 
+test "following the advice on the screen rings each lantern in its carol's own key" {
+  tab = open_tab("/")
+  tab.set_frame_rate(10)
+  tab.click(css(".song", showing: "Midwinter"))
+  for _ in 0..30 {
+    wait(400ms)
+    move = tab.texts(css(".advice"))[0].cut(' ').0
+    if move is "Spring" | "Drop" | "Hop" { tab.click(move) }
+  }
+
+  // The first line's lanterns hang at C4 and B♭4.
+  expect Speakers.chime.calls.map(call => nearest(call.args.hertz / 4.0)) == [262, 466]
+}
+
 test "the wren's singer is brought forward, and muting lasts into the next walk" {
   tab = begin_walk()
   tab.press("up")

@@ -100,8 +100,13 @@ test "the singing follows the words, and can be stopped and begun again" {
 
 test "leaving or hiding the last screen ends the singing" {
   tab = finish_walk()
-  wait(each(500ms, 4s))
+  has_begun = each(false, true)
+  wait(if has_begun { 4s } else { 500ms })
+  hushes = Speakers.hush.calls.size
   if each(true, false) { tab.click("All carols") } else { tab.hide() }
+
+  // A singer holds their note until they're told otherwise.
+  expect Speakers.hush.calls.size == if has_begun { hushes + 1 } else { hushes }
   notes = Speakers.sing.calls.size
   tab.show()
   wait(5s)

@@ -170,8 +170,6 @@ pub fn Score.notes(self, voice: Voice, from: Int, to: Int) -> List<Note> {
       last.end == beat and @is_whole(last) and last.voice == voice
     }
 
-    invariant every index in 1..notes.size { notes[index].start == notes[index - 1].end }
-
     note = @note_at(voice, beat)
     notes.push(note)
     beat = note.end

@@ -45,9 +45,11 @@ pub type Walk {
   claim @now_ms + lookahead_ms < @score.sung * @beat_ms or @score.sung == @score.beats.size
   // Nothing later is, so a bend starts on the first beat that it can.
   claim @score.sung == 0 or (@score.sung - 1) * @beat_ms <= @now_ms + lookahead_ms
+  // The tempo and the key are the carol's own.
   claim @beat_ms == @song.carol().beat_ms and @score.key == @song.carol().key
   // A link has two hex digits for a beat.
   claim 0 < @score.beats.size <= 256
+  // The rest say which states a walk can be in, which the claims of its methods rely on.
   claim -lookahead_ms - 1 <= @now_ms <= @score.beats.size * @beat_ms
   claim @trail.size == @score.sung
   claim if @flight is some(flight) { flight.start_ms <= @now_ms }

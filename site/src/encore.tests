@@ -113,6 +113,24 @@ test "leaving or hiding the last screen ends the singing" {
   expect Speakers.sing.calls.size == notes and not tab.is_visible("Stop")
 }
 
+fn click_at(tab: BrowserTab, x: F64, y: F64) {
+  tab.point_at(css("main"), x, y)
+  tab.pointer_down()
+  tab.pointer_up()
+}
+
+test "a click on Drop that comes just too late doesn't start the next carol" {
+  set_time_limit(120s)
+  tab = open_tab("/")
+  tab.set_frame_rate(4)
+  tab.click(css(".song", showing: "Kings"))
+  button = tab.bounding_box("Drop")
+  expect becomes_true(60s, () => tab.count(css(".finale")) == 1)
+  wait(300ms)
+  click_at(tab, button.x + button.width / 2.0, button.y + button.height / 2.0)
+  expect tab.texts(css("h1")) == ["We Three Kings, as the wren left it"]
+}
+
 test "the next carol starts afresh, without the last one being sung over it" {
   tab = finish_walk()
   wait(2500ms)

@@ -1,4 +1,4 @@
-import test_tabs { BrowserTab, becomes_true, css, open_tab, wait }
+import test_tabs { BoundingBox, BrowserTab, becomes_true, css, open_tab, wait }
 import ./audio/speakers { Speakers }
 import ./helpers { SilentSpeakers, number_of, place_of }
 import ./listening { Sample, Tape, expect_same_notes, sheet_notes }
@@ -129,6 +129,40 @@ test "a click on Drop that comes just too late doesn't start the next carol" {
   wait(300ms)
   click_at(tab, button.x + button.width / 2.0, button.y + button.height / 2.0)
   expect tab.texts(css("h1")) == ["We Three Kings, as the wren left it"]
+}
+
+test "in any window, a player who's still making moves as the walk ends has it sung back" {
+  set_time_limit(5m)
+  windows = [(1280, 800), (360, 640), (844, 390), (780, 1024)]
+  tab = open_tab("/")
+  tab.set_frame_rate(4)
+  tab.click(css(".song", showing: "Kings"))
+  var buttons = List<List<BoundingBox>>()
+  for (width, height) in windows {
+    tab.resize(width, height)
+    buttons.push(tab.bounding_boxes(css(".move")))
+  }
+
+  expect becomes_true(60s, () => tab.count(css(".finale")) == 1)
+  (address, notes) = (tab.address(), Speakers.sing.calls.size)
+
+  // Someone who's keeping the wren light may leave nearly four beats between their clicks.
+  for pause in [0ms, 1500ms] {
+    wait(pause)
+    for index, (width, height) in windows {
+      tab.resize(width, height)
+      for box in buttons[index] {
+        for (across, down) in [(0.2, 0.1), (0.5, 0.5), (0.8, 0.9)] {
+          click_at(tab, box.x + across * box.width, box.y + down * box.height)
+          expect tab.address() == address and tab.is_visible("Stop")
+        }
+      }
+    }
+  }
+
+  wait(1s)
+  expect Speakers.sing.calls.size > notes and tab.count(css(".playhead")) == 1
+  expect tab.copied() is none and tab.attribute("Save sound", "aria-busy") == "false"
 }
 
 test "the next carol starts afresh, without the last one being sung over it" {

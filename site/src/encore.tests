@@ -129,6 +129,11 @@ test "a click on Drop that comes just too late doesn't start the next carol" {
   wait(300ms)
   click_at(tab, button.x + button.width / 2.0, button.y + button.height / 2.0)
   expect tab.texts(css("h1")) == ["We Three Kings, as the wren left it"]
+
+  // Once the singers have drawn breath, the same click is meant.
+  wait(1600ms)
+  click_at(tab, button.x + button.width / 2.0, button.y + button.height / 2.0)
+  expect tab.texts(css("h1")) == ["Silent Night"]
 }
 
 test "in any window, a player who's still making moves as the walk ends has it sung back" {

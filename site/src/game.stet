@@ -11,7 +11,7 @@ import ./rules/walk { Move, Walk }
 import ./sharing
 
 // The last chord's echo dies away before the carol is sung back.
-const breath_before_encore = 1800ms
+pub const breath_before_encore = 1800ms
 
 pub type Phase = choosing | walking | paused | finished(Keepsake)
 

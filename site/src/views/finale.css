@@ -16,7 +16,8 @@ h1 i { display: inline-block; color: var(--mist) }
 hgroup p { margin: 6px 0 4px; color: var(--flame); font-size: 16px; text-wrap: balance }
 .legend { margin: auto 0 0; color: var(--mist); font-size: 13px }
 
-footer { display: flex; flex-wrap: wrap; gap: 8px; justify-content: center }
+footer { display: flex; flex-wrap: wrap; gap: 8px; justify-content: center; transition: opacity 0.3s }
+footer[inert] { opacity: 0.35 }
 footer button { min-width: 110px; height: 46px; padding-inline: 16px; font-size: 15px }
 footer button:not(.primary) { border: 1px solid #9db4f050; background: #0b1232d8 }
 

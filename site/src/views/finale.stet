@@ -13,6 +13,13 @@ pub view Finale(keepsake: Keepsake) {
   live is_gift = keepsake.route is none
   live position = encore.now_ms.map(ms => F64(ms) / F64(keepsake.song.carol().beat_ms))
 
+  // The footer is where the move buttons were, and the player may still be pressing those.
+  var has_drawn_breath = false
+  task draw_breath {
+    await sleep(game.breath_before_encore)
+    @has_drawn_breath = true
+  }
+
   <div class="finale">
     <header>
       <button class="icon ghost" aria-label="All carols" on.click={game.leave()}>
@@ -26,7 +33,7 @@ pub view Finale(keepsake: Keepsake) {
     </header>
     <Sheet keepsake={keepsake} position={@position}/>
     <p class="legend">"The dotted lines are the carol as it was written."</p>
-    <footer>
+    <footer inert={not @is_gift and not @has_drawn_breath}>
       <button class.primary={@is_gift} autofocus={@is_gift} on.click={game.toggle_encore()}>
         if encore.sing.running {
           <Icon name={icons.square}/>"Stop"

@@ -194,6 +194,15 @@ test "the finished carol outlasts a reload, and is forgotten by the next walk" {
   expect tab.is_visible("Walking on the Carol")
 }
 
+test "Back brings a finished carol back after the next one has begun" {
+  tab = finish_walk()
+  wait(2s)
+  tab.click("Next carol")
+  tab.back()
+  expect tab.address() == "/?carol=silent_night&bends=043"
+  expect tab.texts(css("hgroup p")) == ["0 ribbons pressed down, and 1 flicked up."]
+}
+
 test "the first screen remembers each carol's best walk, and not its latest" {
   (earlier, best) = each((0, 1), (5, 5))
   tab = open_tab("/")

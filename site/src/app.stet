@@ -1,4 +1,5 @@
 // A wren walks on the frozen breath of four singers, and bends their carol as it goes.
+import router
 import site
 import widgets/toasts
 import ./audio/speakers { Speakers, WebSpeakers }
@@ -16,6 +17,9 @@ with Speakers = WebSpeakers {}
 
 // Every note goes by way of the conductor, whose claims say which it may be.
 claim never uses Speakers.sing except [conductor.conduct]
+
+// A finished carol is kept only in the address, so nothing may write over that but the walk's end.
+claim never uses router.replace except [sharing.put_in_address]
 
 task check_link { sharing.warn_if_damaged() }
 

@@ -37,3 +37,17 @@ test "a damaged link says so, and leaves the carols to choose from" {
   expect tab.is_visible("That link is damaged, so its carol can't be sung.")
   expect tab.count(css(".song")) == 3
 }
+
+test "whichever button is pressed on the last screen, the carol is still there or one step back" {
+  address = "/?carol=three_kings&bends=042"
+  tab = open_tab(address)
+  expect tab.count(css("button")) == 7
+  tab.click(
+    each("All carols", "Mute", "Sing it", "Copy link", "Save sound", "Walk this carol", "Next carol")
+  )
+  wait(500ms)
+  if tab.count(css(".finale")) == 0 { tab.back() }
+  expect tab.address() == address
+  expect tab.texts(css("h1")) == ["We Three Kings, as the wren left it"]
+  expect tab.texts(css("hgroup p")) == ["1 ribbon pressed down, and 0 flicked up."]
+}

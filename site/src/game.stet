@@ -1,4 +1,5 @@
 // The state of the page, and the clock that drives it.
+import router
 import ./conductor
 import ./encore
 import ./records
@@ -34,7 +35,7 @@ pub live vowel: Vowel? = match @phase {
 
 pub fn begin(song: Song) {
   encore.stop()
-  sharing.clear_address()
+  sharing.leave_carol()
   conductor.wake()
   @journey = Walk(song)
   @is_hop_held = false
@@ -57,7 +58,7 @@ pub fn resume() {
 
 pub fn leave() {
   encore.stop()
-  sharing.clear_address()
+  sharing.leave_carol()
   @journey = Walk(:silent_night)
   @phase = :choosing
 }
@@ -100,6 +101,20 @@ fn advance(time_ms: Int) {
   conductor.conduct(@journey.score, @journey.beat_ms, @journey.now_ms)
   for lighting in @journey.lightings[already_lit..] {
     conductor.ring(@journey.score.key.hertz(lighting.lantern.pitch))
+  }
+}
+
+// Back and Forward go among the carols that the tab has shown, and a walk that they leave is kept.
+task follow_history {
+  restart on router.url
+
+  if router.arrival != :back_forward { return }
+  pause()
+  encore.stop()
+  if @journey.is_over() { @journey = Walk(:silent_night) }
+  @phase = match sharing.from_address() {
+    some(keepsake) => :finished(keepsake)
+    none => if @journey.score.sung > 0 { :paused } else { :choosing }
   }
 }
 

@@ -20,8 +20,9 @@ pub fn put_in_address(keepsake: Keepsake) {
   router.replace("?carol={keepsake.song.name}&bends={link.write_bends(keepsake.bends)}")
 }
 
-pub fn clear_address() {
-  if router.query("carol") is not none { router.replace("?") }
+// The carol stays in the tab's history, where Back finds it.
+pub fn leave_carol() {
+  if router.query("carol") is not none { router.push("?") }
 }
 
 pub action copy_link() {

@@ -1,6 +1,6 @@
-import test_tabs { css, open_tab, wait }
+import test_tabs { css, open_tab, role, wait }
 import ./audio/speakers { Speakers }
-import ./helpers { SilentSpeakers }
+import ./helpers { SilentSpeakers, place_of }
 
 with test_tabs, Speakers = SilentSpeakers {}
 
@@ -43,11 +43,51 @@ test "whichever button is pressed on the last screen, the carol is still there o
   tab = open_tab(address)
   expect tab.count(css("button")) == 7
   tab.click(
-    each("All carols", "Mute", "Sing it", "Copy link", "Save sound", "Walk this carol", "Next carol")
+    each(
+      "All carols",
+      "Mute",
+      "Sing it",
+      "Copy link",
+      "Save sound",
+      "Walk this carol",
+      "Next carol",
+    )
   )
   wait(500ms)
   if tab.count(css(".finale")) == 0 { tab.back() }
   expect tab.address() == address
   expect tab.texts(css("h1")) == ["We Three Kings, as the wren left it"]
   expect tab.texts(css("hgroup p")) == ["1 ribbon pressed down, and 0 flicked up."]
+}
+
+test "Back silences a walk, and Forward finds it paused where it was" {
+  tab = open_tab("/?carol=three_kings&bends=042")
+  tab.set_frame_rate(10)
+  tab.click("Next carol")
+  tab.press("up")
+  wait(1s)
+  (left_at, hushes) = (place_of(tab, ".carol"), Speakers.hush.calls.size)
+  tab.back()
+  notes = Speakers.sing.calls.size
+  wait(2s)
+  expect Speakers.hush.calls.size == hushes + 1 and Speakers.sing.calls.size == notes
+  tab.forward()
+  expect place_of(tab, ".carol") == left_at
+  tab.click("Walk on")
+  tab.press("up")
+  expect tab.is_visible(role(:img, "A wren on the soprano's ribbon"))
+}
+
+test "Forward ends the singing of the carol that it leaves" {
+  tab = open_tab("/?carol=three_kings&bends=042")
+  tab.set_frame_rate(10)
+  tab.click("All carols")
+  tab.back()
+  tab.click("Sing it")
+  wait(1s)
+  tab.forward()
+  notes = Speakers.sing.calls.size
+  wait(2s)
+  expect notes > 0 and Speakers.sing.calls.size == notes and Speakers.hush.calls.size == 1
+  expect tab.count(css(".song")) == 3
 }

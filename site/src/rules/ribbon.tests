@@ -21,6 +21,21 @@ test "a bent ribbon slides to its new height" {
   expect boxes(walk, :tenor)[1].1 == 397
 }
 
+test "the alto's ribbons stay under the soprano's while they slide" {
+  var walk = Walk(:three_kings)
+  for time in [0, 350, 800, 1200, 1600, 2100, 2500, 2900, 3400, 3860] {
+    walk.run_until(time)
+    walk.make(if time is 350 | 1600 | 2500 { :drop } else { :spring })
+  }
+
+  walk.run_until(3860 + each(0, 20, 100))
+  for (alto_x, alto_y, width) in boxes(walk, :alto) {
+    for (x, y, length) in boxes(walk, :soprano) {
+      if x < alto_x + width and alto_x < x + length { expect y < alto_y }
+    }
+  }
+}
+
 test "a ribbon melts only after its note" {
   var walk = Walk(:silent_night)
   walk.run_until(1200)

@@ -56,6 +56,16 @@ pub fn ribbons(walk: Walk, stage: Stage, voice: Voice) -> List<Ribbon> {
   notes.map(note => place(note, walk, stage))
 }
 
+// The harm to avoid is a singer who's drawn on or above a higher one, even while the ribbons slide.
+pub proof fn ribbons_keep_their_order(walk: Walk, stage: Stage, lower: Voice, upper: Voice) {
+  require Int(lower) < Int(upper)
+  claim every low in ribbons(walk, stage, lower) {
+    every high in ribbons(walk, stage, upper) {
+      if low.note.start < high.note.end and high.note.start < low.note.end { high.y < low.y }
+    }
+  }
+}
+
 // A ribbon is as long as its note, and doesn't begin to melt until the note is over. It may slide
 // after a bend, but it's at its note's height by the time that the note is heard.
 spec fn is_true_to(ribbon: Ribbon, walk: Walk, stage: Stage) -> Bool {

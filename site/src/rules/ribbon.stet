@@ -1,6 +1,6 @@
 // Turns the score into the ribbons that are drawn.
 import ./pitch { Voice }
-import ./score { Note }
+import ./score { Note, Score }
 import ./stage { Stage }
 import ./walk { Walk }
 
@@ -22,6 +22,8 @@ pub fn ribbons(walk: Walk, stage: Stage, voice: Voice) -> List<Ribbon> {
   claim every ribbon in result {
     ribbon.note.voice == voice and is_true_to(ribbon, walk, stage)
   }
+
+  claim every ribbon in result { is_in_lane(ribbon, walk.score, stage) }
 
   // No note is missing, from the one that's being heard to the edge of the window.
   claim every beat in max(walk.beat(), 0)..min(
@@ -77,10 +79,23 @@ spec fn is_true_to(ribbon: Ribbon, walk: Walk, stage: Stage) -> Bool {
     and (walk.now_ms > note.end * walk.beat_ms or ribbon.opacity == 100)
 }
 
+// All along its length, a ribbon is less than halfway to any other singer's note.
+spec fn is_in_lane(ribbon: Ribbon, score: Score, stage: Stage) -> Bool {
+  note = ribbon.note
+  every beat in note.start..note.end {
+    every other: Voice {
+      twice_halfway = stage.y(note.pitch) + stage.y(score.pitch(other, beat))
+      (Int(other) <= Int(note.voice) or 2 * ribbon.y > twice_halfway)
+        and (Int(other) >= Int(note.voice) or 2 * ribbon.y < twice_halfway)
+    }
+  }
+}
+
 fn place(note: Note, walk: Walk, stage: Stage) -> Ribbon {
   require 0 <= note.start
   claim result.note == note
   claim if walk.score.is_whole(note) { is_true_to(result, walk, stage) }
+  claim if walk.score.is_whole(note) { is_in_lane(result, walk.score, stage) }
 
   melted_ms = (walk.now_ms - note.end * walk.beat_ms).clamp(0, melting_ms)
   Ribbon {
@@ -98,7 +113,37 @@ fn slide(note: Note, walk: Walk, stage: Stage) -> Int {
   settled_at = min(mark.at_ms + settling_ms, note.start * walk.beat_ms)
   if walk.now_ms >= settled_at { return 0 }
 
-  (left, whole) = (settled_at - walk.now_ms, settled_at - mark.at_ms)
+  // A neighbor may be sliding toward this ribbon, so each has less than half of the room between.
+  room = (steps_to_neighbor(note, walk.score) * stage.step_height - 1) / 2
   gap = stage.y(walk.unbent.pitch(note.voice, note.start)) - stage.y(note.pitch)
-  gap * left * left / (whole * whole)
+  ease(gap.clamp(-room, room), settled_at - walk.now_ms, settled_at - mark.at_ms)
+}
+
+fn ease(gap: Int, left_ms: Int, whole_ms: Int) -> Int {
+  require 0 < left_ms <= whole_ms
+  claim result.abs() <= gap.abs()
+
+  gap * left_ms * left_ms / (whole_ms * whole_ms)
+}
+
+// The nearest that another singer comes to a note.
+fn steps_to_neighbor(note: Note, score: Score) -> Int {
+  claim if score.is_whole(note) {
+    result >= 1 and every beat in note.start..note.end {
+      every other: Voice {
+        other == note.voice or result <= (score.pitch(other, beat) - note.pitch).abs()
+      }
+    }
+  }
+
+  var steps = pitch.highest - pitch.lowest
+  for beat in note.start..note.end {
+    for other in Voice.all {
+      if other != note.voice {
+        steps = min(steps, (score.pitch(other, beat) - note.pitch).abs())
+      }
+    }
+  }
+
+  steps
 }

@@ -53,6 +53,7 @@ pub type Walk {
   claim -lookahead_ms - 1 <= @now_ms <= @score.beats.size * @beat_ms
   claim @trail.size == @score.sung
   claim if @flight is some(flight) { flight.start_ms <= @now_ms }
+  claim if @marks.last() is some(mark) { mark.at_ms <= @now_ms }
   claim 0 <= @lingered_ms <= linger_beats * @beat_ms
   claim @flight is none or @lingered_ms == 0
   claim @next_move is none

@@ -79,6 +79,8 @@
     return { ribbons, lit: document.querySelectorAll(".lantern.lit").length };
   }
 
+  const tuneHeight = () => document.querySelector(".soprano .sounding")?.getBoundingClientRect().y;
+
   const post = (path, body) => fetch(path, { method: "POST", body });
 
   async function play() {
@@ -87,8 +89,13 @@
     for (let timeMs = 0; timeMs < lengthMs; timeMs += frameMs) {
       for (const step of steps.filter((it) => it.at === timeMs)) take(step);
       await settle();
-      await drawFrame(timeMs);
-      frames.push({ ...look(), played_ms: audio.playedMs, is_playing: audio.isAllowed });
+
+      // A step that keeps the page busy holds up its frame, which still has the time that it began.
+      const slow = steps.find((it) => it.at <= timeMs && timeMs <= it.at + it.busy_ms);
+      if (!slow) await drawFrame(timeMs);
+      else if (timeMs === slow.at + slow.busy_ms) await drawFrame(slow.at);
+
+      frames.push({ ...look(), tune_y: tuneHeight(), played_ms: audio.playedMs, is_playing: audio.isAllowed });
       if (audio.isAllowed) await audio.playFrame();
     }
 

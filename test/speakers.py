@@ -42,10 +42,10 @@ STEPS = [
 ]
 
 
-def record():
+def record(steps, length_ms):
     """Serves the site with ear.js in it, opens it, and returns what ear.js posts."""
     site = pathlib.Path(os.environ["SITE"])
-    plan = {"sampleRate": SAMPLE_RATE, "frameMs": FRAME_MS, "lengthMs": LENGTH_MS, "steps": STEPS}
+    plan = {"sampleRate": SAMPLE_RATE, "frameMs": FRAME_MS, "lengthMs": length_ms, "steps": steps}
     tag = f'<script src="/ear.js" data-plan="{html.escape(json.dumps(plan))}"></script>'
     page = (site / "index.html").read_text().replace("<title>", tag + "<title>", 1)
 
@@ -239,9 +239,20 @@ def check_the_wrens_singer_is_brought_forward(walk):
     assert bass_over_tenor(300) < 0.8 and bass_over_tenor(4300) > 1.25
 
 
+def test_a_slow_start_leaves_the_first_note_as_long_as_its_ribbon():
+    # Building the hall's echo takes this long on a phone.
+    walk = Walk(record([{"at": 0, "click": "Silent Night", "busy_ms": 200}], 2000))
+    began_ms = next(at for at in range(2000) if walk.peak(at, at + 1) > 0)
+    heights = [(it["played_ms"], it["tune_y"]) for it in walk.frames if it["played_ms"] > began_ms]
+    ended_ms = next(at for at, y in heights if y != heights[0][1])
+    assert 0 <= ended_ms - began_ms - 3 * BEAT_MS <= FRAME_MS, (began_ms, ended_ms)
+
+
 if __name__ == "__main__":
-    heard = Walk(record())
-    for name, check in list(globals().items()):
-        if name.startswith("check_"):
-            check(heard)
-            print("ok:", name.removeprefix("check_").replace("_", " "))
+    # Each check_ is given the same long walk, and each test_ records its own.
+    heard = Walk(record(STEPS, LENGTH_MS))
+    for name, function in list(globals().items()):
+        kind, _, title = name.partition("_")
+        if kind in ["check", "test"]:
+            function(heard) if kind == "check" else function()
+            print("ok:", title.replace("_", " "))

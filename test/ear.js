@@ -68,6 +68,7 @@
 
   // Where each sounding ribbon's bright edge really is, after the style sheets have had their say.
   function look() {
+    if (document.querySelector(".finale")) return {};
     const wrenX = document.querySelector(".wren").getScreenCTM().e;
     const ribbons = voices.map((voice) => {
       const edge = document.querySelector(`.${voice} .sounding .edge`);
@@ -84,7 +85,7 @@
   const post = (path, body) => fetch(path, { method: "POST", body });
 
   async function play() {
-    while (!document.querySelector(".song")) await settle();
+    while (!document.querySelector("button")) await settle();
     const frames = [];
     for (let timeMs = 0; timeMs < lengthMs; timeMs += frameMs) {
       for (const step of steps.filter((it) => it.at === timeMs)) take(step);

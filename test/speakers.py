@@ -42,7 +42,7 @@ STEPS = [
 ]
 
 
-def record(steps, length_ms):
+def record(steps, length_ms, query=""):
     """Serves the site with ear.js in it, opens it, and returns what ear.js posts."""
     site = pathlib.Path(os.environ["SITE"])
     plan = {"sampleRate": SAMPLE_RATE, "frameMs": FRAME_MS, "lengthMs": length_ms, "steps": steps}
@@ -55,7 +55,7 @@ def record(steps, length_ms):
 
     class Handler(http.server.BaseHTTPRequestHandler):
         def do_GET(self):
-            if self.path == "/":
+            if self.path == "/" + query:
                 self.reply("text/html", page.encode())
             elif self.path == "/ear.js":
                 self.reply("text/javascript", (pathlib.Path(__file__).parent / "ear.js").read_bytes())
@@ -81,7 +81,7 @@ def record(steps, length_ms):
     server = http.server.ThreadingHTTPServer(("127.0.0.1", 0), Handler)
     threading.Thread(target=server.serve_forever, daemon=True).start()
     with tempfile.TemporaryDirectory(ignore_cleanup_errors=True) as profile:
-        browser = open_chromium(f"http://127.0.0.1:{server.server_port}/", profile)
+        browser = open_chromium(f"http://127.0.0.1:{server.server_port}/{query}", profile)
 
         def report_exit():
             posts.put(("error", f"Chromium exited with {browser.wait()}".encode()))
@@ -240,12 +240,24 @@ def check_the_wrens_singer_is_brought_forward(walk):
 
 
 def test_a_slow_start_leaves_the_first_note_as_long_as_its_ribbon():
-    # Building the hall's echo takes this long on a phone.
-    walk = Walk(record([{"at": 0, "click": "Silent Night", "busy_ms": 200}], 2000))
+    paused = [{"at": 0, "click": "Silent Night"}, {"at": 20, "click": "Pause"}]
+    for query, earlier, button in [
+        ("", [], "Silent Night"),
+        ("", paused, "Walk on"),
+        ("?carol=silent_night", [], "Sing it"),
+    ]:
+        # Building the hall's echo takes about 200 ms on a phone.
+        for busy_ms in [60, 200, 400]:
+            steps = earlier + [{"at": 20 * len(earlier), "click": button, "busy_ms": busy_ms}]
+            length_ms = first_note_ms(Walk(record(steps, 2000, query)))
+            assert 0 <= length_ms - 3 * BEAT_MS <= FRAME_MS, (button, busy_ms, length_ms)
+
+
+def first_note_ms(walk):
+    """How long it is from the first sound to the frame that shows the tune's second note."""
     began_ms = next(at for at in range(2000) if walk.peak(at, at + 1) > 0)
     heights = [(it["played_ms"], it["tune_y"]) for it in walk.frames if it["played_ms"] > began_ms]
-    ended_ms = next(at for at, y in heights if y != heights[0][1])
-    assert 0 <= ended_ms - began_ms - 3 * BEAT_MS <= FRAME_MS, (began_ms, ended_ms)
+    return next(at for at, y in heights if y != heights[0][1]) - began_ms
 
 
 if __name__ == "__main__":

@@ -157,8 +157,8 @@ def white_key(step):
 # A voice measures about 0.06, and a note that nobody sings under 0.01.
 SUNG, UNSUNG = 0.02, 0.01
 
-# The choir's first note is due 121 ms after the click, and then a beat comes every 400 ms.
-FIRST_NOTE_MS = 121
+# The choir's first note is due a frame and 121 ms after the click, and a beat comes every 400 ms.
+FIRST_NOTE_MS = FRAME_MS + 121
 BEAT_MS = 400
 
 

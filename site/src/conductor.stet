@@ -4,6 +4,7 @@ import ./rules/carol { BeatLength }
 import ./rules/cue
 import ./rules/pitch { Voice }
 import ./rules/score { Score }
+import ./rules/stopwatch { Stopwatch }
 import ./rules/walk { lookahead_ms }
 
 pub var is_muted = false
@@ -19,6 +20,13 @@ pub fn wake() {
 
   Speakers.wake()
   Speakers.mix(@soloist, @is_muted)
+}
+
+// Lets one frame go by. Its time may be from before the speakers were woken, which can be slow, and
+// the first notes would lose that much of their length.
+pub fn count_in(start_ms: Int) -> Stopwatch {
+  _ = await Window.next_frame()
+  Stopwatch(start_ms)
 }
 
 // Call this on every frame while the score is playing.

@@ -1,7 +1,6 @@
 // Sings a finished carol back.
 import ./conductor
 import ./rules/keepsake { Keepsake }
-import ./rules/stopwatch { Stopwatch }
 import ./rules/walk { lookahead_ms }
 
 // How far the singing has got. This is none while the singers are resting or drawing breath.
@@ -13,7 +12,7 @@ pub action sing(keepsake: Keepsake, breath: Duration) {
   conductor.feature(none)
   await sleep(breath)
   carol = keepsake.song.carol()
-  var stopwatch = Stopwatch(-lookahead_ms)
+  var stopwatch = await conductor.count_in(-lookahead_ms)
   loop {
     now = stopwatch.read(await Window.next_frame())
     if now >= carol.duration_ms() { break }

@@ -7,7 +7,6 @@ import ./rules/carol { Vowel }
 import ./rules/keepsake { Keepsake }
 import ./rules/songbook { Song }
 import ./rules/stage { Stage }
-import ./rules/stopwatch { Stopwatch }
 import ./rules/walk { Move, Walk }
 import ./sharing
 
@@ -79,7 +78,7 @@ pub fn hold_hop(is_held: Bool) { @is_hop_held = is_held }
 task walk_on {
   run while @phase == :walking
 
-  var stopwatch = Stopwatch(@journey.now_ms)
+  var stopwatch = await conductor.count_in(@journey.now_ms)
   while not @journey.is_over() { advance(stopwatch.read(await Window.next_frame())) }
   finish()
 }

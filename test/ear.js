@@ -19,6 +19,10 @@
       audio = this;
     }
 
+    get state() {
+      return this.isAllowed ? "running" : "suspended";
+    }
+
     async resume() {
       this.isAllowed = true;
     }

@@ -121,7 +121,9 @@ class Walk:
 
     def __init__(self, posted):
         self.sides = [array.array("f", posted[side]) for side in ["left", "right"]]
-        self.frames = [frame for frame in json.loads(posted["frames"]) if frame["is_playing"]]
+        frames = json.loads(posted["frames"])
+        self.frames = [frame for frame in frames if frame["is_playing"]]
+        self.silent_frames = [frame for frame in frames if not frame["is_playing"]]
 
     def samples(self, start_ms, end_ms):
         span = slice(round(start_ms * SAMPLE_RATE / 1000), round(end_ms * SAMPLE_RATE / 1000))
@@ -258,6 +260,12 @@ def first_note_ms(walk):
     began_ms = next(at for at in range(2000) if walk.peak(at, at + 1) > 0)
     heights = [(it["played_ms"], it["tune_y"]) for it in walk.frames if it["played_ms"] > began_ms]
     return next(at for at, y in heights if y != heights[0][1]) - began_ms
+
+
+def test_a_walk_waits_while_the_browser_takes_the_sound_away():
+    steps = [{"at": 0, "click": "Silent Night"}, {"at": 600, "interrupt": True}]
+    first, *_, last = Walk(record(steps, 2000)).silent_frames
+    assert last["ribbons"] == first["ribbons"], (first["ribbons"][0], last["ribbons"][0])
 
 
 if __name__ == "__main__":

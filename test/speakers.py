@@ -262,10 +262,22 @@ def first_note_ms(walk):
     return next(at for at, y in heights if y != heights[0][1]) - began_ms
 
 
-def test_a_walk_waits_while_the_browser_takes_the_sound_away():
-    steps = [{"at": 0, "click": "Silent Night"}, {"at": 600, "interrupt": True}]
-    first, *_, last = Walk(record(steps, 2000)).silent_frames
-    assert last["ribbons"] == first["ribbons"], (first["ribbons"][0], last["ribbons"][0])
+def test_nothing_is_sung_unheard_while_the_browser_takes_the_sound_away():
+    for query, start, restart in [
+        ("", "Silent Night", "Walk on"),
+        ("?carol=silent_night", "Sing it", "Sing it"),
+    ]:
+        # These are before the first note, in the middle of it, and with the next one on its way.
+        for at in [60, 600, 1280]:
+            steps = [
+                {"at": 0, "click": start},
+                {"at": at, "interrupt": True},
+                {"at": at + 1500, "click": restart},
+            ]
+            walk = Walk(record(steps, at + 2000, query))
+            _, first, *later = walk.silent_frames
+            assert all(frame == first for frame in later), (start, at)
+            assert walk.peak(at + 400, at + 500) > 0.05, (start, at)
 
 
 if __name__ == "__main__":

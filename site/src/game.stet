@@ -1,5 +1,6 @@
 // The state of the page, and the clock that drives it.
 import router
+import ./audio/speakers { Speakers }
 import ./conductor
 import ./encore
 import ./records
@@ -132,4 +133,13 @@ task pause_when_away {
     // A hidden tab has no frames to move the encore on, and its last chord would sound forever.
     if not Window.is_visible() { encore.stop() }
   }
+}
+
+// Going on wakes the speakers again.
+task pause_when_cut_off {
+  run while @phase == :walking or encore.sing.running
+
+  while not Speakers.is_cut_off() { _ = await Window.next_frame() }
+  pause()
+  encore.stop()
 }

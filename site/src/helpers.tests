@@ -38,6 +38,7 @@ pub data SilentSpeakers {}
 
 pub SilentSpeakers is Speakers {
   fn wake(self) {}
+  fn is_cut_off(self) -> Bool { false }
   fn sing(self, _cue: Cue, _in_ms: Int) {}
   fn hush(self) {}
   fn chime(self, _hertz: F64) {}

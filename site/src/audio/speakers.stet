@@ -7,6 +7,9 @@ import ./choir { Choir }
 pub port Speakers {
   // A browser only allows sound after a click or a key press, so call this from a handler.
   wake()
+
+  // Whether the browser has taken the sound away since then, as it does for a phone call.
+  is_cut_off() -> Bool
   sing(cue: Cue, in_ms: Int)
   hush()
   chime(hertz: F64)
@@ -19,11 +22,15 @@ var singers: Choir? = none
 
 fn time_in(ms: Int) -> F64 { (@context?.current_time else 0.0) + F64(ms) / 1000.0 }
 
-// The browser may suspend the sound, as it does for a phone call.
+// Sound that never starts isn't cut off, so the game can still be played in silence.
+var has_started = false
+
 action unsuspend(audio: AudioContext) {
   restart if running
 
+  @has_started = false
   await audio.resume() catch _ { return }
+  @has_started = true
 }
 
 pub data WebSpeakers {}
@@ -38,6 +45,8 @@ pub WebSpeakers is Speakers {
 
     if speakers.context is some(audio) { unsuspend(audio) }
   }
+
+  fn is_cut_off(self) -> Bool { speakers.has_started and speakers.context?.state != :running }
 
   fn sing(self, cue: Cue, in_ms: Int) {
     at = time_in(in_ms)

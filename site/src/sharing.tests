@@ -91,3 +91,10 @@ test "Forward ends the singing of the carol that it leaves" {
   expect notes > 0 and Speakers.sing.calls.size == notes and Speakers.hush.calls.size == 1
   expect tab.count(css(".song")) == 3
 }
+
+test "M mutes a carol that's being sung back" {
+  tab = open_tab("/?carol=midwinter&bends=007")
+  tab.click("Sing it")
+  tab.press("m")
+  expect Speakers.mix.calls.last()?.args.is_muted == true and tab.is_visible("Unmute")
+}

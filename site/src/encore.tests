@@ -170,6 +170,26 @@ test "in any window, a player who's still making moves as the walk ends has it s
   expect tab.copied() is none and tab.attribute("Save sound", "aria-busy") == "false"
 }
 
+test "whenever the choir is singing, M mutes it, and a held M mutes it once" {
+  set_time_limit(120s)
+  tab = open_tab(each("/", "/?carol=three_kings"))
+  tab.set_frame_rate(4)
+  tab.click(if tab.address() == "/" { css(".song", showing: "Kings") } else { "Sing it" })
+
+  // This goes on through the end of a walk, and into its singing back.
+  for _ in 0..5 {
+    wait(10s)
+    for is_muted in [true, false] {
+      tab.key_down("m")
+      tab.key_repeat("m")
+      tab.key_up("m")
+      expect Speakers.mix.calls.last()?.args.is_muted == is_muted
+    }
+  }
+
+  expect tab.count(css(".finale")) == 1
+}
+
 test "the next carol starts afresh, without the last one being sung over it" {
   tab = finish_walk()
   wait(2500ms)

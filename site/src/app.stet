@@ -37,7 +37,16 @@ view Page() {
 }
 
 fn press(event: KeyEvent) {
-  if game.phase != :walking or event.ctrl or event.meta or event.alt { return }
+  if game.phase == :choosing or event.ctrl or event.meta or event.alt { return }
+  if event.code == "KeyM" {
+    if not event.repeat { conductor.toggle_mute() }
+    event.prevent_default()
+  } else if game.phase == :walking {
+    steer(event)
+  }
+}
+
+fn steer(event: KeyEvent) {
   match event.code {
     "ArrowUp" | "KeyW" | "Space" => if not event.repeat { game.make(:spring) }
     "ArrowDown" | "KeyS" => if not event.repeat { game.make(:drop) }
@@ -46,7 +55,6 @@ fn press(event: KeyEvent) {
       game.hold_hop(true)
     }
     "Escape" | "KeyP" => if not event.repeat { game.pause() }
-    "KeyM" => if not event.repeat { conductor.toggle_mute() }
     else => return
   }
 

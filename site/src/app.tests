@@ -178,6 +178,13 @@ test "a pause holds everything still, however it began" {
   expect tab.is_visible(role(:img, "A wren on the tenor's ribbon"))
 }
 
+test "holding Escape doesn't end the pause that it began" {
+  tab = begin_walk()
+  tab.key_down("escape")
+  tab.key_repeat("escape")
+  expect tab.is_visible("Walk on")
+}
+
 test "a hop key that's let go during a pause doesn't stay held" {
   tab = begin_walk()
   tab.key_down("right")

@@ -185,6 +185,22 @@ test "holding Escape doesn't end the pause that it began" {
   expect tab.is_visible("Walk on")
 }
 
+test "no key that was down as a pause began can end it, but a fresh press can" {
+  tab = begin_walk()
+  key = each("escape", "p", "space", "enter", "up", "right", "down")
+  tab.key_down(key)
+  if not tab.is_visible("Walk on") { tab.click("Pause") }
+  for _ in 0..3 {
+    tab.key_repeat(key)
+    expect tab.is_visible("Walk on")
+  }
+
+  tab.key_up(key)
+  expect tab.is_visible("Walk on")
+  tab.press(each("escape", "space", "enter"))
+  expect not tab.is_visible("Walk on")
+}
+
 test "a hop key that's let go during a pause doesn't stay held" {
   tab = begin_walk()
   tab.key_down("right")

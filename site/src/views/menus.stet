@@ -44,8 +44,13 @@ view HowToPlay() {
   </ul>
 }
 
+// A key that's still down from the walk mustn't close the dialog or press its button.
+fn ignore_held_key(event: KeyEvent) {
+  if event.repeat and event.key is "Escape" | "Enter" | " " { event.prevent_default() }
+}
+
 pub view PauseDialog() {
-  <dialog.Dialog aria-label="Paused" on.close={game.resume()}>
+  <dialog.Dialog aria-label="Paused" on.close={game.resume()} on.keydown={ignore_held_key(event)}>
     <h2>"The singers are catching their breath"</h2>
     <HowToPlay/>
     <footer>

@@ -40,6 +40,9 @@ pub fn conduct(score: Score, beat_ms: BeatLength, now_ms: Int) {
     }
   }
 
+  // It's the frequency that the speakers sing.
+  claim before Speakers.sing(note, _) { identical(note.hertz, score.key.hertz(note.pitch)) }
+
   // A walk starts before its first beat is due, when that beat can still be bent.
   last = min((now_ms + lookahead_ms).floor_div(beat_ms), score.beats.size - 1)
   for beat in (@next_beat else max(now_ms, 0) / beat_ms)..=last {

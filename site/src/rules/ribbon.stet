@@ -69,13 +69,15 @@ pub proof fn ribbons_keep_their_order(walk: Walk, stage: Stage, lower: Voice, up
 }
 
 // A ribbon is as long as its note, and doesn't begin to melt until the note is over. It may slide
-// after a bend, but it's at its note's height by the time that the note is heard.
+// for 300 ms after a bend, but it's at its note's height by the time that the note is heard.
 spec fn is_true_to(ribbon: Ribbon, walk: Walk, stage: Stage) -> Bool {
   note = ribbon.note
+  may_slide = walk.now_ms < note.start * walk.beat_ms
+    and any mark in walk.marks { walk.now_ms < mark.at_ms + 300 }
   walk.score.is_whole(note)
     and ribbon.x == note.start * stage.beat_width
     and ribbon.x + ribbon.width == note.end * stage.beat_width
-    and (walk.now_ms < note.start * walk.beat_ms or ribbon.y == stage.y(note.pitch))
+    and (may_slide or ribbon.y == stage.y(note.pitch))
     and (walk.now_ms > note.end * walk.beat_ms or ribbon.opacity == 100)
 }
 

@@ -138,6 +138,10 @@ pub fn Walk.run_until(edit self, time_ms: Int) {
   claim @marks.starts_with(old @marks)
   claim if @marks.size == old @marks.size { @has_bent_nothing(old self) }
   claim every index in old @marks.size..@marks.size { is_earned(@marks[index], old self) }
+
+  // No lantern goes out, and one lights only on its own beat, from a ribbon at its height.
+  claim @lightings.starts_with(old @lightings)
+  claim every index in old @lightings.size..@lightings.size { @is_deserved(@lightings[index]) }
   claim never panics
   claim terminates
 
@@ -227,6 +231,14 @@ spec fn is_earned(mark: Mark, earlier: Walk) -> Bool {
     :down => mark.bend.voice == destination(earlier.voice, earlier.next_move else :hop)
       and mark.at_ms >= earlier.now_ms - earlier.lingered_ms + linger_beats * earlier.beat_ms
   }
+}
+
+spec fn Walk.is_deserved(self, lighting: Lighting) -> Bool {
+  lantern = lighting.lantern
+  @song.carol().lanterns.has(lantern)
+    and 0 <= lantern.beat < @score.sung
+    and lantern.beat * @beat_ms <= lighting.at_ms <= (lantern.beat + 1) * @beat_ms
+    and any voice: Voice { @score.pitch(voice, lantern.beat) == lantern.pitch }
 }
 
 spec fn destination(from: Voice, move: Move) -> Voice {

@@ -48,6 +48,9 @@ pub fn ribbons(walk: Walk, stage: Stage, voice: Voice) -> List<Ribbon> {
     result[index].x == result[index - 1].x + result[index - 1].width
   }
 
+  // A panic would blank the ribbons while their notes went on.
+  claim never panics
+
   notes =
     walk.score.notes(voice, walk.beat() - stage.beats_behind(), walk.beat() + stage.beats_ahead())
   prove if 0 <= walk.now_ms < walk.score.beats.size * walk.beat_ms {
@@ -118,14 +121,14 @@ fn slide(note: Note, walk: Walk, stage: Stage) -> Int {
   // A neighbor may be sliding toward this ribbon, so each has less than half of the room between.
   room = (steps_to_neighbor(note, walk.score) * stage.step_height - 1) / 2
   gap = stage.y(walk.unbent.pitch(note.voice, note.start)) - stage.y(note.pitch)
-  ease(gap.clamp(-room, room), settled_at - walk.now_ms, settled_at - mark.at_ms)
+  ease(i32(gap.clamp(-room, room)), settled_at - walk.now_ms, settled_at - mark.at_ms)
 }
 
-fn ease(gap: Int, left_ms: Int, whole_ms: Int) -> Int {
-  require 0 < left_ms <= whole_ms
-  claim result.abs() <= gap.abs()
+fn ease(gap: i32, left_ms: Int, whole_ms: Int) -> Int {
+  require 0 < left_ms <= whole_ms <= settling_ms
+  claim result.abs() <= Int(gap).abs()
 
-  gap * left_ms * left_ms / (whole_ms * whole_ms)
+  Int(gap) * left_ms * left_ms / (whole_ms * whole_ms)
 }
 
 // The nearest that another singer comes to a note.

@@ -51,7 +51,7 @@ pub type Walk {
   claim 0 < @score.beats.size <= 256
   // The rest say which states a walk can be in, which the claims of its methods rely on.
   claim -lookahead_ms - 1 <= @now_ms <= @score.beats.size * @beat_ms
-  claim @trail.size == @score.sung
+  claim @trail.size == @score.sung and @unbent.beats.size == @score.beats.size
   claim if @flight is some(flight) { flight.start_ms <= @now_ms }
   claim if @marks.last() is some(mark) { mark.at_ms <= @now_ms }
   claim 0 <= @lingered_ms <= linger_beats * @beat_ms

@@ -1,4 +1,5 @@
-import ./pitch { Voice }
+import ./harmony { Harmony }
+import ./pitch { Pitch, Voice }
 
 test "Silent Night opens on G, A, G and a long E" {
   beats = Song.silent_night.carol().beats[..12]
@@ -27,6 +28,26 @@ test "every written chord has its root and its third, and isn't sour" {
     letters = Voice.all.map(voice => beat.harmony.pitch(voice) % 7)
     expect letters.has(beat.harmony.root) and letters.has((beat.harmony.root + 2) % 7)
     expect beat.harmony.root != carol.key.sour_root
+  }
+}
+
+// The claims would let all four singers share one letter, which is no chord at all.
+test "however often a carol's chords are bent, each has two different notes or more" {
+  set_time_limit(120s)
+  carol = each(Song.all).carol()
+  var waiting = carol.beats.map(beat => (beat.harmony, beat.tune))
+  var seen = Set<(Harmony, Pitch)>()
+  while waiting.pop() is some((chord, tune)) {
+    if seen.has((chord, tune)) { continue }
+    seen.add((chord, tune))
+    expect Voice.all.any(voice => chord.pitch(voice) % 7 != chord.bass % 7)
+    for voice in Voice.all {
+      for pitch in [chord.pitch(voice) - 1, chord.pitch(voice) + 1] {
+        if voice.can_sing(pitch) {
+          waiting.push((chord.bent(voice, pitch, carol.key, tune), tune))
+        }
+      }
+    }
   }
 }
 

@@ -29,3 +29,16 @@ test "a pitch is spelled with its key's sharp or flat" {
   expect Key.natural.spell(20) == "B" and Key.one_flat.spell(20) == "B♭"
   expect Key.one_sharp.spell(3) == "F♯"
 }
+
+test "each singer has their own range, and can sing both ends of it" {
+  (voice, low_name, high_name) = each(
+    (Voice.bass, "F2", "C4"),
+    (Voice.tenor, "C3", "G4"),
+    (Voice.alto, "G3", "D5"),
+    (Voice.soprano, "C4", "A5"),
+  )
+
+  (some(low), some(high)) =
+    (parse_pitch(low_name), parse_pitch(high_name)) else panic("not a pitch")
+  for pitch in 0..30 { expect voice.can_sing(pitch) == (low <= pitch <= high) }
+}

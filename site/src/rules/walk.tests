@@ -55,6 +55,17 @@ test "a drop bends nothing, and the wren never leaves the four ribbons" {
   expect bends(walk).map(bend => bend.voice) == [:bass, :tenor, :alto, :soprano, :soprano]
 }
 
+test "each move keeps the wren in the air for about a third of a second" {
+  (move, flight_ms) = each((Move.spring, 320), (Move.hop, 280), (Move.drop, 260))
+  var walk = Walk(:silent_night)
+  walk.run_until(0)
+  walk.make(move)
+  walk.run_until(flight_ms)
+  expect walk.flight is not none
+  walk.run_until(flight_ms + 1)
+  expect walk.flight is none
+}
+
 test "of the moves that are asked for in the air, the last is made on landing" {
   var walk = Walk(:silent_night)
   walk.run_until(0)

@@ -2,7 +2,8 @@
 """Listens to the built page's real speakers, in Chromium, and compares them with the screen.
 
 The other tests stop at the Speakers port. This one measures the samples that come out behind it,
-through a walk with bends, a lantern, muting and a pause. ear.js plays the walk and records it.
+through a walk with bends, a lantern, muting and a pause, and then through slow starts and
+interruptions. ear.js plays each of those and records it.
 """
 
 import array
@@ -248,7 +249,7 @@ def test_a_slow_start_leaves_the_first_note_as_long_as_its_ribbon():
         ("", paused, "Walk on"),
         ("?carol=silent_night", [], "Sing it"),
     ]:
-        # Building the hall's echo takes about 200 ms on a phone.
+        # Building the hall's echo can take 200 ms on a slow device.
         for busy_ms in [60, 200, 400]:
             steps = earlier + [{"at": 20 * len(earlier), "click": button, "busy_ms": busy_ms}]
             length_ms = first_note_ms(Walk(record(steps, 2000, query)))

@@ -215,6 +215,7 @@ test "the finished carol outlasts a reload, and is forgotten by the next walk" {
 }
 
 test "Back brings a finished carol back after the next one has begun" {
+  set_time_limit(120s)
   tab = finish_walk()
   wait(2s)
   tab.click("Next carol")

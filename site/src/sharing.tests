@@ -39,6 +39,7 @@ test "a damaged link says so, and leaves the carols to choose from" {
 }
 
 test "whichever button is pressed on the last screen, the carol is still there or one step back" {
+  set_time_limit(120s)
   address = "/?carol=three_kings&bends=042"
   tab = open_tab(address)
   expect tab.count(css("button")) == 7

@@ -10,6 +10,7 @@ pub port Speakers {
 
   // Whether the browser has taken the sound away since then, as it does for a phone call.
   is_cut_off() -> Bool
+
   sing(cue: Cue, in_ms: Int)
   hush()
   chime(hertz: F64)

@@ -9,6 +9,9 @@
 
   let audio = null;
 
+  // Until a step gives one, the browser has no report of how late its speakers are.
+  let delaySeconds;
+
   window.AudioContext = class extends OfflineAudioContext {
     // As on a phone, there's no sound until the page asks, and an interruption takes it away again.
     isAllowed = false;
@@ -21,6 +24,10 @@
 
     get state() {
       return this.isAllowed ? "running" : "suspended";
+    }
+
+    get outputLatency() {
+      return delaySeconds;
     }
 
     async resume() {
@@ -57,7 +64,8 @@
     await settle();
   }
 
-  function take({ click, press, interrupt }) {
+  function take({ click, press, interrupt, delay_ms }) {
+    if (delay_ms !== undefined) delaySeconds = delay_ms / 1000;
     if (interrupt) audio.isAllowed = false;
     if (click) {
       const nameOf = (button) => button.ariaLabel ?? button.textContent;

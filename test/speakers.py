@@ -256,9 +256,17 @@ def test_a_slow_start_leaves_the_first_note_as_long_as_its_ribbon():
             assert 0 <= length_ms - 3 * BEAT_MS <= FRAME_MS, (button, busy_ms, length_ms)
 
 
-def first_note_ms(walk):
-    """How long it is from the first sound to the frame that shows the tune's second note."""
-    began_ms = next(at for at in range(2000) if walk.peak(at, at + 1) > 0)
+def test_the_picture_waits_for_slow_speakers():
+    for query, button in [("", "Silent Night"), ("?carol=silent_night", "Sing it")]:
+        for reported_ms, delay_ms in [(250, 250), (900, 500), (-40, 0)]:
+            steps = [{"at": 0, "click": button, "delay_ms": reported_ms}]
+            length_ms = first_note_ms(Walk(record(steps, 2400, query)), delay_ms)
+            assert 0 <= length_ms - 3 * BEAT_MS <= FRAME_MS, (button, reported_ms, length_ms)
+
+
+def first_note_ms(walk, delay_ms=0):
+    """How long it is from hearing the first sound to the frame that shows the tune's second note."""
+    began_ms = delay_ms + next(at for at in range(2000) if walk.peak(at, at + 1) > 0)
     heights = [(it["played_ms"], it["tune_y"]) for it in walk.frames if it["played_ms"] > began_ms]
     return next(at for at, y in heights if y != heights[0][1]) - began_ms
 

@@ -34,11 +34,12 @@ pub fn drawn_chord(tab: BrowserTab) -> List<F64> {
 }
 
 // Speakers that make no sound. A test reads what they were asked for from the port's calls.
-pub data SilentSpeakers {}
+pub data SilentSpeakers { delay_ms: Int = 0 }
 
 pub SilentSpeakers is Speakers {
   fn wake(self) {}
   fn is_cut_off(self) -> Bool { false }
+  fn delay_seconds(self) -> F64 { F64(@delay_ms) / 1000.0 }
   fn sing(self, _cue: Cue, _in_ms: Int) {}
   fn hush(self) {}
   fn chime(self, _hertz: F64) {}

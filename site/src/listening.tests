@@ -57,7 +57,22 @@ pub fn Tape.play_frame(edit self) {
   @read_calls()
 }
 
-// How much of the carol has been heard.
+// Pauses the walk for a second, which the tape leaves out.
+pub fn Tape.pause(edit self, tab: BrowserTab) {
+  tab.click("Pause")
+  wait(1s)
+  @read_calls()
+  tab.click("Walk on")
+  wait(Duration.from_ms(frame_ms))
+  @read_calls()
+}
+
+// A new tape, for whatever is sung after this one.
+pub fn Tape.rest(self) -> Tape { Tape { notes_read: @notes_read, hushes_read: @hushes_read } }
+
+pub fn Tape.is_blank(self) -> Bool { @began_ms is none }
+
+// How much of the carol has left the page.
 pub fn Tape.now_ms(self) -> Int {
   @elapsed_ms - (@began_ms else panic("nothing has been sung"))
 }

@@ -11,6 +11,9 @@ pub port Speakers {
   // Whether the browser has taken the sound away since then, as it does for a phone call.
   is_cut_off() -> Bool
 
+  // How long the browser says that a sound takes to be heard once it has left the page, or else 0.
+  delay_seconds() -> F64
+
   sing(cue: Cue, in_ms: Int)
   hush()
   chime(hertz: F64)
@@ -48,6 +51,11 @@ pub WebSpeakers is Speakers {
   }
 
   fn is_cut_off(self) -> Bool { speakers.has_started and speakers.context?.state != :running }
+
+  fn delay_seconds(self) -> F64 {
+    audio = speakers.context else return 0.0
+    audio.output_latency
+  }
 
   fn sing(self, cue: Cue, in_ms: Int) {
     at = time_in(in_ms)

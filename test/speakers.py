@@ -2,8 +2,8 @@
 """Listens to the built page's real speakers, in Chromium, and compares them with the screen.
 
 The other tests stop at the Speakers port. This one measures the samples that come out behind it,
-through a walk with bends, a lantern, muting and a pause, and then through slow starts and
-interruptions. ear.js plays each of those and records it.
+through a walk with bends, a lantern, muting and a pause, and then through slow starts, slow
+speakers and interruptions. ear.js plays each of those and records it.
 """
 
 import array
@@ -262,6 +262,14 @@ def test_the_picture_waits_for_slow_speakers():
             steps = [{"at": 0, "click": button, "delay_ms": reported_ms}]
             length_ms = first_note_ms(Walk(record(steps, 2400, query)), delay_ms)
             assert 0 <= length_ms - 3 * BEAT_MS <= FRAME_MS, (button, reported_ms, length_ms)
+
+
+def test_the_last_chord_ends_on_time_through_slow_speakers():
+    # We Three Kings ends with a singer on G3, and its first note is due 140 ms after the click.
+    end_ms = 140 + 99 * 420
+    steps = [{"at": 0, "click": "Sing it", "delay_ms": 500}]
+    walk = Walk(record(steps, end_ms + 600, "?carol=three_kings"))
+    assert walk.strength(196.0, end_ms - 100) > SUNG and walk.strength(196.0, end_ms + 60) < UNSUNG
 
 
 def first_note_ms(walk, delay_ms=0):

@@ -2,6 +2,7 @@
 import ./audio/speakers { Speakers }
 import ./rules/carol { BeatLength }
 import ./rules/cue
+import ./rules/delay { Delay }
 import ./rules/pitch { Voice }
 import ./rules/score { Score }
 import ./rules/stopwatch { Stopwatch }
@@ -13,6 +14,9 @@ var soloist: Voice? = none
 
 // This is none while the choir is silent.
 var next_beat: Int? = none
+
+// Whether the choir has been told when to end its last chord.
+var has_closed = false
 
 pub fn wake() {
   // Speakers forget what they're told while they're asleep, which may have been to be silent.
@@ -29,7 +33,10 @@ pub fn count_in(start_ms: Int) -> Stopwatch {
   Stopwatch(start_ms)
 }
 
-// Call this on every frame while the score is playing.
+// The browser's report may come late or change, so ask on every frame.
+pub fn delay_ms() -> Delay { delay.from_report(Speakers.delay_seconds()) }
+
+// Call this on every frame while the score is playing, with the moment that's leaving the page.
 pub fn conduct(score: Score, beat_ms: BeatLength, now_ms: Int) {
   proved require now_ms + lookahead_ms < score.sung * beat_ms or score.sung == score.beats.size
 
@@ -52,12 +59,19 @@ pub fn conduct(score: Score, beat_ms: BeatLength, now_ms: Int) {
 
     @next_beat = beat + 1
   }
+
+  // The picture goes on until the last chord has been heard, so that can't wait for the picture.
+  left_ms = score.beats.size * beat_ms - now_ms
+  if left_ms <= lookahead_ms and not @has_closed {
+    Speakers.hush(max(left_ms, 0))
+    @has_closed = true
+  }
 }
 
 pub fn hush() {
-  if @next_beat is none { return }
-  Speakers.hush()
+  if @next_beat is not none and not @has_closed { Speakers.hush(0) }
   @next_beat = none
+  @has_closed = false
 }
 
 pub fn feature(voice: Voice?) {

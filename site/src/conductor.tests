@@ -1,6 +1,6 @@
 import test_tabs { BrowserTab, css, open_tab, wait }
 import ./helpers { SilentSpeakers, begin_walk, drawn_chord, number_of, place_of }
-import ./listening { Sample, Span, Tape, expect_same_notes, frame_ms, nearest, sheet_notes }
+import ./listening { Sample, Span, Tape, frame_ms, nearest, sheet_notes }
 
 with test_tabs, Speakers = SilentSpeakers {}
 
@@ -48,7 +48,7 @@ test "the notes that are heard are the ribbons that are drawn, in pitch, start a
   }
 
   for voice in Voice.all {
-    expect_same_notes(tape.notes(voice), drawn[Int(voice)].values())
+    expect tape.notes(voice) == drawn[Int(voice)].values()
     expect sheet_notes(tab, carol, voice) == drawn[Int(voice)].values()
   }
 }

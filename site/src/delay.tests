@@ -2,7 +2,7 @@
 import test_tabs { BrowserTab, css, open_tab, role }
 import ./audio/speakers { Speakers }
 import ./helpers { SilentSpeakers, drawn_chord, number_of, place_of }
-import ./listening { Sample, Span, Tape, expect_same_notes, nearest, sheet_notes }
+import ./listening { Sample, Span, Tape, nearest, sheet_notes }
 import ./rules/pitch { Voice }
 
 with test_tabs, Speakers = SilentSpeakers {}
@@ -99,7 +99,7 @@ test "a report that comes late and then changes leaves every note as long as its
 
   tape.play_frame()
   for voice in Voice.all {
-    expect_same_notes(tape.notes(voice), sheet_notes(tab, :three_kings, voice))
+    expect tape.notes(voice) == sheet_notes(tab, :three_kings, voice)
   }
 }
 
@@ -117,25 +117,26 @@ test "through bends, a pause and the singing back, each note leaves in time to b
   (reported_ms, delay_ms) = each((250, 250), (900, 500))
   Speakers.delay_ms = reported_ms
   var (tab, tape) = start(:walk, :three_kings)
-  var paused_ms = 0
-  for frame in 1..=(121 + 99 * 420 + delay_ms) / 100 + 1 {
-    tape.play_frame()
+  var paused_ms = 0, frame = 0
+  tape.play_frame()
+  while tape.now_ms() - delay_ms < 99 * 420 {
+    expect (shown_ms(tab, :walk, :three_kings) - max(tape.now_ms() - delay_ms, 0)).abs() <= 1
     if frame % 37 is 5 | 11 { tab.press("up") }
     if frame % 37 is 20 | 30 { tab.press("down") }
 
     // The notes of beat 9 have left the page by now, and haven't been heard yet.
-    if frame == 41 {
+    if tape.now_ms() == 3979 {
       tape.pause(tab)
       paused_ms = tape.now_ms()
     }
 
-    expect (shown_ms(tab, :walk, :three_kings) - max(tape.now_ms() - delay_ms, 0)).abs() <= 1
+    tape.play_frame()
+    frame += 1
   }
 
-  tape.play_frame()
   drawn = Voice.all.map(voice => sheet_notes(tab, :three_kings, voice))
   for voice in Voice.all {
-    expect_same_notes(tape.notes(voice), split_at(drawn[Int(voice)], paused_ms))
+    expect tape.notes(voice) == split_at(drawn[Int(voice)], paused_ms)
   }
 
   var encore = tape.rest()
@@ -146,7 +147,7 @@ test "through bends, a pause and the singing back, each note leaves in time to b
     encore.play_frame()
   }
 
-  for voice in Voice.all { expect_same_notes(encore.notes(voice), drawn[Int(voice)]) }
+  for voice in Voice.all { expect encore.notes(voice) == drawn[Int(voice)] }
 }
 
 test "a spring is made at once, and bends the first beat that isn't on its way to the ears" {

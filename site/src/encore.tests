@@ -1,7 +1,7 @@
 import test_tabs { BoundingBox, BrowserTab, becomes_true, css, open_tab, wait }
 import ./audio/speakers { Speakers }
 import ./helpers { SilentSpeakers, number_of, place_of }
-import ./listening { Sample, Tape, expect_same_notes, sheet_notes }
+import ./listening { Sample, Tape, sheet_notes }
 import ./rules/pitch { Voice }
 
 with test_tabs, Speakers = SilentSpeakers {}
@@ -80,9 +80,7 @@ test "every carol is sung back as it's drawn, in pitch, start and length" {
   }
 
   expect tab.is_visible("Sing it")
-  for voice in Voice.all {
-    expect_same_notes(tape.notes(voice), sheet_notes(tab, carol, voice))
-  }
+  for voice in Voice.all { expect tape.notes(voice) == sheet_notes(tab, carol, voice) }
 }
 
 test "the singing follows the words, and can be stopped and begun again" {

@@ -22,7 +22,7 @@ pub var stage = Stage.fitting(Window.size())
 
 var is_hop_held = false
 
-// How many beats have been sung, with the fraction of this one.
+// How many beats have been heard, with the fraction of this one.
 pub live position = F64(max(@journey.now_ms, 0)) / F64(@journey.beat_ms)
 
 // The vowel on the singers' lips, unless they're resting.
@@ -30,6 +30,7 @@ pub live vowel: Vowel? = match @phase {
   :finished(keepsake) =>
     encore.now_ms.map(ms => keepsake.score.beats[ms / keepsake.song.carol().beat_ms].vowel)
   :paused => none
+  :walking if @journey.now_ms < 0 => none
   else => @journey.score.beats[@journey.beat()].vowel
 }
 
@@ -37,7 +38,7 @@ pub fn begin(song: Song) {
   encore.stop()
   sharing.leave_carol()
   conductor.wake()
-  @journey = Walk(song)
+  @journey = Walk(song, conductor.delay_ms())
   @is_hop_held = false
   @phase = :walking
 }
@@ -79,7 +80,7 @@ pub fn hold_hop(is_held: Bool) { @is_hop_held = is_held }
 task walk_on {
   run while @phase == :walking
 
-  var stopwatch = await conductor.count_in(@journey.now_ms)
+  var stopwatch = await conductor.count_in(@journey.sound_ms())
   while not @journey.is_over() { advance(stopwatch.read(await Window.next_frame())) }
   finish()
 }
@@ -96,9 +97,11 @@ fn finish() {
 fn advance(time_ms: Int) {
   already_lit = @journey.lightings.size
   if @is_hop_held { @journey.make(:hop) }
-  @journey.run_until(time_ms)
+  @journey.run_until(time_ms, conductor.delay_ms())
   conductor.feature(@journey.voice)
-  conductor.conduct(@journey.score, @journey.beat_ms, @journey.now_ms)
+
+  // While the wren is falling back for a longer delay, the walk may go a millisecond too far.
+  conductor.conduct(@journey.score, @journey.beat_ms, min(time_ms, @journey.sound_ms()))
   for lighting in @journey.lightings[already_lit..] {
     conductor.ring(@journey.score.key.hertz(lighting.lantern.pitch))
   }

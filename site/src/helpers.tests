@@ -41,7 +41,7 @@ pub SilentSpeakers is Speakers {
   fn is_cut_off(self) -> Bool { false }
   fn delay_seconds(self) -> F64 { F64(@delay_ms) / 1000.0 }
   fn sing(self, _cue: Cue, _in_ms: Int) {}
-  fn hush(self) {}
+  fn hush(self, _in_ms: Int) {}
   fn chime(self, _hertz: F64) {}
   fn mix(self, _soloist: Voice?, _is_muted: Bool) {}
 }

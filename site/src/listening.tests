@@ -63,7 +63,6 @@ pub fn Tape.pause(edit self, tab: BrowserTab) {
   wait(1s)
   @read_calls()
   tab.click("Walk on")
-  wait(Duration.from_ms(frame_ms))
   @read_calls()
 }
 
@@ -90,23 +89,15 @@ fn Tape.read_calls(edit self) {
     @notes_read += 1
   }
 
-  if Speakers.hush.calls.size > @hushes_read {
-    for voice in Voice.all { @end_note(voice, @now_ms()) }
-    @hushes_read = Speakers.hush.calls.size
+  for call in Speakers.hush.calls[@hushes_read..] {
+    for voice in Voice.all { @end_note(voice, @now_ms() + call.args.in_ms) }
+    @hushes_read += 1
   }
 }
 
 fn Tape.end_note(edit self, voice: Voice, end_ms: Int) {
   note = @held.swap_remove(voice) else return
   @ended.get_or_insert(voice, []).push(Span { ..note, end_ms })
-}
-
-// The last note is ended by the first frame that comes after it, so it may be that much too long.
-pub fn expect_same_notes(heard: [Span], drawn: [Span]) {
-  last = drawn.size - 1
-  expect heard.size == drawn.size and heard[..last] == drawn[..last]
-  expect heard[last].hertz == drawn[last].hertz and heard[last].start_ms == drawn[last].start_ms
-  expect drawn[last].end_ms <= heard[last].end_ms <= drawn[last].end_ms + frame_ms
 }
 
 // A singer's notes on the last screen. The longest line is 400 wide, a step is 7 high, and the top

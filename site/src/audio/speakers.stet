@@ -15,7 +15,7 @@ pub port Speakers {
   delay_seconds() -> F64
 
   sing(cue: Cue, in_ms: Int)
-  hush()
+  hush(in_ms: Int)
   chime(hertz: F64)
   mix(soloist: Voice?, is_muted: Bool)
 }
@@ -54,7 +54,9 @@ pub WebSpeakers is Speakers {
 
   fn delay_seconds(self) -> F64 {
     audio = speakers.context else return 0.0
-    audio.output_latency
+
+    // Not every browser has this.
+    audio.output_latency catch _ { 0.0 }
   }
 
   fn sing(self, cue: Cue, in_ms: Int) {
@@ -62,8 +64,8 @@ pub WebSpeakers is Speakers {
     if edit speakers.singers is some(choir) { choir.sing(cue, at) }
   }
 
-  fn hush(self) {
-    at = time_in(0)
+  fn hush(self, in_ms: Int) {
+    at = time_in(in_ms)
     if edit speakers.singers is some(choir) { choir.hush(at) }
   }
 

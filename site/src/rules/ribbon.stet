@@ -72,10 +72,10 @@ pub proof fn ribbons_keep_their_order(walk: Walk, stage: Stage, lower: Voice, up
 }
 
 // A ribbon is as long as its note, and doesn't begin to melt until the note is over. It may slide
-// for 300 ms after a bend, but it's at its note's height by the time that the note is heard.
+// for 300 ms after a bend, but it's at its note's height by the time the note leaves the page.
 spec fn is_true_to(ribbon: Ribbon, walk: Walk, stage: Stage) -> Bool {
   note = ribbon.note
-  may_slide = walk.now_ms < note.start * walk.beat_ms
+  may_slide = walk.sound_ms() < note.start * walk.beat_ms
     and any mark in walk.marks { walk.now_ms < mark.at_ms + 300 }
   walk.score.is_whole(note)
     and ribbon.x == note.start * stage.beat_width
@@ -115,7 +115,7 @@ fn place(note: Note, walk: Walk, stage: Stage) -> Ribbon {
 // How far a ribbon still has to slide from where it was before the latest bend.
 fn slide(note: Note, walk: Walk, stage: Stage) -> Int {
   mark = walk.marks.last() else return 0
-  settled_at = min(mark.at_ms + settling_ms, note.start * walk.beat_ms)
+  settled_at = min(mark.at_ms + settling_ms, note.start * walk.beat_ms - walk.lag_ms)
   if walk.now_ms >= settled_at { return 0 }
 
   // A neighbor may be sliding toward this ribbon, so each has less than half of the room between.

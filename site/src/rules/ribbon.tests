@@ -51,3 +51,13 @@ test "every pitch is inside the window, and the ribbons reach its edge" (width: 
   // The wren may be at the very end of its beat.
   expect stage.wren_x + (stage.beats_ahead() - 1) * stage.beat_width >= stage.width
 }
+
+test "a bent ribbon has stopped sliding by the time that its note leaves for slow speakers" {
+  var walk = Walk(:silent_night, 250)
+  walk.run_until(270, 250)
+  walk.make(:spring)
+  walk.run_until(335, 250)
+  expect boxes(walk, :tenor)[1] == (51, 402, 102)
+  walk.run_until(400, 250)
+  expect boxes(walk, :tenor)[1] == (51, 397, 102)
+}

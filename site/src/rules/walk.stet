@@ -1,11 +1,13 @@
-// The wren's journey through one carol. The wren is always at the moment that's being sung, so the
+// The wren's journey through one carol. The wren is always at the moment that's being heard, so the
 // player only chooses which ribbon it's on, and when it leaves.
 import ./carol { BeatLength, Lantern }
+import ./delay { Delay }
 import ./pitch { Voice }
 import ./score { Bend, Direction, Score }
 import ./songbook { Song }
 
-// Each beat is given to the choir this long before it's heard, so that it can start on time.
+// Each beat is given to the choir this long before it leaves the page, so that it can start on
+// time.
 pub const lookahead_ms = 120
 
 pub const linger_beats = 4
@@ -27,7 +29,9 @@ pub type Walk {
   pub readonly song: Song,
   pub readonly beat_ms: BeatLength,
   pub readonly score: Score,
-  pub readonly now_ms: Int = -lookahead_ms - 1,
+  pub readonly now_ms: Int,
+  // How far the wren is behind the sound that's leaving the page. This follows the speakers' delay.
+  pub readonly lag_ms: Delay,
   // The ribbon that the wren is standing on, or flying to.
   pub readonly voice: Voice = :tenor,
   pub readonly flight: Flight? = none,
@@ -35,23 +39,26 @@ pub type Walk {
   pub readonly lightings: List<Lighting> = [],
   // The score as it was before the latest bend.
   pub readonly unbent: Score,
-  // The ribbon that the wren was on as each beat was given to the choir.
+  // The ribbon that the wren was on as it came up to each beat.
   pub readonly trail: List<Voice> = [],
   // A move that's asked for in the air is made on landing.
   next_move: Move? = none,
   lingered_ms: Int = 0,
 }
-  // Whatever is being heard, or is about to be, is past bending.
-  claim @now_ms + lookahead_ms < @score.sung * @beat_ms or @score.sung == @score.beats.size
+  // Whatever is being heard, is on its way to the ears or is about to be, is past bending.
+  claim @now_ms + @lag_ms + lookahead_ms < @score.sung * @beat_ms
+    or @score.sung == @score.beats.size
   // Nothing later is, so a bend starts on the first beat that it can.
-  claim @score.sung == 0 or (@score.sung - 1) * @beat_ms <= @now_ms + lookahead_ms
+  claim @score.sung == 0 or (@score.sung - 1) * @beat_ms <= @now_ms + @lag_ms + lookahead_ms
   // The tempo and the key are the carol's own.
   claim @beat_ms == @song.carol().beat_ms and @score.key == @song.carol().key
   // A link has two hex digits for a beat.
   claim 0 < @score.beats.size <= 256
   // The rest say which states a walk can be in, which the claims of its methods rely on.
-  claim -lookahead_ms - 1 <= @now_ms <= @score.beats.size * @beat_ms
-  claim @trail.size == @score.sung and @unbent.beats.size == @score.beats.size
+  claim -lookahead_ms - 1 <= @now_ms + @lag_ms and @now_ms <= @score.beats.size * @beat_ms
+  claim @trail.size <= @score.beats.size and @unbent.beats.size == @score.beats.size
+  claim @now_ms + lookahead_ms < @trail.size * @beat_ms or @trail.size == @score.beats.size
+  claim @trail.size == 0 or (@trail.size - 1) * @beat_ms <= @now_ms + lookahead_ms
   claim if @flight is some(flight) { flight.start_ms <= @now_ms }
   claim if @marks.last() is some(mark) { mark.at_ms <= @now_ms }
   claim 0 <= @lingered_ms <= linger_beats * @beat_ms
@@ -59,10 +66,22 @@ pub type Walk {
   claim @next_move is none
     or (@next_move != :hop and @flight is some(flight) and flight.move != :hop)
 
-pub fn Walk.new(song: Song) -> Walk {
+pub fn Walk.new(song: Song, delay_ms: Delay = 0) -> Walk {
+  claim result.lag_ms == delay_ms and result.score.sung == 0
+
   score = Score(song.carol())
-  Walk { song, beat_ms: song.carol().beat_ms, score, unbent: score }
+  Walk {
+    song,
+    beat_ms: song.carol().beat_ms,
+    score,
+    now_ms: -lookahead_ms - 1 - delay_ms,
+    lag_ms: delay_ms,
+    unbent: score,
+  }
 }
+
+// The moment of the carol that's leaving the page.
+pub fn Walk.sound_ms(self) -> Int { @now_ms + @lag_ms }
 
 pub fn Walk.is_over(self) -> Bool { @now_ms >= @score.beats.size * @beat_ms }
 
@@ -104,7 +123,8 @@ pub fn Walk.make(edit self, move: Move) {
     identical(self, Walk { ..old self, next_move: move })
   }
 
-  claim @now_ms == old @now_ms and @score.sung == old @score.sung and @lightings == old @lightings
+  claim @now_ms == old @now_ms and @lag_ms == old @lag_ms
+  claim @score.sung == old @score.sung and @lightings == old @lightings
   claim @keeps_what_was_sung(old self)
   claim never panics
 
@@ -129,9 +149,24 @@ pub fn Walk.make(edit self, move: Move) {
   @lingered_ms = 0
 }
 
-// Time passes a millisecond at a time, so that a walk is the same at any frame rate.
-pub fn Walk.run_until(edit self, time_ms: Int) {
-  claim @now_ms == max(old @now_ms, min(time_ms, @score.beats.size * @beat_ms))
+// Goes on until the sound that's leaving the page has got to `time_ms`. Time passes a millisecond
+// at a time, so that a walk is the same at any frame rate.
+pub fn Walk.run_until(edit self, time_ms: Int, delay_ms: Delay = 0) {
+  // Once it's in step, the wren is at the moment that's being heard.
+  claim if old @lag_ms == delay_ms {
+    @now_ms == max(old @now_ms, min(time_ms - delay_ms, @score.beats.size * @beat_ms))
+  }
+
+  // Whatever the delay does, neither the wren nor the sound runs back, and the sound keeps time.
+  claim @now_ms >= old @now_ms and @sound_ms() >= old @sound_ms()
+  claim @sound_ms() >= time_ms or @is_over()
+  claim @sound_ms() <= max(old @sound_ms(), time_ms + 1)
+
+  // Any 2 ms of sound bring the wren at least 1 ms nearer, so it's back in step within a second.
+  claim @lag_ms == delay_ms
+    or 2 * (@lag_ms - delay_ms).abs() + @sound_ms()
+      <= 2 * (old @lag_ms - delay_ms).abs() + old @sound_ms()
+  claim if old @lag_ms == delay_ms { @lag_ms == delay_ms }
   claim @keeps_what_was_sung(old self)
 
   // The score changes only by bends that leave marks, and the wren has earned each of those.
@@ -145,7 +180,7 @@ pub fn Walk.run_until(edit self, time_ms: Int) {
   claim never panics
   claim terminates
 
-  while @now_ms < time_ms and not @is_over() {
+  while @sound_ms() < time_ms and not @is_over() {
     invariant if @next_move is none {
       @voice == destination(old @voice, old @next_move else :hop)
     } else {
@@ -154,11 +189,11 @@ pub fn Walk.run_until(edit self, time_ms: Int) {
 
     invariant @now_ms - @lingered_ms >= old @now_ms - old @lingered_ms
 
-    @pass_millisecond()
+    @pass_millisecond(delay_ms)
   }
 }
 
-fn Walk.pass_millisecond(edit self) {
+fn Walk.pass_millisecond(edit self, delay_ms: Delay) {
   require not @is_over()
 
   spec is_pressing = old @flight is none and old @lingered_ms == linger_beats * old @beat_ms
@@ -187,6 +222,7 @@ fn Walk.pass_millisecond(edit self) {
   claim @has_lit_what_it_reached(old self)
   claim @trail == old @trail or @trail == old @trail + [@voice]
   claim @now_ms == old @now_ms + 1 and @beat_ms == old @beat_ms
+  claim @lag_ms == old @lag_ms + (delay_ms - old @lag_ms).clamp(-1, 1)
   claim @keeps_what_was_sung(old self)
 
   if @flight is some(flight) {
@@ -195,7 +231,7 @@ fn Walk.pass_millisecond(edit self) {
     @linger()
   }
 
-  @tick()
+  @tick(delay_ms)
   @light_lanterns()
 }
 
@@ -255,12 +291,18 @@ spec fn Walk.keeps_what_was_sung(self, earlier: Walk) -> Bool {
     and every beat in 0..earlier.score.sung { @score.beats[beat] == earlier.score.beats[beat] }
 }
 
-fn Walk.tick(edit self) {
+// The sound keeps its tempo when the delay changes. The wren skips ahead to meet a shorter one, and
+// goes at half speed for a longer one, since it couldn't answer a key if it stood still.
+fn Walk.tick(edit self, delay_ms: Delay) {
   require not @is_over()
 
   @now_ms += 1
-  if @now_ms + lookahead_ms >= @score.sung * @beat_ms and @score.sung < @score.beats.size {
+  if @lag_ms < delay_ms { @lag_ms += 1 } else if @lag_ms > delay_ms { @lag_ms -= 1 }
+  if @now_ms + @lag_ms + lookahead_ms >= @score.sung * @beat_ms {
     @score.sing_until(@score.sung + 1)
+  }
+
+  if @now_ms + lookahead_ms >= @trail.size * @beat_ms and @trail.size < @score.beats.size {
     @trail.push(@voice)
   }
 }

@@ -112,3 +112,31 @@ test "a walk is the same at any frame rate" (song: Song, moves: List<(Move, u8)>
 
   expect smooth == jerky
 }
+
+test "a bend starts on the first beat that's further off than 120 ms and the delay" {
+  (delay_ms, at_ms, beat) =
+    each((0, 1000, 3), (250, 1000, 4), (250, 829, 3), (250, 830, 4), (500, 579, 3), (500, 580, 4))
+  var walk = Walk(:silent_night, delay_ms)
+  walk.run_until(at_ms + delay_ms, delay_ms)
+  walk.make(:spring)
+  expect walk.now_ms == at_ms and bends(walk) == [Bend { beat, voice: :tenor, direction: :up }]
+}
+
+test "the wren goes on flying while it falls back for a longer delay" {
+  var walk = Walk(:silent_night)
+  walk.run_until(1)
+  walk.make(:spring)
+  walk.run_until(701, 500)
+  expect walk.now_ms == 351 and walk.flight is none
+  walk.run_until(1001, 500)
+  expect walk.now_ms == 501 and walk.lag_ms == 500
+}
+
+test "the trail that's retraced has the wren where it was seen, whatever the delay" {
+  delay_ms = each(0, 250, 500)
+  var walk = Walk(:silent_night, delay_ms)
+  walk.run_until(1000 + delay_ms, delay_ms)
+  walk.make(:drop)
+  walk.run_until(100_000, delay_ms)
+  expect walk.trail[..4] == [:tenor, :tenor, :tenor, :bass] and walk.trail.size == 144
+}

@@ -9,6 +9,9 @@ import ./words { Words }
 pub view Hud() {
   live carol = game.journey.song.carol()
 
+  // No syllable is lit until the first note is heard.
+  live heard = if game.journey.now_ms < 0 { -1 } else { game.journey.beat() }
+
   // A click mustn't move the focus to a button, or Space would press that in place of springing.
   <div class="hud" on.mousedown.prevent={}>
     <header>
@@ -29,7 +32,7 @@ pub view Hud() {
     </header>
     <footer>
       <div class="lyric">
-        <Words line={@carol.line_at(game.journey.beat())} beat={game.journey.beat()}/>
+        <Words line={@carol.line_at(@heard)} beat={@heard}/>
       </div>
       <div class="moves" on.keydown.space={event.stop_propagation()}>
         <MoveButton move={:drop} label="Drop" effect="to the voice below">

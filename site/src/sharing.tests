@@ -1,4 +1,4 @@
-import test_tabs { css, open_tab, role, wait }
+import test_tabs { BrowserTab, becomes_true, css, open_tab, role, wait }
 import ./audio/speakers { Speakers }
 import ./helpers { SilentSpeakers, place_of }
 
@@ -98,4 +98,29 @@ test "M mutes a carol that's being sung back" {
   tab.click("Sing it")
   tab.press("m")
   expect Speakers.mix.calls.last()?.args.is_muted == true and tab.is_visible("Unmute")
+}
+
+// Walks Silent Night to its end, hopping or else touching nothing, and copies its link.
+fn copy_a_walk(tab: BrowserTab, is_hopping: Bool) -> Text {
+  tab.set_frame_rate(4)
+  tab.click(css(".song", showing: "Silent Night"))
+  if is_hopping { tab.key_down("right") }
+  expect becomes_true(60s, () => tab.count(css(".finale")) == 1)
+  wait(2s)
+  tab.click("Stop")
+  copy_address(tab)
+}
+
+// The link that Copy link gives, without its site.
+fn copy_address(tab: BrowserTab) -> Text {
+  tab.click("Copy link")
+  "/?{tab.copied()?.cut('?').1 else panic("no link was copied")}"
+}
+
+test "a link that has lost its last bend isn't offered as the carol that was sent" {
+  set_time_limit(120s)
+  tab = open_tab("/")
+  address = copy_a_walk(tab, false)
+  tab.visit(address.first_bytes(address.size - 3))
+  expect tab.count(css(".song")) == 3
 }

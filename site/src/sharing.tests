@@ -124,3 +124,40 @@ test "a link that has lost its last bend isn't offered as the carol that was sen
   tab.visit(address.first_bytes(address.size - 3))
   expect tab.count(css(".song")) == 3
 }
+
+// The whole address opens with this summary, and no shorter beginning of it opens at all.
+fn expect_only_whole(tab: BrowserTab, address: Str, name: Str, summary: Str) {
+  for size in "/?".size..address.size {
+    tab.visit(address.first_bytes(size))
+    expect tab.count(css(".song")) == 3 and tab.count(css(".finale")) == 0
+    if address.first_bytes(size).contains(name) {
+      expect tab.is_visible("That link is damaged, so its carol can't be sung.")
+    }
+  }
+
+  tab.visit(address)
+  expect tab.texts(css("hgroup p")) == [summary]
+  expect not tab.is_visible("That link is damaged, so its carol can't be sung.")
+}
+
+test "a walk's link, from the address bar or Copy link, opens only if it's whole" {
+  set_time_limit(5m)
+  (is_hopping, summary) =
+    each((false, "22 ribbons pressed down, and 0 flicked up."), (true, "Not one ribbon was bent."))
+  tab = open_tab(each("/", "/?from=a_friend#top"))
+  address = copy_a_walk(tab, is_hopping)
+  expect tab.address() == address
+  expect_only_whole(tab, address, "silent_night", summary)
+}
+
+test "a link of the first form still opens, and its copy opens only if it's whole" {
+  set_time_limit(5m)
+  (name, rest, summary) = each(
+    ("silent_night", "&bends=0420a5", "1 ribbon pressed down, and 1 flicked up."),
+    ("midwinter", "", "Not one ribbon was bent."),
+    ("three_kings", "&bends=042&from=a_friend#top", "1 ribbon pressed down, and 0 flicked up."),
+  )
+  tab = open_tab("/?carol={name}{rest}")
+  expect tab.texts(css("hgroup p")) == [summary]
+  expect_only_whole(tab, copy_address(tab), name, summary)
+}

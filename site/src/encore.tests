@@ -201,7 +201,7 @@ test "the next carol starts afresh, without the last one being sung over it" {
 
 test "the finished carol outlasts a reload, and is forgotten by the next walk" {
   tab = finish_walk()
-  expect tab.address() == "/?carol=silent_night&bends=043"
+  expect tab.address() == "/?walk=silent_night-043-end"
   tab.reload()
   expect tab.texts(css("hgroup p")) == ["0 ribbons pressed down, and 1 flicked up."]
   tab.click("Walk this carol")
@@ -218,7 +218,7 @@ test "Back brings a finished carol back after the next one has begun" {
   wait(2s)
   tab.click("Next carol")
   tab.back()
-  expect tab.address() == "/?carol=silent_night&bends=043"
+  expect tab.address() == "/?walk=silent_night-043-end"
   expect tab.texts(css("hgroup p")) == ["0 ribbons pressed down, and 1 flicked up."]
 }
 

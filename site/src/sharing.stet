@@ -6,29 +6,36 @@ import ./rules/keepsake { Keepsake }
 import ./rules/link
 
 pub fn from_address() -> Keepsake? {
-  name = try router.query("carol")
-  link.read(name, router.query("bends") else "")
+  // The first links had this form, and are still out there. A new one mustn't begin as they do,
+  // since they open with any number of their bends.
+  if router.query("carol") is some(name) { return link.read(name, router.query("bends") else "") }
+  link.read_whole(try router.query("walk"))
 }
 
+fn is_at_link() -> Bool {
+  router.query("walk") is not none or router.query("carol") is not none
+}
+
+fn query_for(keepsake: Keepsake) -> Href { "?walk={link.write(keepsake)}" }
+
 pub fn warn_if_damaged() {
-  if router.query("carol") is not none and from_address() is none {
+  if is_at_link() and from_address() is none {
     toasts.show("That link is damaged, so its carol can't be sung.", kind: :warning)
   }
 }
 
-pub fn put_in_address(keepsake: Keepsake) {
-  router.replace("?carol={keepsake.song.name}&bends={link.write_bends(keepsake.bends)}")
-}
+pub fn put_in_address(keepsake: Keepsake) { router.replace(query_for(keepsake)) }
 
 // The carol stays in the tab's history, where Back finds it.
 pub fn leave_carol() {
-  if router.query("carol") is not none { router.push("?") }
+  if is_at_link() { router.push("?") }
 }
 
-pub action copy_link() {
+pub action copy_link(keepsake: Keepsake) {
   skip if running
 
-  if await Clipboard.write(window.location.href) {
+  // The address may be a link of the first form, so this makes a new one.
+  if await Clipboard.write("{window.location.href.cut('?').0}{query_for(keepsake)}") {
     toasts.show("Copied. Whoever opens the link can hear your carol.", kind: :success)
   } else {
     toasts.show("This browser wouldn't copy it. The link is in the address bar.", kind: :warning)

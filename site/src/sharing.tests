@@ -28,7 +28,7 @@ test "muting before the first sound is passed on once the speakers are awake" {
 test "the link can be copied" {
   tab = open_tab("/?carol=three_kings&bends=042")
   tab.click("Copy link")
-  expect tab.copied()?.ends_with("/?carol=three_kings&bends=042") == true
+  expect tab.copied()?.ends_with("/?walk=three_kings-042-end") == true
   expect tab.is_visible("Copied. Whoever opens the link can hear your carol.")
 }
 

@@ -7,8 +7,26 @@ import ./songbook { Song }
 // A wren can't bend more often than it can spring, which is under 200 times in the longest carol.
 const most_bends = 300
 
+// This is like "silent_night-0420a5-end". A link that has been cut short has lost its ending.
+pub fn write(keepsake: Keepsake) -> Text { "{keepsake.song.name}-{write_bends(keepsake.bends)}-end" }
+
+pub fn read_whole(text: Str) -> Keepsake? {
+  claim never panics
+  claim terminates
+
+  (name, some(rest)) = text.cut('-') else return none
+  (code, some("end")) = rest.cut('-') else return none
+  read(name, code)
+}
+
+// The harm to avoid is a friend who's sung some other carol, because part of the link was lost.
+pub proof fn no_link_opens_when_cut_short(whole: Str, part: Str) {
+  require whole.starts_with(part) and part.size < whole.size
+  claim read_whole(whole) is none or read_whole(part) is none
+}
+
 // Each bend is three hex digits: two for its beat, and one for its voice and direction.
-pub fn write_bends(bends: [Bend]) -> Text {
+fn write_bends(bends: [Bend]) -> Text {
   bends.map(bend => "{bend.beat.hex(2)}{Int(bend.voice) * 2 + Int(bend.direction)}").join("")
 }
 

@@ -3,7 +3,7 @@ import ./walk { Move, Walk }
 fn reads_back(take walk: Walk) -> Bool {
   walk.run_until(100_000)
   made = Keepsake.of(walk)
-  read(walk.song.name, write_bends(made.bends)) == Keepsake { ..made, route: none }
+  read_whole(write(made)) == Keepsake { ..made, route: none }
 }
 
 test "a link gives back the carol that any walk made" (song: Song, moves: List<(Move, u8)>) {
@@ -36,4 +36,7 @@ test "a link is refused if it's cut short, out of order, past the end or not a c
   expect read("jingle_bells", "") is none
 }
 
-test "no text makes reading a link panic" (code: Text) { _ = read("midwinter", code) }
+test "no text makes reading a link panic" (code: Text) {
+  _ = read("midwinter", code)
+  _ = read_whole(code)
+}

@@ -41,7 +41,7 @@ pub view Finale(keepsake: Keepsake) {
           <Icon name={icons.play}/>"Sing it"
         }
       </button>
-      <button on.click={sharing.copy_link()}><Icon name={icons.link}/>"Copy link"</button>
+      <button on.click={sharing.copy_link(keepsake)}><Icon name={icons.link}/>"Copy link"</button>
       <button aria-busy={recording.save.running} on.click={recording.save(keepsake)}>
         <Icon name={icons.download}/>"Save sound"
       </button>

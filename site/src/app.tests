@@ -1,4 +1,4 @@
-import test_tabs { BrowserTab, css, open_tab, role, wait }
+import test_tabs { BoundingBox, BrowserTab, css, open_tab, role, wait }
 import ./helpers { SilentSpeakers, begin_walk, drawn_chord, drawn_pitch, number_of, place_of }
 
 with test_tabs, Speakers = SilentSpeakers {}
@@ -254,4 +254,36 @@ fn expect_buttons_inside(tab: BrowserTab, width: Int, height: Int) {
     expect box.x >= 0.0 and box.x + box.width <= F64(width)
     expect box.y >= 0.0 and box.y + box.height <= F64(height)
   }
+}
+
+fn is_inside(box: BoundingBox, width: Int, height: Int) -> Bool {
+  0.0 <= box.x <= F64(width) - box.width and 0.0 <= box.y <= F64(height) - box.height
+}
+
+// Turns the wheel until a button is wholly in view. A test's click would get there by any means.
+fn scroll_to(tab: BrowserTab, button: Str, screen: Str, width: Int, height: Int) {
+  for _ in 0..20 {
+    box = tab.bounding_box(button)
+    if is_inside(box, width, height) { break }
+    tab.scroll_by(css(screen), 0.0, if box.y < 0.0 { -60.0 } else { 60.0 })
+  }
+
+  expect is_inside(tab.bounding_box(button), width, height)
+}
+
+test "at 320 by 256 a walk's buttons are in view, and the next carol can be reached" {
+  set_time_limit(120s)
+  tab = open_tab("/")
+  tab.resize(320, 256)
+  kings = css(".song", showing: "We Three Kings")
+  scroll_to(tab, kings, ".welcome", 320, 256)
+  tab.click(kings)
+  for button in ["Drop", "Hop", "Spring", "Pause", "Mute"] {
+    expect is_inside(tab.bounding_box(button), 320, 256)
+  }
+
+  tab.visit("/?carol=midwinter&bends=042")
+  scroll_to(tab, "Next carol", ".finale", 320, 256)
+  tab.click("Next carol")
+  expect tab.texts(css(".tally p")) == ["0 of 10 lanterns"]
 }

@@ -1,5 +1,6 @@
 import test_tabs { BoundingBox, BrowserTab, css, open_tab, role, wait }
 import ./helpers { SilentSpeakers, begin_walk, drawn_chord, drawn_pitch, number_of, place_of }
+import ./rules/stage { Stage }
 
 with test_tabs, Speakers = SilentSpeakers {}
 
@@ -286,4 +287,50 @@ test "at 320 by 256 a walk's buttons are in view, and the next carol can be reac
   scroll_to(tab, "Next carol", ".finale", 320, 256)
   tab.click("Next carol")
   expect tab.texts(css(".tally p")) == ["0 of 10 lanterns"]
+}
+
+test "in any window from 320 by 256 up, every button is in view, or outside a walk can be scrolled to" {
+  set_time_limit(10m)
+  tab = open_tab("/?carol=midwinter&bends=042")
+  tab.set_frame_rate(4)
+  (screen, scroller) =
+    each(("last", ".finale"), ("first", ".welcome"), ("walk", ""), ("pause", "dialog"))
+  if screen != "last" { tab.click("All carols") }
+  if screen is "walk" | "pause" { tab.click(css(".song", showing: "Kings")) }
+  if screen == "pause" { tab.click("Pause") }
+  buttons: List<Text> = match screen {
+    "first" => ["Silent Night", "Midwinter", "Kings"].map(title => css(".song", showing: title))
+    "pause" => ["All carols", "Start over", "Walk on"]
+    else => [
+      "All carols", "Mute", "Sing it", "Copy link", "Save sound", "Walk this carol", "Next carol",
+    ]
+  }
+
+  if screen != "walk" { expect tab.count(css("{scroller} button")) == buttons.size }
+
+  // These are on both sides of each size at which the layout changes.
+  for width in [320, 400, 559, 560, 759, 760] {
+    for height in [256, 320, 499, 500] {
+      tab.resize(width, height)
+      if screen == "walk" {
+        expect_buttons_inside(tab, width, height)
+        continue
+      }
+
+      for button in buttons { scroll_to(tab, button, scroller, width, height) }
+    }
+  }
+}
+
+test "in a small window, neither the advice nor the words can cover the wren at any height" {
+  set_time_limit(120s)
+  tab = open_tab("/")
+  tab.click(css(".song", showing: "Kings"))
+  for (width, height) in [(320, 256), (400, 300), (559, 256), (320, 499)] {
+    tab.resize(width, height)
+    wren = tab.bounding_box(css(".wren"))
+    lowest = F64(Stage.fitting((width, height)).y(3))
+    reach = BoundingBox { ..wren, y: 0.0, height: lowest + wren.height / 2.0 }
+    expect not tab.bounding_boxes(css(".advice, .words")).any(box => box.overlaps(reach))
+  }
 }

@@ -136,7 +136,7 @@ test "a click on Drop that comes just too late doesn't start the next carol" {
 
 test "in any window, a player who's still making moves as the walk ends has it sung back" {
   set_time_limit(5m)
-  windows = [(1280, 800), (360, 640), (844, 390), (780, 1024)]
+  windows = [(1280, 800), (360, 640), (844, 390), (780, 1024), (320, 256)]
   tab = open_tab("/")
   tab.set_frame_rate(4)
   tab.click(css(".song", showing: "Kings"))

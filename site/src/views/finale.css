@@ -5,6 +5,7 @@
   flex-direction: column;
   gap: 10px;
   padding: 18px 24px 24px;
+  overflow-y: auto;
   text-align: center;
   animation: appear 1.2s;
 }
@@ -27,4 +28,14 @@ footer button:not(.primary) { border: 1px solid #9db4f050; background: #0b1232d8
   footer button { min-width: 0; height: 42px; padding-inline: 12px; font-size: 14px }
   /* There's no room for the singers here, so the landscape is dimmed behind the carol. */
   .finale { background: #070b22b8 }
+}
+
+@media (width < 560px) and (height < 500px) {
+  .finale { gap: 4px; padding: 4px 6px 6px }
+  header { gap: 0 }
+  h1 { font-size: 16px }
+  hgroup p { margin: 0; font-size: 12px }
+  .legend { display: none }
+  footer { gap: 4px; margin-top: auto }
+  footer button { gap: 4px; height: 32px; padding-inline: 8px; font-size: 13px }
 }

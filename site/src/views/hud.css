@@ -53,3 +53,14 @@ kbd { display: grid; place-items: center; width: 30px; height: 30px; padding: 0;
   .lyric { font-size: 16px }
   .move { height: 46px }
 }
+
+/* There's only room here for the advice, which goes under the singers, where the wren never does. */
+@media (width < 560px) and (height < 500px) {
+  .hud { padding: 4px 8px }
+  header { grid-template-columns: 1fr auto }
+  .advice { position: absolute; inset: auto 8px 44px; font-size: 12px; line-height: 1.15; text-shadow: 0 0 4px var(--night) }
+  .lyric { display: none }
+  .moves { flex: 1; gap: 6px }
+  .move { flex: 1; gap: 6px; height: 38px; padding: 0; font-size: 14px }
+  kbd { width: 24px; height: 24px }
+}

@@ -59,3 +59,13 @@ nav { display: flex; gap: 14px; justify-content: center }
   header p { margin: 6px auto 12px; font-size: 15px }
   .song { padding-block: 8px }
 }
+
+@media (width < 560px) and (height < 500px) {
+  .welcome { gap: 6px; padding: 6px 8px 8px }
+  h1 { font-size: 22px }
+  header p { margin: 2px auto 6px; font-size: 12px; line-height: 1.25 }
+  .welcome .how { font-size: 11px; line-height: 1.2 }
+  .song { padding-block: 6px }
+  .song b { font-size: 14px }
+  .song small { font-size: 11px }
+}

@@ -64,7 +64,7 @@
     await settle();
   }
 
-  function take({ click, press, interrupt, delay_ms }) {
+  function take({ click, press, key, interrupt, delay_ms }) {
     if (delay_ms !== undefined) delaySeconds = delay_ms / 1000;
     if (interrupt) audio.isAllowed = false;
     if (click) {
@@ -73,7 +73,7 @@
     }
 
     for (const type of press ? ["keydown", "keyup"] : []) {
-      const event = new KeyboardEvent(type, { code: press, bubbles: true, cancelable: true });
+      const event = new KeyboardEvent(type, { code: press, key, bubbles: true, cancelable: true });
       document.querySelector("main").dispatchEvent(event);
     }
   }

@@ -297,6 +297,18 @@ def test_nothing_is_sung_unheard_while_the_browser_takes_the_sound_away():
             assert walk.peak(at + 400, at + 500) > 0.05, (start, at)
 
 
+def test_the_key_that_types_m_mutes_on_a_french_keyboard():
+    # Stet's own test steps only have a US keyboard. There, this key types a semicolon.
+    steps = [
+        {"at": 0, "click": "Silent Night"},
+        {"at": 400, "press": "Semicolon", "key": ";"},
+        {"at": 800, "press": "Semicolon", "key": "m"},
+        {"at": 1200, "press": "Semicolon", "key": "m"},
+    ]
+    walk = Walk(record(steps, 1600))
+    assert walk.peak(700, 800) > 0.05 and walk.peak(1100, 1200) < 0.001 and walk.peak(1500, 1600) > 0.05
+
+
 if __name__ == "__main__":
     # Each check_ is given the same long walk, and each test_ records its own.
     heard = Walk(record(STEPS, LENGTH_MS))

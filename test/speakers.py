@@ -306,7 +306,9 @@ def test_the_key_that_types_m_mutes_on_a_french_keyboard():
         {"at": 1200, "press": "Semicolon", "key": "m"},
     ]
     walk = Walk(record(steps, 1600))
-    assert walk.peak(700, 800) > 0.05 and walk.peak(1100, 1200) < 0.001 and walk.peak(1500, 1600) > 0.05
+    assert walk.peak(700, 800) > 0.05
+    assert walk.peak(1100, 1200) < 0.001
+    assert walk.peak(1500, 1600) > 0.05
 
 
 if __name__ == "__main__":

@@ -5,6 +5,7 @@ import widgets/toasts
 import ./audio/speakers { Speakers, WebSpeakers }
 import ./conductor
 import ./game
+import ./rules/keys
 import ./sharing
 import ./views/finale { Finale }
 import ./views/hud { Hud }
@@ -38,24 +39,16 @@ view Page() {
 
 fn press(event: KeyEvent) {
   if game.phase == :choosing or event.ctrl or event.meta or event.alt { return }
-  if event.code == "KeyM" {
-    if not event.repeat { conductor.toggle_mute() }
-    event.prevent_default()
-  } else if game.phase == :walking {
-    steer(event)
-  }
-}
-
-fn steer(event: KeyEvent) {
-  match event.code {
-    "ArrowUp" | "KeyW" | "Space" => if not event.repeat { game.make(:spring) }
-    "ArrowDown" | "KeyS" => if not event.repeat { game.make(:drop) }
-    "ArrowRight" | "KeyD" => {
+  command = keys.command_for(event.key, event.code) else return
+  if command != :mute and game.phase != :walking { return }
+  match command {
+    :make(:hop) => {
       game.make(:hop)
       game.hold_hop(true)
     }
-    "Escape" | "KeyP" => if not event.repeat { game.pause() }
-    else => return
+    :make(move) => if not event.repeat { game.make(move) }
+    :pause => if not event.repeat { game.pause() }
+    :mute => if not event.repeat { conductor.toggle_mute() }
   }
 
   event.prevent_default()

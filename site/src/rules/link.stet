@@ -8,7 +8,9 @@ import ./songbook { Song }
 const most_bends = 300
 
 // This is like "silent_night-0420a5-end". A link that has been cut short has lost its ending.
-pub fn write(keepsake: Keepsake) -> Text { "{keepsake.song.name}-{write_bends(keepsake.bends)}-end" }
+pub fn write(keepsake: Keepsake) -> Text {
+  "{keepsake.song.name}-{write_bends(keepsake.bends)}-end"
+}
 
 pub fn read_whole(text: Str) -> Keepsake? {
   claim never panics

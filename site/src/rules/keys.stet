@@ -12,8 +12,11 @@ pub fn command_for(typed: Str, place: Str) -> Command? {
   // Any other key does what its place does, so the moves stay together on every keyboard.
   claim typed is "m" | "M" | "p" | "P" or result == command_at(place)
 
-  _ = typed
-  command_at(place)
+  match typed {
+    "m" | "M" => :mute
+    "p" | "P" => :pause
+    else => command_at(place)
+  }
 }
 
 table command_at(place: Str) -> Command? {
@@ -24,3 +27,9 @@ table command_at(place: Str) -> Command? {
   "KeyM"                         => :mute
   else                           => none
 }
+
+// On a French keyboard, the key that's in M's place types a comma, and the one in W's a Z.
+expect command_for(",", "KeyM") == some(Command.mute)
+expect command_for("z", "KeyW") == some(Command.make(:spring))
+expect command_for("з", "KeyP") == some(Command.pause)
+expect command_for(";", "Semicolon") is none

@@ -4,6 +4,7 @@ import widgets/toasts
 import ../rules/cue
 import ../rules/keepsake { Keepsake }
 import ./choir { Choir, echo_seconds }
+import ./speakers { Speakers }
 import ./wav
 
 const sample_rate = 24_000
@@ -22,6 +23,9 @@ pub action save(keepsake: Keepsake) {
 }
 
 fn render(keepsake: Keepsake) -> AudioBuffer {
+  // The saved sound is the same whatever the speakers do, and however slow they are.
+  claim never uses Speakers
+
   beat_seconds = F64(keepsake.song.carol().beat_ms) / 1000.0
   seconds = F64(keepsake.score.beats.size) * beat_seconds
   context =

@@ -1,6 +1,6 @@
 // How long a sound takes to reach the ears once it has left the page.
 
-pub const longest_delay_ms = 500
+const longest_delay_ms = 500
 
 pub type Delay = Int where 0 <= it <= longest_delay_ms
 

@@ -25,9 +25,10 @@ li {
 li.current { border-color: #ffd48980 }
 svg { display: block; width: 100%; overflow: visible }
 
-.written { stroke: var(--voice); stroke-opacity: 0.45; stroke-dasharray: 1.5 3 }
+.written { stroke: var(--voice); stroke-width: 2.4; stroke-dasharray: 2.4 3 }
 .note { fill: var(--voice) }
-.note.ahead { opacity: 0.65 }
+/* This is opaque, so that a note which is as it was written hides its dots. */
+.note.ahead { fill: color-mix(in srgb, var(--voice) 65%, var(--night)) }
 .note.sounding { fill: white; stroke: var(--voice); stroke-width: 6; stroke-opacity: 0.4; paint-order: stroke }
 .spark path { fill: #1a1c3a; stroke: #a5875c }
 .spark circle { opacity: 0 }

@@ -44,7 +44,7 @@ fn press(event: KeyEvent) {
   match command {
     :make(:hop) => {
       game.make(:hop)
-      game.hold_hop(true)
+      game.hold_hop(:keyboard)
     }
     :make(move) => if not event.repeat { game.make(move) }
     :pause => if not event.repeat { game.pause() }
@@ -55,5 +55,5 @@ fn press(event: KeyEvent) {
 }
 
 fn release(event: KeyEvent) {
-  if event.code is "ArrowRight" | "KeyD" { game.hold_hop(false) }
+  if event.code is "ArrowRight" | "KeyD" { game.release_hop(:keyboard) }
 }

@@ -20,7 +20,10 @@ pub var phase = sharing.from_address().map(keepsake => Phase.finished(keepsake))
 pub var journey = Walk(:silent_night)
 pub var stage = Stage.fitting(Window.size())
 
-var is_hop_held = false
+// What can keep the wren hopping: its key, or a mouse or finger on its button.
+pub type Holder = keyboard | pointer(id: Int)
+
+pub var hop_holders = Set<Holder>()
 
 // How many beats have been heard, with the fraction of this one.
 pub live position = F64(max(@journey.now_ms, 0)) / F64(@journey.beat_ms)
@@ -39,13 +42,13 @@ pub fn begin(song: Song) {
   sharing.leave_carol()
   conductor.wake()
   @journey = Walk(song, conductor.delay_ms())
-  @is_hop_held = false
+  @hop_holders = Set()
   @phase = :walking
 }
 
 pub fn pause() {
   // A key that's let go during the pause may never be reported.
-  @is_hop_held = false
+  @hop_holders = Set()
   if @phase != :walking { return }
   conductor.hush()
   @phase = :paused
@@ -75,7 +78,9 @@ pub fn make(move: Move) {
   if @phase == :walking { @journey.make(move) }
 }
 
-pub fn hold_hop(is_held: Bool) { @is_hop_held = is_held }
+pub fn hold_hop(holder: Holder) { @hop_holders.add(holder) }
+
+pub fn release_hop(holder: Holder) { _ = @hop_holders.swap_remove(holder) }
 
 task walk_on {
   run while @phase == :walking
@@ -96,7 +101,7 @@ fn finish() {
 
 fn advance(time_ms: Int) {
   already_lit = @journey.lightings.size
-  if @is_hop_held { @journey.make(:hop) }
+  if not @hop_holders.is_empty() { @journey.make(:hop) }
   @journey.run_until(time_ms, conductor.delay_ms())
   conductor.feature(@journey.voice)
 

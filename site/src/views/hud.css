@@ -29,6 +29,8 @@ footer { display: flex; gap: 10px 24px; justify-content: space-between; align-it
   font-size: 16px;
   line-height: 1.2;
   text-align: start;
+  /* A finger that slides while it holds a button would otherwise be taken for a scroll. */
+  touch-action: none;
 }
 .move.flying { border-color: var(--flame) }
 .move small { display: block; color: var(--mist); font-size: 12px; font-weight: 400 }

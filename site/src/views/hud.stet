@@ -60,11 +60,29 @@ pub view MuteButton() {
 }
 
 view MoveButton(move: Move, label: Str, effect: Str, children: view()) {
+  // A move that's made as its button goes down isn't made again by the click that follows.
+  var is_made_on_press = false
+
+  // Hop can be held. A second finger gets no click, so meanwhile the others can't wait for one.
+  fn press(event: PointerEvent) {
+    is_second_finger = event.touch and game.hop_holders.any(holder => holder != :keyboard)
+    @is_made_on_press = event.button == 0 and (move == :hop or is_second_finger)
+    if not @is_made_on_press { return }
+    game.make(move)
+    if move == :hop { game.hold_hop(:pointer(event.id)) }
+  }
+
+  // With a handler for its moves, the button hears a pointer that's let go somewhere else.
   <button
     class="move"
     class.flying={game.journey.flight?.move == move}
     aria-label={label}
-    on.click={game.make(move)}
+    on.pointerdown={press(event)}
+    on.pointermove={}
+    on.pointerup={game.release_hop(:pointer(event.id))}
+    on.pointercancel={game.release_hop(:pointer(event.id))}
+    on.contextmenu.prevent={}
+    on.click={if event.click_count == 0 or not @is_made_on_press { game.make(move) }}
   >
     <kbd>children()</kbd>
     <span>{label}<small>{effect}</small></span>

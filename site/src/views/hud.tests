@@ -1,0 +1,87 @@
+import test_tabs { BrowserTab, becomes_true, css, open_blank_tab, role, wait }
+import ../audio/speakers { Speakers }
+import ../helpers { SilentSpeakers, begin_walk }
+
+with test_tabs, Speakers = SilentSpeakers {}
+
+fn begin_on_touch_screen() -> BrowserTab {
+  tab = open_blank_tab()
+  tab.add_touch_screen()
+  tab.visit("/")
+  tab.set_frame_rate(20)
+  tab.click(css(".song", showing: "Silent Night"))
+  tab
+}
+
+// A bend's mark lasts 1.4 seconds, so this can't miss one.
+fn expect_no_bend_for(tab: BrowserTab, time_ms: Int) {
+  for _ in 0..time_ms / 500 {
+    wait(500ms)
+    expect tab.count(css(".bend")) == 0
+  }
+}
+
+test "the Hop button repeats while it's held, and stops wherever it's let go" {
+  set_time_limit(120s)
+  (is_finger, is_let_go_outside) = (each(false, true), each(false, true))
+  tab = begin_on_touch_screen()
+  if is_finger {
+    tab.finger_down("Hop", 20.0, 20.0)
+  } else {
+    tab.point_at("Hop", 20.0, 20.0)
+    tab.pointer_down()
+  }
+
+  expect_no_bend_for(tab, 2500)
+  if is_let_go_outside and is_finger { tab.finger_move(css("main"), 600.0, 300.0) }
+  if is_let_go_outside and not is_finger { tab.point_at(css("main"), 600.0, 300.0) }
+  expect_no_bend_for(tab, 2500)
+  if is_finger { tab.finger_up() } else { tab.pointer_up() }
+
+  // The hop that's under way is the last, and four beats are 1.6 seconds.
+  expect becomes_true(300ms, () => tab.count(css(".flying")) == 0)
+  expect_no_bend_for(tab, 1500)
+  wait(150ms)
+  expect tab.texts(css(".bend.tenor")) == ["↓ F"]
+}
+
+test "the wren hops on until both the key and the button are let go" {
+  tab = begin_walk()
+  tab.key_down("right")
+  tab.point_at("Hop", 20.0, 20.0)
+  tab.pointer_down()
+  if each(true, false) { tab.key_up("right") } else { tab.pointer_up() }
+  expect_no_bend_for(tab, 2500)
+}
+
+test "a pause or a canceled touch lets go of the Hop button" {
+  tab = begin_on_touch_screen()
+  tab.finger_down("Hop", 20.0, 20.0)
+  if each(true, false) {
+    tab.cancel_touch()
+  } else {
+    tab.press("p")
+    tab.press("escape")
+  }
+
+  wait(2200ms)
+  expect tab.texts(css(".bend.tenor")) == ["↓ F"]
+}
+
+test "a second finger springs once while the first holds Hop" {
+  tab = begin_on_touch_screen()
+  tab.finger_down("Hop", 20.0, 20.0)
+  tab.finger_down("Spring", 20.0, 20.0, finger: 2)
+  tab.finger_up(finger: 2)
+  wait(1500ms)
+  expect tab.is_visible(role(:img, "A wren on the alto's ribbon"))
+  expect_no_bend_for(tab, 2000)
+}
+
+test "Enter still presses the Hop button after a click has" {
+  tab = begin_walk()
+  tab.click("Hop")
+  wait(500ms)
+  tab.press_in("Hop", "enter")
+  expect tab.texts(css(".flying")) == ["Hop to stay light"]
+}

@@ -45,7 +45,7 @@ pub table Key | sour_root: Letter {
 }
 
 // How many semitones the key raises a letter by.
-table Key.accidental(self, letter: Letter) -> Int {
+pub table Key.accidental(self, letter: Letter) -> Int {
   :one_flat  | 6 => -1
   :one_sharp | 3 => 1
   _          | _ => 0

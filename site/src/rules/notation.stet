@@ -1,0 +1,92 @@
+// Reads the notes and the words that a player types.
+import unicode
+import ./carol { Vowel }
+import ./pitch { Key, Pitch, Voice }
+
+pub type TunePitch = Pitch where Voice.soprano.can_sing(it)
+pub type NoteLength = Int where 1 <= it <= 16
+
+pub data TuneNote { pitch: TunePitch, beats: NoteLength }
+
+// Each complaint follows the note that it's about.
+pub table Fault | complaint: Str {
+  not_a_note    | "isn't a note. Write a capital from A to G and an octave, as in G4 or G4:3."
+  out_of_range  | "is out of range. The tune goes from C4 up to A5."
+  not_in_key    | "isn't in this key, which supplies its own sharps and flats."
+  bad_length    | "needs a length of 1 to 16 beats."
+}
+
+// Reads a note such as "G4", "F#4" or "Bb4:3".
+pub fn read_note(text: Str, key: Key) -> TuneNote fails Fault {
+  (name, length) = text.cut(':')
+  (letter, sign, octave) = read_name(name) else fail Fault.not_a_note
+  step = TunePitch.of((octave - 2) * 7 + letter) else fail Fault.out_of_range
+  if sign != 0 and sign != key.accidental(letter) { fail Fault.not_in_key }
+  TuneNote { pitch: step, beats: read_length(length else "1") else fail Fault.bad_length }
+}
+
+// The letter, the semitones that its sign raises it by, and the octave.
+fn read_name(name: Str) -> (pitch.Letter, Int, Int)? {
+  (letter, sign, octave) = match name.bytes {
+    [first, last] => (first, 0, last)
+    [first, '#', last] => (first, 1, last)
+    [first, 'b', last] => (first, -1, last)
+    else => return none
+  }
+
+  (try pitch.parse_letter(letter), sign, Int(try octave.to_digit(10)))
+}
+
+fn read_length(digits: Str) -> NoteLength? {
+  if digits.size > 2 { return none }
+  NoteLength.of(try digits.parse_digits(10))
+}
+
+// Splits a line's words into syllables as the songbook writes them, such as "Si-", "~" and "lent".
+pub fn syllables(words: Str) -> List<Text> {
+  var found = List<Text>(), gap = ""
+  for character in words.chars {
+    if character is '-' | '~' or character.is_space() {
+      if character == '~' { found.push("~") }
+      gap.push_char(character)
+      continue
+    }
+
+    if edit found.last_where(it => it != "~") is some(previous) {
+      if gap.is_empty() {
+        previous.push_char(character)
+        continue
+      }
+
+      if is_inside_word(gap) { previous.add("-") }
+    }
+
+    found.push("{character}")
+    gap.clear()
+  }
+
+  found
+}
+
+fn is_inside_word(gap: Str) -> Bool {
+  gap.starts_with("-") or gap.ends_with("-") or gap.bytes.all(it => it is '-' | '~')
+}
+
+// The vowel that a syllable is sung on, when the one before it was sung on `previous`.
+pub fn vowel_of(syllable: Str, previous: Vowel) -> Vowel {
+  if syllable == "~" { return previous }
+
+  // This form has each accent apart from its letter.
+  for letter in unicode.nfd(syllable).lower_ascii().bytes {
+    match letter {
+      'a' => return :a
+      'e' => return :e
+      'i' | 'y' => return :i
+      'o' => return :o
+      'u' => return :u
+      else => {}
+    }
+  }
+
+  :a
+}

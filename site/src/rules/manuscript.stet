@@ -1,0 +1,142 @@
+// Checks a draft, and gives either its carol's tune and words or all of its mistakes.
+import unicode
+import ./carol { Vowel }
+import ./draft { Draft, DraftLine, Scale }
+import ./notation { TuneNote }
+import ./pitch { Key }
+
+pub const fewest_lines = 2
+pub const most_lines = 8
+const most_beats = 256
+
+pub type BarLength = Int where 2 <= it <= 12
+pub type Tempo = Int where 250 <= it <= 1000
+
+// One note of the tune, and the syllable that's sung to it.
+pub data Sung { note: TuneNote, text: Text, vowel: Vowel }
+
+pub type Phrase = List<Sung> where 8 <= beats_in(it) <= 48
+
+pub fn beats_in(phrase: [Sung]) -> Int { phrase.sum(it => Int(it.note.beats)) }
+
+// A draft that has no mistakes.
+pub type Manuscript {
+  pub readonly scale: Scale,
+  pub readonly bar_beats: BarLength,
+  pub readonly beat_ms: Tempo,
+  pub readonly phrases: List<Phrase>,
+}
+  claim fewest_lines <= @phrases.size <= most_lines
+  claim @phrases.sum(phrase => beats_in(phrase)) <= most_beats
+
+pub type Field = title | bar_beats | beat_ms | lines | tune(line: Int) | words(line: Int)
+
+pub data Mistake { field: Field, message: Text }
+
+pub type Reading = correct(Manuscript) | faulty(List<Mistake>)
+
+pub fn read(draft: Draft) -> Reading {
+  var mistakes = List<Mistake>()
+  if unicode.trim(draft.title).is_empty() or draft.title.char_count() > 40 {
+    mistakes.push(Mistake { field: :title, message: "A title needs 1 to 40 characters." })
+  }
+
+  bar_beats = BarLength.of(whole_number(draft.bar_beats) else 0)
+  if bar_beats is none {
+    mistakes.push(Mistake { field: :bar_beats, message: "Give a whole number from 2 to 12." })
+  }
+
+  beat_ms = Tempo.of(whole_number(draft.beat_ms) else 0)
+  if beat_ms is none {
+    mistakes.push(Mistake { field: :beat_ms, message: "Give a whole number from 250 to 1000." })
+  }
+
+  if not (fewest_lines <= draft.lines.size <= most_lines) {
+    mistakes.push(Mistake { field: :lines, message: "A carol needs 2 to 8 lines." })
+    return :faulty(mistakes)
+  }
+
+  phrases = read_lines(draft, edit mistakes)
+  if mistakes.is_empty() and bar_beats is some(bar) and beat_ms is some(beat) {
+    return :correct(Manuscript { scale: draft.scale, bar_beats: bar, beat_ms: beat, phrases })
+  }
+
+  :faulty(mistakes)
+}
+
+fn whole_number(text: Str) -> Int? {
+  digits = unicode.trim(text)
+  if digits.size > 4 { none } else { digits.parse_digits(10) }
+}
+
+// A line that has a mistake is left out.
+fn read_lines(draft: Draft, edit mistakes: List<Mistake>) -> List<Phrase> {
+  var phrases = List<Phrase>(), beats = 0, vowel = Vowel.a
+  for index, line in draft.lines {
+    notes = read_tune(line, index, draft.scale.key, edit mistakes)
+    syllables = read_words(line, index, edit mistakes)
+    tune = notes else continue
+    length = tune.sum(note => Int(note.beats))
+    if not (8 <= length <= 48) {
+      message = "This line has {length.with_noun("beat", "beats")}, and needs 8 to 48."
+      mistakes.push(Mistake { field: :tune(index), message })
+      continue
+    }
+
+    if beats <= most_beats < beats + length {
+      message = "This line takes the carol to {beats + length} beats, and it can have at most 256."
+      mistakes.push(Mistake { field: :tune(index), message })
+    }
+
+    beats += length
+    texts = syllables else continue
+    var phrase = List<Sung>()
+    for at, note in tune {
+      vowel = notation.vowel_of(texts[at], vowel)
+      phrase.push(Sung { note, text: texts[at], vowel })
+    }
+
+    phrases.push(phrase)
+  }
+
+  phrases
+}
+
+fn read_tune(
+  line: DraftLine,
+  index: Int,
+  key: Key,
+  edit mistakes: List<Mistake>,
+) -> List<TuneNote>? {
+  names = unicode.words(line.tune)
+  var notes = List<TuneNote>()
+  for name in names {
+    note = notation.read_note(name, key) catch fault {
+      mistake = Mistake { field: :tune(index), message: "“{name}” {fault.complaint}" }
+      if not mistakes.has(mistake) { mistakes.push(mistake) }
+      continue
+    }
+
+    notes.push(note)
+  }
+
+  if notes.size == names.size { notes } else { none }
+}
+
+// A faulty note needs its syllable too, so that one slip isn't reported twice.
+fn read_words(line: DraftLine, index: Int, edit mistakes: List<Mistake>) -> List<Text>? {
+  if line.words.char_count() > 160 {
+    message = "These words have {line.words.char_count()} characters, and can have at most 160."
+    mistakes.push(Mistake { field: :words(index), message })
+    return none
+  }
+
+  notes = unicode.words(line.tune).size
+  if unicode.trim(line.words).is_empty() { return List.filled(notes, Text("la")) }
+  found = notation.syllables(line.words)
+  if found.size == notes { return found }
+  counts = "{found.size.with_noun("syllable", "syllables")} for {notes.with_noun("note", "notes")}"
+  message = "There {if found.size == 1 { "is" } else { "are" }} {counts}."
+  mistakes.push(Mistake { field: :words(index), message })
+  none
+}

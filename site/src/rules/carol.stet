@@ -103,7 +103,7 @@ fn harmonize(note: Pitch, root: Letter, previous: Harmony?) -> Harmony {
 }
 
 // A chord is easiest to hear and to walk on when its voices are well spaced over a bass near C3.
-fn unevenness(choice: Harmony) -> Int {
+pub fn unevenness(choice: Harmony) -> Int {
   (choice.soprano - choice.alto - 3).abs()
     + (choice.alto - choice.tenor - 4).abs()
     + (choice.tenor - choice.bass - 4).abs()

@@ -138,7 +138,7 @@ pub fn Harmony.roughness(self) -> Int {
     + penalty(@bass < 7 and @tenor - @bass < 4, 3)
 }
 
-fn penalty(applies: Bool, cost: u8) -> Int {
+pub fn penalty(applies: Bool, cost: u8) -> Int {
   if applies { cost } else { 0 }
 }
 

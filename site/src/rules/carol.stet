@@ -63,21 +63,27 @@ fn Carol.add_line(edit self, notation: Notation) {
     (note, length) = read_note(tune[index]) else panic("{tune[index]} isn't a note")
     root = pitch.parse_letter(chords[index][0]) else panic("{chords[index]} isn't a chord")
     vowel = Vowel.from_name(vowels[index]) else panic("{vowels[index]} isn't a vowel")
-    first = Beat {
-      harmony: harmonize(note, root, @beats.last()?.harmony),
-      tune: note,
-      vowel,
-      onset: @onset_at(line.end - line.start),
-    }
-
-    @beats.push(first)
-    @beats.grow_by(length - 1, Beat { ..first, onset: :nothing })
-    line.syllables.push(Syllable { text, start: line.end, end: @beats.size })
-    line.end = @beats.size
+    @add_syllable(edit line, text, vowel, harmonize(note, root, @beats.last()?.harmony), length)
   }
 
   for hook in notation.lanterns { @hang(line.start + hook.beat, hook) }
   @lines.push(line)
+}
+
+// Adds `length` beats to the carol, and to `line`, which is the one that it has got to.
+pub fn Carol.add_syllable(
+  edit self,
+  edit line: Line,
+  text: Str,
+  vowel: Vowel,
+  chord: Harmony,
+  length: Int,
+) {
+  first = Beat { harmony: chord, tune: chord.soprano, vowel, onset: @onset_at(line.end - line.start) }
+  @beats.push(first)
+  @beats.grow_by(length - 1, Beat { ..first, onset: :nothing })
+  line.syllables.push(Syllable { text, start: line.end, end: @beats.size })
+  line.end = @beats.size
 }
 
 fn Carol.onset_at(self, beats_into_line: Int) -> Onset {

@@ -1,5 +1,8 @@
 // Drafts that several files' tests share.
+import random
+import ./composition { Composition }
 import ./draft { Draft, DraftLine, Scale }
+import ./manuscript { Tempo }
 
 pub const wenceslas = Draft {
   title: "Wenceslas",
@@ -26,4 +29,41 @@ pub fn wordless(tunes: [Text], scale: Scale = :c_major, beat_ms: Int = 250) -> D
 // As many notes as a carol can have, each as far as it can be from the last.
 pub fn leaps(scale: Scale, beat_ms: Int = 250) -> Draft {
   wordless(List.filled(8, "C4 A5 ".repeat(16)), scale: scale, beat_ms: beat_ms)
+}
+
+pub fn composed(draft: Draft) -> Composition {
+  composition.compose(draft) else panic("the draft was refused")
+}
+
+// Any carol that the limits allow. Its tune is made from a seed, since long lists are rarely drawn.
+pub data Sketch { seed: u32, scale: Scale, beat_ms: Tempo, lengths: Lengths }
+
+type Lengths = List<Length> where 2 <= it.size <= 8
+type Length = Int where 8 <= it <= 48
+
+// The pitch and the length of each line's notes. Lines that would pass 256 beats are left out.
+pub fn Sketch.notes(self) -> List<List<(Int, Int)>> {
+  var dice = random.new(@seed), lines = List<List<(Int, Int)>>(), total = 0, pitch = 18
+  (widest_leap, longest_note) = ([1, 3, 12][dice.below(3)], [1, 3, 16][dice.below(3)])
+  for length in @lengths {
+    total += length
+    if total > 256 { break }
+    var notes = List<(Int, Int)>(), left: Int = length
+    while left > 0 {
+      pitch = (pitch + dice.below(2 * widest_leap + 1) - widest_leap).clamp(14, 26)
+      beats = min(1 + dice.below(longest_note), left)
+      notes.push((pitch, beats))
+      left -= beats
+    }
+
+    lines.push(notes)
+  }
+
+  lines
+}
+
+pub fn Sketch.draft(self) -> Draft {
+  names = "C4 D4 E4 F4 G4 A4 B4 C5 D5 E5 F5 G5 A5".words().list()
+  tunes = @notes().map(line => line.map(((pitch, beats)) => "{names[pitch - 14]}:{beats}").join(" "))
+  wordless(tunes, scale: @scale, beat_ms: @beat_ms)
 }

@@ -11,7 +11,7 @@ pub action sing(keepsake: Keepsake, breath: Duration) {
 
   conductor.feature(none)
   await sleep(breath)
-  carol = keepsake.song.carol()
+  carol = keepsake.piece.carol()
   var stopwatch = await conductor.count_in(-lookahead_ms)
   var heard_ms = -1
   loop {

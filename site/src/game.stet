@@ -6,7 +6,7 @@ import ./encore
 import ./records
 import ./rules/carol { Vowel }
 import ./rules/keepsake { Keepsake }
-import ./rules/songbook { Song }
+import ./rules/piece { Piece }
 import ./rules/stage { Stage }
 import ./rules/walk { Move, Walk }
 import ./sharing
@@ -17,7 +17,7 @@ pub const breath_before_encore = 1800ms
 pub type Phase = choosing | walking | paused | finished(Keepsake)
 
 pub var phase = sharing.from_address().map(keepsake => Phase.finished(keepsake)) else :choosing
-pub var journey = Walk(:silent_night)
+pub var journey = Walk(:song(:silent_night))
 pub var stage = Stage.fitting(Window.size())
 
 // What can keep the wren hopping: its key, or a mouse or finger on its button.
@@ -31,17 +31,17 @@ pub live position = F64(max(@journey.now_ms, 0)) / F64(@journey.beat_ms)
 // The vowel on the singers' lips, unless they're resting.
 pub live vowel: Vowel? = match @phase {
   :finished(keepsake) =>
-    encore.now_ms.map(ms => keepsake.score.beats[ms / keepsake.song.carol().beat_ms].vowel)
+    encore.now_ms.map(ms => keepsake.score.beats[ms / keepsake.piece.carol().beat_ms].vowel)
   :paused => none
   :walking if @journey.now_ms < 0 => none
   else => @journey.score.beats[@journey.beat()].vowel
 }
 
-pub fn begin(song: Song) {
+pub fn begin(piece: Piece) {
   encore.stop()
   sharing.leave_carol()
   conductor.wake()
-  @journey = Walk(song, conductor.delay_ms())
+  @journey = Walk(piece, conductor.delay_ms())
   @hop_holders = Set()
   @phase = :walking
 }
@@ -63,7 +63,7 @@ pub fn resume() {
 pub fn leave() {
   encore.stop()
   sharing.leave_carol()
-  @journey = Walk(:silent_night)
+  @journey = Walk(:song(:silent_night))
   @phase = :choosing
 }
 
@@ -94,7 +94,7 @@ fn finish() {
   keepsake = Keepsake.of(@journey)
   conductor.hush()
   encore.sing(keepsake, breath_before_encore)
-  records.note(@journey.song, @journey.lightings.size)
+  if @journey.piece is :song(song) { records.note(song, @journey.lightings.size) }
   sharing.put_in_address(keepsake)
   @phase = :finished(keepsake)
 }
@@ -119,7 +119,7 @@ task follow_history {
   if router.arrival != :back_forward { return }
   pause()
   encore.stop()
-  if @journey.is_over() { @journey = Walk(:silent_night) }
+  if @journey.is_over() { @journey = Walk(:song(:silent_night)) }
   @phase = match sharing.from_address() {
     some(keepsake) => :finished(keepsake)
     none => if @journey.score.sung > 0 { :paused } else { :choosing }

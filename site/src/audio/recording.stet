@@ -19,14 +19,14 @@ pub action save(keepsake: Keepsake) {
 
   bytes =
     wav.encode(sound.get_channel_data(0).list(), sound.get_channel_data(1).list(), sample_rate)
-  Files.download(Files.from_bytes("{keepsake.song.title}.wav", "audio/wav", bytes))
+  Files.download(Files.from_bytes("{keepsake.piece.title()}.wav", "audio/wav", bytes))
 }
 
 fn render(keepsake: Keepsake) -> AudioBuffer {
   // The saved sound is the same whatever the speakers do, and however slow they are.
   claim never uses Speakers
 
-  beat_seconds = F64(keepsake.song.carol().beat_ms) / 1000.0
+  beat_seconds = F64(keepsake.piece.carol().beat_ms) / 1000.0
   seconds = F64(keepsake.score.beats.size) * beat_seconds
   context =
     OfflineAudioContext(2, ((seconds + echo_seconds) * F64(sample_rate)).ceil(), sample_rate)

@@ -8,7 +8,7 @@ pub data Approach { lantern: Lantern, voice: Voice, steps: Int }
 
 // The next lantern that can still be lit, and the way to it.
 pub fn next_approach(walk: Walk) -> Approach? {
-  lantern = try walk.song.carol().lanterns.first_where(it => is_still_open(it, walk))
+  lantern = try walk.piece.carol().lanterns.first_where(it => is_still_open(it, walk))
 
   // Of two ribbons that are equally near, the one that's closer to the wren is less trouble.
   Voice.all
@@ -36,7 +36,7 @@ pub fn advise(walk: Walk) -> Text {
   }
 
   if approach.steps == 0 { return "Hop to stay light. {describe(approach, "this")}" }
-  if approach.lantern.beat >= walk.song.carol().line_at(walk.score.sung).end {
+  if approach.lantern.beat >= walk.piece.carol().line_at(walk.score.sung).end {
     return "Hop on. A bend won't reach the lantern until the next line begins."
   }
 

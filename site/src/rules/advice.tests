@@ -2,7 +2,7 @@ import ./delay { Delay }
 import ./songbook { Song }
 
 test "the advice follows the first lantern from out of reach to lit" {
-  var walk = Walk(:silent_night)
+  var walk = Walk(:song(:silent_night))
   expect advise(walk) == "Linger to press it down. The lantern is 1 step below this ribbon."
   walk.run_until(1600)
   expect advise(walk) == "Hop to stay light. The lantern is on this ribbon's path."
@@ -12,7 +12,7 @@ test "the advice follows the first lantern from out of reach to lit" {
 
 // This player reads only the first word of the advice, and reads it once in each `reaction_ms`.
 fn follow_advice(song: Song, reaction_ms: Int, delay_ms: Delay = 0, late_ms: Int = 0) -> Walk {
-  var walk = Walk(song, delay_ms)
+  var walk = Walk(:song(song), delay_ms)
   walk.run_until(walk.sound_ms() + late_ms, delay_ms)
   while not walk.is_over() {
     walk.run_until(walk.sound_ms() + reaction_ms, delay_ms)
@@ -44,13 +44,13 @@ test "doing as the advice says lights every lantern with slow speakers, whenever
 }
 
 test "doing nothing lights few of them" {
-  var walk = Walk(each(Song.silent_night, Song.midwinter, Song.three_kings))
+  var walk = Walk(:song(each(Song.silent_night, Song.midwinter, Song.three_kings)))
   walk.run_until(100_000)
   expect walk.lightings.size <= 2
 }
 
 test "the advice moves on once it's too late to bend a ribbon to a lantern" {
-  var walk = Walk(:silent_night)
+  var walk = Walk(:song(:silent_night))
   for _ in 0..30 {
     walk.run_until(walk.now_ms + 100)
     walk.make(:hop)

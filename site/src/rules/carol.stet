@@ -79,7 +79,13 @@ pub fn Carol.add_syllable(
   chord: Harmony,
   length: Int,
 ) {
-  first = Beat { harmony: chord, tune: chord.soprano, vowel, onset: @onset_at(line.end - line.start) }
+  first = Beat {
+    harmony: chord,
+    tune: chord.soprano,
+    vowel,
+    onset: @onset_at(line.end - line.start),
+  }
+
   @beats.push(first)
   @beats.grow_by(length - 1, Beat { ..first, onset: :nothing })
   line.syllables.push(Syllable { text, start: line.end, end: @beats.size })

@@ -1,23 +1,23 @@
 // What's left of a walk once it's over.
 import ./carol { Lantern }
+import ./piece { Piece }
 import ./pitch { Voice }
 import ./score { Bend, Score }
-import ./songbook { Song }
 import ./walk { Walk }
 
 // `trail` has the wren's ribbon for each beat.
 pub data Route { trail: List<Voice>, lit: List<Lantern> }
 
 // All of its score has been sung, so nothing can bend it again.
-pub data Keepsake { song: Song, score: Score, bends: List<Bend>, route: Route? }
+pub data Keepsake { piece: Piece, score: Score, bends: List<Bend>, route: Route? }
   where score.sung == score.beats.size
 
 pub fn Keepsake.of(walk: Walk) -> Keepsake {
   require walk.is_over()
-  claim result.song == walk.song and identical(result.score, walk.score)
+  claim result.piece == walk.piece and identical(result.score, walk.score)
 
   Keepsake {
-    song: walk.song,
+    piece: walk.piece,
     score: walk.score,
     bends: walk.marks.map(mark => mark.bend),
     route: Route { trail: walk.trail, lit: walk.lightings.map(it => it.lantern) },
@@ -33,7 +33,7 @@ pub fn Keepsake.summary(self) -> Text {
   }
 
   route = @route else return bends
-  lanterns = @song.carol().lanterns.size
+  lanterns = @piece.carol().lanterns.size
   if route.lit.size == lanterns { return "All {lanterns} lanterns lit! {bends}" }
   "{route.lit.size} of {lanterns} lanterns lit. {bends}"
 }

@@ -1,15 +1,35 @@
-// A finished carol fits in a link, since its bends are enough to make it again.
+// A finished carol fits in a link, since its name or its draft, and its bends, make it again.
+import codec
+import crc
+import ./composition
+import ./draft { Draft, DraftLine, Scale }
 import ./keepsake { Keepsake }
+import ./piece { Piece }
 import ./pitch { Voice }
 import ./score { Bend, Direction, Score }
 import ./songbook { Song }
 
-// A wren can't bend more often than it can spring, which is under 200 times in the longest carol.
-const most_bends = 300
+// A wren can't bend more often than it can spring, which is under 200 times in the longest of the
+// page's carols, and about 800 in the longest that can be written.
+fn most_bends(piece: Piece) -> Int {
+  if piece is :song(_) { 300 } else { 900 }
+}
 
-// This is like "silent_night-0420a5-end". A link that has been cut short has lost its ending.
+// This byte is never part of any text.
+const separator: u8 = 0xff
+
+// This is like "silent_night-0420a5-end". A link that has been cut short has lost its ending. In
+// place of a name, a written carol has "own_", a checksum, "_" and its draft.
 pub fn write(keepsake: Keepsake) -> Text {
-  "{keepsake.song.name}-{write_bends(keepsake.bends)}-end"
+  name: Text = match keepsake.piece {
+    :song(song) => song.name
+    :written(written) => {
+      packed = pack(written.draft)
+      "own_{checksum(packed, keepsake.score)}_{packed}"
+    }
+  }
+
+  "{name}-{write_bends(keepsake.bends)}-end"
 }
 
 pub fn read_whole(text: Str) -> Keepsake? {
@@ -18,7 +38,7 @@ pub fn read_whole(text: Str) -> Keepsake? {
 
   (name, some(rest)) = text.cut('-') else return none
   (code, some("end")) = rest.cut('-') else return none
-  read(name, code)
+  if name.strip_prefix("own_") is some(own) { read_own(own, code) } else { read(name, code) }
 }
 
 // The harm to avoid is a friend who's sung some other carol, because part of the link was lost.
@@ -32,16 +52,61 @@ fn write_bends(bends: [Bend]) -> Text {
   bends.map(bend => "{bend.beat.hex(2)}{Int(bend.voice) * 2 + Int(bend.direction)}").join("")
 }
 
-// Gives none unless every bend can be made, in order.
+// Reads one of the page's own carols.
 pub fn read(name: Str, code: Str) -> Keepsake? {
   // Anyone can write a link.
   claim never panics
   claim terminates
 
-  song = try Song.from_name(name)
-  if code.size % 3 != 0 or code.size > most_bends * 3 { return none }
+  replay(:song(try Song.from_name(name)), code)
+}
 
-  var score = Score(song.carol()), bends = List<Bend>()
+fn read_own(name: Str, code: Str) -> Keepsake? {
+  (expected, some(packed)) = name.cut('_') else return none
+  written = try composition.compose(try unpack(packed))
+  keepsake = try replay(:written(Frozen.of(written)), code)
+  if checksum(packed, keepsake.score) == expected { keepsake } else { none }
+}
+
+// The other three parts aren't in a link, and another version of the page might write them
+// differently. So this covers every note that's sung, as well as the draft.
+fn checksum(packed: Str, score: Score) -> Text {
+  notes = score.beats.flat_map(beat => Voice.all.map(voice => u8(beat.harmony.pitch(voice))))
+  crc.crc32(crc.crc32(0, packed), notes).hex(8)
+}
+
+// A hyphen parts the pieces of a link, so base64's is written as a dot.
+fn pack(draft: Draft) -> Text {
+  var bytes = concat([draft.title])
+  settings: List<Text> = [draft.scale.name, draft.bar_beats, draft.beat_ms]
+  for field in settings + draft.lines.flat_map(line => [line.tune, line.words]) {
+    bytes.push(separator)
+    bytes.extend(field)
+  }
+
+  codec.base64_url(bytes).replace("-", ".")
+}
+
+fn unpack(packed: Str) -> Draft? {
+  bytes = try codec.from_base64_exact(packed.replace(".", "-"), codec.base64_url_safe)
+  var fields = List<Text>()
+  for field in bytes.split(separator) { fields.push(try field.utf8()) }
+  [title, scale, bar_beats, beat_ms, ..] = fields else return none
+
+  var lines = List<DraftLine>()
+  for pair in fields[4..].chunks(2) {
+    [tune, words] = pair else return none
+    lines.push(DraftLine { tune, words })
+  }
+
+  Draft { title, scale: try Scale.from_name(scale), bar_beats, beat_ms, lines }
+}
+
+// Gives none unless every bend can be made, in order.
+fn replay(piece: Piece, code: Str) -> Keepsake? {
+  if code.size % 3 != 0 or code.size > most_bends(piece) * 3 { return none }
+
+  var score = Score(piece.carol()), bends = List<Bend>()
   for digits in code.bytes.chunks(3) {
     bend = try read_bend(digits)
     score.sing_until(bend.beat)
@@ -50,7 +115,7 @@ pub fn read(name: Str, code: Str) -> Keepsake? {
   }
 
   score.sing_until(score.beats.size)
-  Keepsake { song, score, bends, route: none }
+  Keepsake { piece, score, bends, route: none }
 }
 
 fn read_bend(digits: [u8]) -> Bend? {

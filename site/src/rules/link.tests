@@ -1,13 +1,14 @@
+import ./samples { Sketch, composed, leaps, piece_of, wenceslas }
 import ./walk { Move, Walk }
 
 fn reads_back(take walk: Walk) -> Bool {
-  walk.run_until(100_000)
+  walk.run_until(300_000)
   made = Keepsake.of(walk)
   read_whole(write(made)) == Keepsake { ..made, route: none }
 }
 
 test "a link gives back the carol that any walk made" (song: Song, moves: List<(Move, u8)>) {
-  var walk = Walk(song)
+  var walk = Walk(:song(song))
   for (move, pause) in moves {
     walk.run_until(walk.now_ms + Int(pause) * 10)
     walk.make(move)
@@ -17,7 +18,7 @@ test "a link gives back the carol that any walk made" (song: Song, moves: List<(
 }
 
 test "the busiest walk still fits in a link" {
-  var walk = Walk(each(Song.silent_night, Song.midwinter, Song.three_kings))
+  var walk = Walk(:song(each(Song.silent_night, Song.midwinter, Song.three_kings)))
   while not walk.is_over() {
     walk.make(if walk.voice == :soprano { :drop } else { :spring })
     walk.run_until(walk.now_ms + 20)
@@ -39,4 +40,82 @@ test "a link is refused if it's cut short, out of order, past the end or not a c
 test "no text makes reading a link panic" (code: Text) {
   _ = read("midwinter", code)
   _ = read_whole(code)
+}
+
+test "a link gives back any written carol, with its title, its words and its bends" (
+  sketch: Sketch,
+  title: Text,
+  moves: List<(Move, u8)>,
+) {
+  set_time_limit(120s)
+  var typed = sketch.draft()
+  typed.title = "é{title.first_bytes(39)}"
+  typed.lines[0].words = "~ ".repeat(sketch.notes()[0].size)
+  var walk = Walk(piece_of(typed))
+  for (move, pause) in moves {
+    walk.run_until(walk.now_ms + Int(pause) * 10)
+    walk.make(move)
+  }
+
+  expect reads_back(walk)
+}
+
+test "the longest written carol fits in a link, with as many bends as a wren can make" {
+  set_time_limit(120s)
+  var walk = Walk(piece_of(leaps(each(Scale.all), beat_ms: 1000)))
+  while not walk.is_over() {
+    // It springs off any ribbon that can rise, drops if a lower one can, and otherwise lingers.
+    beat = min(walk.score.sung, 255)
+    can_rise = Voice.all.map(voice => walk.score.pitch(voice, beat) < voice.high)
+    if walk.flight is none and can_rise[..Int(walk.voice) + 1].has(true) {
+      walk.make(if can_rise[Int(walk.voice)] { :spring } else { :drop })
+    }
+
+    walk.run_until(walk.now_ms + 20)
+  }
+
+  expect walk.marks.size > 300 and reads_back(walk)
+}
+
+fn wenceslas_link() -> Text {
+  write(replay(piece_of(wenceslas), "0420a5") else panic("the bends weren't made"))
+}
+
+// If this fails, links that have been sent no longer open.
+test "a written carol's link stays as it is" {
+  expect wenceslas_link()
+    == [
+      "own_d8cf23c7_V2VuY2VzbGFz_2dfbWFqb3L_NP80MDD_RzQgRzQgRzQgQTQgRzQgRzQgRDQ6MiBFNCBENCBFNCBGI",
+      "zQgRzQ6MiBHNDoy_0dvb2QgS2luZyBXZW4tY2VzLWxhcyBsb29rZWQgb3V0LCBvbiB0aGUgZmVhc3Qgb2YgU3RlLXB",
+      "oZW4s_0Q1IEM1IEI0IEE0IEI0IEE0IEc0OjIgRTQgRDQgRTQgRjQgRzQ6MiBHNDoy_0JyaWdodC1seSBzaG9uZSB0a",
+      "GUgbW9vbiB0aGF0IG5pZ2h0LCB0aG91Z2ggdGhlIGZyb3N0IHdhcyBjcnUtZWwu-0420a5-end",
+    ].join("")
+}
+
+test "a written carol's link doesn't open with any character lost or changed" {
+  set_time_limit(120s)
+  whole = wenceslas_link()
+  for at in 0..whole.size {
+    expect read_whole(whole[..at]) is none
+    expect read_whole("{whole[..at]}{whole[at + 1..]}") is none
+    expect read_whole("{whole[..at]}{if whole[at] == '3' { 2 } else { 3 }}{whole[at + 1..]}")
+      is none
+  }
+
+  expect read_whole(whole.replace("-0420a5-", "-042-")) is none
+}
+
+test "a link whose carol breaks a limit is refused, even with the right checksum" {
+  score = Score(composed(wenceslas).carol)
+  for (title, beat_ms, opens) in [("W", "250", true), ("", "250", false), ("W", "249", false)] {
+    packed = pack(Draft { ..wenceslas, title, beat_ms })
+    expect (read_whole("own_{checksum(packed, score)}_{packed}--end") is not none) == opens
+  }
+}
+
+test "a link is refused if its sender heard other parts" {
+  var score = Score(composed(wenceslas).carol)
+  _ = score.bend(:alto, :up)
+  packed = pack(wenceslas)
+  expect read_whole("own_{checksum(packed, score)}_{packed}--end") is none
 }

@@ -6,12 +6,12 @@ fn boxes(walk: Walk, voice: Voice) -> List<(Int, Int, Int)> {
 }
 
 test "the tune's first four notes are laid out by their pitches and lengths" {
-  expect boxes(Walk(:silent_night), :soprano)[..4]
+  expect boxes(Walk(:song(:silent_night)), :soprano)[..4]
     == [(0, 271, 153), (153, 250, 51), (204, 271, 102), (306, 313, 306)]
 }
 
 test "a bent ribbon slides to its new height" {
-  var walk = Walk(:silent_night)
+  var walk = Walk(:song(:silent_night))
   walk.run_until(0)
   walk.make(:spring)
   expect boxes(walk, :tenor)[..2] == [(0, 418, 51), (51, 418, 102)]
@@ -22,7 +22,7 @@ test "a bent ribbon slides to its new height" {
 }
 
 test "the alto's ribbons stay under the soprano's while they slide" {
-  var walk = Walk(:three_kings)
+  var walk = Walk(:song(:three_kings))
   for time in [0, 350, 800, 1200, 1600, 2100, 2500, 2900, 3400, 3860] {
     walk.run_until(time)
     walk.make(if time is 350 | 1600 | 2500 { :drop } else { :spring })
@@ -37,7 +37,7 @@ test "the alto's ribbons stay under the soprano's while they slide" {
 }
 
 test "a ribbon melts only after its note" {
-  var walk = Walk(:silent_night)
+  var walk = Walk(:song(:silent_night))
   walk.run_until(1200)
   expect ribbons(walk, laptop, :soprano)[0].opacity == 100
   walk.run_until(2300)
@@ -53,7 +53,7 @@ test "every pitch is inside the window, and the ribbons reach its edge" (width: 
 }
 
 test "a bent ribbon has stopped sliding by the time that its note leaves for slow speakers" {
-  var walk = Walk(:silent_night, 250)
+  var walk = Walk(:song(:silent_night), 250)
   walk.run_until(270, 250)
   walk.make(:spring)
   walk.run_until(335, 250)

@@ -3,6 +3,7 @@ import random
 import ./composition { Composition }
 import ./draft { Draft, DraftLine, Scale }
 import ./manuscript { Tempo }
+import ./piece { Piece }
 
 pub const wenceslas = Draft {
   title: "Wenceslas",
@@ -35,6 +36,8 @@ pub fn composed(draft: Draft) -> Composition {
   composition.compose(draft) else panic("the draft was refused")
 }
 
+pub fn piece_of(draft: Draft) -> Piece { :written(Frozen.of(composed(draft))) }
+
 // Any carol that the limits allow. Its tune is made from a seed, since long lists are rarely drawn.
 pub data Sketch { seed: u32, scale: Scale, beat_ms: Tempo, lengths: Lengths }
 
@@ -64,6 +67,7 @@ pub fn Sketch.notes(self) -> List<List<(Int, Int)>> {
 
 pub fn Sketch.draft(self) -> Draft {
   names = "C4 D4 E4 F4 G4 A4 B4 C5 D5 E5 F5 G5 A5".words().list()
-  tunes = @notes().map(line => line.map(((pitch, beats)) => "{names[pitch - 14]}:{beats}").join(" "))
+  tunes =
+    @notes().map(line => line.map(((pitch, beats)) => "{names[pitch - 14]}:{beats}").join(" "))
   wordless(tunes, scale: @scale, beat_ms: @beat_ms)
 }

@@ -2,9 +2,9 @@
 // player only chooses which ribbon it's on, and when it leaves.
 import ./carol { BeatLength, Lantern }
 import ./delay { Delay }
+import ./piece { Piece }
 import ./pitch { Voice }
 import ./score { Bend, Direction, Score }
-import ./songbook { Song }
 
 // Each beat is given to the choir this long before it leaves the page, so that it can start on
 // time.
@@ -26,7 +26,7 @@ pub data Mark { bend: Bend, at_ms: Int }
 pub data Lighting { lantern: Lantern, at_ms: Int }
 
 pub type Walk {
-  pub readonly song: Song,
+  pub readonly piece: Piece,
   pub readonly beat_ms: BeatLength,
   pub readonly score: Score,
   pub readonly now_ms: Int,
@@ -51,7 +51,7 @@ pub type Walk {
   // Nothing later is, so a bend starts on the first beat that it can.
   claim @score.sung == 0 or (@score.sung - 1) * @beat_ms <= @now_ms + @lag_ms + lookahead_ms
   // The tempo and the key are the carol's own.
-  claim @beat_ms == @song.carol().beat_ms and @score.key == @song.carol().key
+  claim @beat_ms == @piece.carol().beat_ms and @score.key == @piece.carol().key
   // A link has two hex digits for a beat.
   claim 0 < @score.beats.size <= 256
   // The rest say which states a walk can be in, which the claims of its methods rely on.
@@ -66,13 +66,13 @@ pub type Walk {
   claim @next_move is none
     or (@next_move != :hop and @flight is some(flight) and flight.move != :hop)
 
-pub fn Walk.new(song: Song, delay_ms: Delay = 0) -> Walk {
+pub fn Walk.new(piece: Piece, delay_ms: Delay = 0) -> Walk {
   claim result.lag_ms == delay_ms and result.score.sung == 0
 
-  score = Score(song.carol())
+  score = Score(piece.carol())
   Walk {
-    song,
-    beat_ms: song.carol().beat_ms,
+    piece,
+    beat_ms: piece.carol().beat_ms,
     score,
     now_ms: -lookahead_ms - 1 - delay_ms,
     lag_ms: delay_ms,
@@ -252,7 +252,7 @@ spec fn Walk.has_lit_what_it_reached(self, earlier: Walk) -> Bool {
   here = Lantern { beat: @beat(), pitch: @score.pitch(@voice, @beat()) }
   is_near_ribbon = @flight is none or @flight?.move == :hop
   is_dark = every lighting in earlier.lightings { lighting.lantern != here }
-  if is_near_ribbon and is_dark and @song.carol().lanterns.has(here) {
+  if is_near_ribbon and is_dark and @piece.carol().lanterns.has(here) {
     @lightings == earlier.lightings + [Lighting { lantern: here, at_ms: @now_ms }]
   } else {
     @lightings == earlier.lightings
@@ -271,7 +271,7 @@ spec fn is_earned(mark: Mark, earlier: Walk) -> Bool {
 
 spec fn Walk.is_deserved(self, lighting: Lighting) -> Bool {
   lantern = lighting.lantern
-  @song.carol().lanterns.has(lantern)
+  @piece.carol().lanterns.has(lantern)
     and 0 <= lantern.beat < @score.sung
     and lantern.beat * @beat_ms <= lighting.at_ms <= (lantern.beat + 1) * @beat_ms
     and any voice: Voice { @score.pitch(voice, lantern.beat) == lantern.pitch }
@@ -334,7 +334,7 @@ fn Walk.bend(edit self, direction: Direction) {
 fn Walk.light_lanterns(edit self) {
   if @is_leaping() { return }
   here = Lantern { beat: @beat(), pitch: @score.pitch(@voice, @beat()) }
-  if @song.carol().lanterns.has(here) and not @is_lit(here) {
+  if @piece.carol().lanterns.has(here) and not @is_lit(here) {
     @lightings.push(Lighting { lantern: here, at_ms: @now_ms })
   }
 }

@@ -1,9 +1,11 @@
 // In Silent Night a beat is 400 ms. The tenor opens on G3, which is pitch 11.
 
+import ./songbook { Song }
+
 fn bends(walk: Walk) -> List<Bend> { walk.marks.map(mark => mark.bend) }
 
 test "lingering presses the ribbon down a step after every four beats" {
-  var walk = Walk(:silent_night)
+  var walk = Walk(:song(:silent_night))
   walk.run_until(1400)
   expect bends(walk) == []
   walk.run_until(3300)
@@ -15,7 +17,7 @@ test "lingering presses the ribbon down a step after every four beats" {
 }
 
 test "a hop bends nothing, and starts the lingering over" {
-  var walk = Walk(:silent_night)
+  var walk = Walk(:song(:silent_night))
   walk.run_until(1400)
   walk.make(:hop)
   walk.run_until(3200)
@@ -25,7 +27,7 @@ test "a hop bends nothing, and starts the lingering over" {
 }
 
 test "a spring flicks up the ribbon that's left, and lands on the one above" {
-  var walk = Walk(:silent_night)
+  var walk = Walk(:song(:silent_night))
   walk.run_until(100)
   walk.make(:spring)
   expect bends(walk) == [Bend { beat: 1, voice: :tenor, direction: :up }] and walk.voice == :alto
@@ -33,14 +35,14 @@ test "a spring flicks up the ribbon that's left, and lands on the one above" {
 }
 
 test "a spring just before a beat is too late for it, and bends the next" {
-  var walk = Walk(:silent_night)
+  var walk = Walk(:song(:silent_night))
   walk.run_until(390)
   walk.make(:spring)
   expect bends(walk)[0].beat == 2
 }
 
 test "a drop bends nothing, and the wren never leaves the four ribbons" {
-  var walk = Walk(:silent_night)
+  var walk = Walk(:song(:silent_night))
   for step in 0..3 {
     walk.run_until(step * 400)
     walk.make(:drop)
@@ -57,7 +59,7 @@ test "a drop bends nothing, and the wren never leaves the four ribbons" {
 
 test "each move keeps the wren in the air for about a third of a second" {
   (move, flight_ms) = each((Move.spring, 320), (Move.hop, 280), (Move.drop, 260))
-  var walk = Walk(:silent_night)
+  var walk = Walk(:song(:silent_night))
   walk.run_until(0)
   walk.make(move)
   walk.run_until(flight_ms)
@@ -67,7 +69,7 @@ test "each move keeps the wren in the air for about a third of a second" {
 }
 
 test "of the moves that are asked for in the air, the last is made on landing" {
-  var walk = Walk(:silent_night)
+  var walk = Walk(:song(:silent_night))
   walk.run_until(0)
   walk.make(:spring)
   walk.make(:spring)
@@ -78,7 +80,7 @@ test "of the moves that are asked for in the air, the last is made on landing" {
 }
 
 test "the first lantern is lit by pressing the tenor once, and missed by pressing twice" {
-  var careful = Walk(:silent_night), idle = Walk(:silent_night)
+  var careful = Walk(:song(:silent_night)), idle = Walk(:song(:silent_night))
   careful.run_until(2400)
   careful.make(:hop)
   careful.run_until(4000)
@@ -88,7 +90,7 @@ test "the first lantern is lit by pressing the tenor once, and missed by pressin
 }
 
 test "a walk stops at the end of its carol, and takes no more moves" {
-  var walk = Walk(:silent_night)
+  var walk = Walk(:song(:silent_night))
   walk.run_until(100_000)
   expect walk.is_over() and walk.now_ms == 57_600 and walk.trail.size == 144
   finished = copy walk
@@ -97,7 +99,7 @@ test "a walk stops at the end of its carol, and takes no more moves" {
 }
 
 test "a walk is the same at any frame rate" (song: Song, moves: List<(Move, u8)>) {
-  var smooth = Walk(song), jerky = Walk(song), time = 0
+  var smooth = Walk(:song(song)), jerky = Walk(:song(song)), time = 0
   for (move, pause) in moves[..min(moves.size, 12)] {
     for _ in 0..pause / 4 {
       time += 16
@@ -116,14 +118,14 @@ test "a walk is the same at any frame rate" (song: Song, moves: List<(Move, u8)>
 test "a bend starts on the first beat that's further off than 120 ms and the delay" {
   (delay_ms, at_ms, beat) =
     each((0, 1000, 3), (250, 1000, 4), (250, 829, 3), (250, 830, 4), (500, 579, 3), (500, 580, 4))
-  var walk = Walk(:silent_night, delay_ms)
+  var walk = Walk(:song(:silent_night), delay_ms)
   walk.run_until(at_ms + delay_ms, delay_ms)
   walk.make(:spring)
   expect walk.now_ms == at_ms and bends(walk) == [Bend { beat, voice: :tenor, direction: :up }]
 }
 
 test "the wren goes on flying while it falls back for a longer delay" {
-  var walk = Walk(:silent_night)
+  var walk = Walk(:song(:silent_night))
   walk.run_until(1)
   walk.make(:spring)
   walk.run_until(701, 500)
@@ -134,7 +136,7 @@ test "the wren goes on flying while it falls back for a longer delay" {
 
 test "the trail that's retraced has the wren where it was seen, whatever the delay" {
   delay_ms = each(0, 250, 500)
-  var walk = Walk(:silent_night, delay_ms)
+  var walk = Walk(:song(:silent_night), delay_ms)
   walk.run_until(1000 + delay_ms, delay_ms)
   walk.make(:drop)
   walk.run_until(100_000, delay_ms)

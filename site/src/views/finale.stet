@@ -11,7 +11,7 @@ import ./sheet { Sheet }
 pub view Finale(keepsake: Keepsake) {
   // A carol that came by a link is there to be heard first.
   live is_gift = keepsake.route is none
-  live position = encore.now_ms.map(ms => F64(ms) / F64(keepsake.song.carol().beat_ms))
+  live position = encore.now_ms.map(ms => F64(ms) / F64(keepsake.piece.carol().beat_ms))
 
   // The footer is where the move buttons were, and the player may still be pressing those.
   var has_drawn_breath = false
@@ -26,7 +26,7 @@ pub view Finale(keepsake: Keepsake) {
         <Icon name={icons.arrow_left}/>
       </button>
       <hgroup>
-        <h1>"{keepsake.song.title}, " <i>"as the wren left it"</i></h1>
+        <h1>"{keepsake.piece.title()}, " <i>"as the wren left it"</i></h1>
         <p role="status">{keepsake.summary()}</p>
       </hgroup>
       <MuteButton/>
@@ -45,10 +45,10 @@ pub view Finale(keepsake: Keepsake) {
       <button aria-busy={recording.save.running} on.click={recording.save(keepsake)}>
         <Icon name={icons.download}/>"Save sound"
       </button>
-      <button on.click={game.begin(keepsake.song)}>
+      <button on.click={game.begin(keepsake.piece)}>
         <Icon name={icons.bird}/>if @is_gift { "Walk this carol" } else { "Walk again" }
       </button>
-      <button class.primary={not @is_gift} on.click={game.begin(keepsake.song.next())}>
+      <button class.primary={not @is_gift} on.click={game.begin(keepsake.piece.next())}>
         "Next carol"<Icon name={icons.arrow_right}/>
       </button>
     </footer>

@@ -7,7 +7,7 @@ import ../rules/walk { Move }
 import ./words { Words }
 
 pub view Hud() {
-  live carol = game.journey.song.carol()
+  live carol = game.journey.piece.carol()
 
   // No syllable is lit until the first note is heard.
   live heard = if game.journey.now_ms < 0 { -1 } else { game.journey.beat() }
@@ -16,7 +16,7 @@ pub view Hud() {
   <div class="hud" on.mousedown.prevent={}>
     <header>
       <div class="tally">
-        <h1>{game.journey.song.title}</h1>
+        <h1>{game.journey.piece.title()}</h1>
         <p>
           <Icon name={icons.flame}/>
           "{game.journey.lightings.size} of {@carol.lanterns.size} lanterns"

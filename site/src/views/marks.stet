@@ -43,7 +43,7 @@ pub view Signpost() {
 
 // A bend lasts until the next of these.
 pub view BreathMarks() {
-  for line in game.journey.song.carol().lines[1..] key line.start {
+  for line in game.journey.piece.carol().lines[1..] key line.start {
     <g
       class="breath-mark"
       transform="translate({line.start * game.stage.beat_width} {game.stage.y(26)})"

@@ -27,7 +27,12 @@ view SongButton(song: Song) {
     none => song.difficulty
   }
 
-  <button class="song" class.first={@is_first} autofocus={@is_first} on.click={game.begin(song)}>
+  <button
+    class="song"
+    class.first={@is_first}
+    autofocus={@is_first}
+    on.click={game.begin(:song(song))}
+  >
     <Icon name={icons.play}/>
     <span><b>{song.title}</b><small>{@caption}</small></span>
   </button>
@@ -55,7 +60,7 @@ pub view PauseDialog() {
     <HowToPlay/>
     <footer>
       <button on.click={game.leave()}>"All carols"</button>
-      <button on.click={game.begin(game.journey.song)}>"Start over"</button>
+      <button on.click={game.begin(game.journey.piece)}>"Start over"</button>
       <button class="primary" autofocus on.click={game.resume()}>"Walk on"</button>
     </footer>
   </dialog.Dialog>

@@ -12,7 +12,7 @@ import ./singers { NameTag, Plume, Singer }
 import ./wren { Wren }
 
 pub view Scene() {
-  live lanterns = game.journey.song.carol().lanterns
+  live lanterns = game.journey.piece.carol().lanterns
 
   <Sky glow={F64(game.journey.lightings.size) / F64(@lanterns.size)}/>
   <svg
@@ -69,7 +69,7 @@ view Lane(lanterns: [Lantern]) {
 // The walk ends in a village, which has a cottage for each lantern. A link doesn't say which were
 // lit, so its carol finds them all awake.
 view Village(keepsake: Keepsake) {
-  live lanterns = keepsake.song.carol().lanterns
+  live lanterns = keepsake.piece.carol().lanterns
   live plot = F64(game.stage.width - game.stage.wren_x) / F64(@lanterns.size + 1)
 
   for index, lantern in @lanterns key index {

@@ -14,7 +14,7 @@ fn height_of(note: Pitch) -> Int { 26 + 7 * (pitch.highest - note) }
 // `position` is how many beats have been sung back, if the singers are singing.
 pub view Sheet(keepsake: Keepsake, position: F64?) {
   <ol class="sheet" tabindex="0" aria-label="The carol">
-    for line in keepsake.song.carol().lines key line.start {
+    for line in keepsake.piece.carol().lines key line.start {
       <Stave
         keepsake={keepsake}
         line={line}
@@ -27,10 +27,10 @@ pub view Sheet(keepsake: Keepsake, position: F64?) {
 view Stave(keepsake: Keepsake, line: Line, position: F64?) {
   // Every line has the same scale, so that a longer note is longer wherever it is.
   live beat_width =
-    sheet_width / F64(keepsake.song.carol().lines.map(it => it.end - it.start).max() else 1)
+    sheet_width / F64(keepsake.piece.carol().lines.map(it => it.end - it.start).max() else 1)
   live beat = position?.floor().to_int_clamped() else line.end
   live is_current = line.start <= @beat < line.end
-  live written = Score(keepsake.song.carol())
+  live written = Score(keepsake.piece.carol())
 
   task keep_in_view {
     run while @is_current
@@ -93,7 +93,7 @@ view Bar(note: Note, beat_width: F64, beat: Int) {
 view Lanterns(keepsake: Keepsake, line: Line, beat_width: F64) {
   route = keepsake.route else return
 
-  for lantern in keepsake.song.carol().lanterns key lantern.beat {
+  for lantern in keepsake.piece.carol().lanterns key lantern.beat {
     if not (line.start <= lantern.beat < line.end) { continue }
     <g
       class="spark"

@@ -1,6 +1,7 @@
 // What to tell the player about the next lantern.
 import ./carol { Lantern }
 import ./pitch { Voice }
+import ./score { Score }
 import ./walk { Walk }
 
 // The ribbon that comes nearest to a lantern, which hangs `steps` above it.
@@ -9,16 +10,19 @@ pub data Approach { lantern: Lantern, voice: Voice, steps: Int }
 // The next lantern that can still be lit, and the way to it.
 pub fn next_approach(walk: Walk) -> Approach? {
   lantern = try walk.piece.carol().lanterns.first_where(it => is_still_open(it, walk))
+  approach_to(lantern, walk.score, walk.voice)
+}
 
+pub fn approach_to(lantern: Lantern, score: Score, wren: Voice) -> Approach? {
   // Of two ribbons that are equally near, the one that's closer to the wren is less trouble.
   Voice.all
     .filter(voice => voice.can_sing(lantern.pitch))
     .map(voice => Approach {
       lantern,
       voice,
-      steps: lantern.pitch - walk.score.pitch(voice, lantern.beat),
+      steps: lantern.pitch - score.pitch(voice, lantern.beat),
     })
-    .min_by(it => (it.steps.abs(), (Int(it.voice) - Int(walk.voice)).abs()))
+    .min_by(it => (it.steps.abs(), (Int(it.voice) - Int(wren)).abs()))
 }
 
 // Once a lantern's beat is past bending, it can only be lit from a ribbon that's already there.

@@ -1,4 +1,4 @@
-import ./delay { Delay }
+import ./players { follow_advice }
 import ./songbook { Song }
 
 test "the advice follows the first lantern from out of reach to lit" {
@@ -10,26 +10,9 @@ test "the advice follows the first lantern from out of reach to lit" {
   expect advise(walk) == "Spring up to the tenor. The lantern is on that ribbon's path."
 }
 
-// This player reads only the first word of the advice, and reads it once in each `reaction_ms`.
-fn follow_advice(song: Song, reaction_ms: Int, delay_ms: Delay = 0, late_ms: Int = 0) -> Walk {
-  var walk = Walk(:song(song), delay_ms)
-  walk.run_until(walk.sound_ms() + late_ms, delay_ms)
-  while not walk.is_over() {
-    walk.run_until(walk.sound_ms() + reaction_ms, delay_ms)
-    match advise(walk).cut(' ').0 {
-      "Spring" => walk.make(:spring)
-      "Drop" => walk.make(:drop)
-      "Hop" => walk.make(:hop)
-      else => {}
-    }
-  }
-
-  walk
-}
-
 test "doing as the advice says lights every lantern, even for a slow player" {
   song = each(Song.silent_night, Song.midwinter, Song.three_kings)
-  walk = follow_advice(song, each(350, 500, 650))
+  walk = follow_advice(:song(song), each(350, 500, 650))
   expect song.carol().lanterns.filter(lantern => not walk.is_lit(lantern)) == []
 }
 
@@ -37,7 +20,7 @@ test "doing as the advice says lights every lantern with slow speakers, whenever
   set_time_limit(120s)
   song = each(Song.silent_night, Song.midwinter, Song.three_kings)
   for late_ms in -350..400 by 10 {
-    walk = follow_advice(song, 350, delay_ms: 250, late_ms: late_ms)
+    walk = follow_advice(:song(song), 350, delay_ms: 250, late_ms: late_ms)
     expect (late_ms, song.carol().lanterns.filter(lantern => not walk.is_lit(lantern)))
       == (late_ms, [])
   }

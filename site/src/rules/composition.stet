@@ -3,6 +3,7 @@ import ./arranger
 import ./carol { Carol, Line }
 import ./draft { Draft }
 import ./harmony { Harmony }
+import ./lamplighter
 import ./manuscript { Manuscript }
 
 // The draft is enough to make the carol again.
@@ -13,10 +14,9 @@ pub type Composition { pub readonly draft: Draft, pub readonly carol: Carol }
 pub fn compose(draft: Draft) -> Composition? {
   :correct(written) = manuscript.read(draft) else return none
   tune = written.phrases.flat_map(phrase => phrase.map(it => it.note.pitch))
-  Composition {
-    draft: draft.tidied(),
-    carol: set_out(written, try arranger.harmonize(tune, written.scale)),
-  }
+  var carol = set_out(written, try arranger.harmonize(tune, written.scale))
+  carol.lanterns = try lamplighter.hang(carol)
+  Composition { draft: draft.tidied(), carol }
 }
 
 // `chords` has one for each note of the tune.

@@ -42,7 +42,7 @@ pub fn piece_of(draft: Draft) -> Piece { :written(Frozen.of(composed(draft))) }
 pub data Sketch { seed: u32, scale: Scale, beat_ms: Tempo, lengths: Lengths }
 
 type Lengths = List<Length> where 2 <= it.size <= 8
-type Length = Int where 8 <= it <= 48
+pub type Length = Int where 8 <= it <= 48
 
 // The pitch and the length of each line's notes. Lines that would pass 256 beats are left out.
 pub fn Sketch.notes(self) -> List<List<(Int, Int)>> {

@@ -7,6 +7,7 @@ import ./conductor
 import ./game
 import ./rules/keys
 import ./sharing
+import ./views/editor { Editor }
 import ./views/finale { Finale }
 import ./views/hud { Hud }
 import ./views/menus { PauseDialog, Welcome }
@@ -29,6 +30,7 @@ view Page() {
     <Scene/>
     match game.phase {
       :choosing => <Welcome/>
+      :writing => <Editor/>
       :walking | :paused => <Hud/>
       :finished(keepsake) => <Finale keepsake={keepsake}/>
     }
@@ -38,7 +40,7 @@ view Page() {
 }
 
 fn press(event: KeyEvent) {
-  if game.phase == :choosing or event.ctrl or event.meta or event.alt { return }
+  if game.phase is :choosing | :writing or event.ctrl or event.meta or event.alt { return }
   command = keys.command_for(event.key, event.code) else return
   if command != :mute and game.phase != :walking { return }
   match command {

@@ -300,6 +300,7 @@ test "in any window from 320 by 256 up, every button is in view, or outside a wa
   if screen == "pause" { tab.click("Pause") }
   buttons: List<Text> = match screen {
     "first" => ["Silent Night", "Midwinter", "Kings"].map(title => css(".song", showing: title))
+      + [Text("Write a carol")]
     "pause" => ["All carols", "Start over", "Walk on"]
     else => [
       "All carols", "Mute", "Sing it", "Copy link", "Save sound", "Walk this carol", "Next carol",

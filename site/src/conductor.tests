@@ -23,8 +23,10 @@ fn sounding_ribbon(tab: BrowserTab, carol: Sample, voice: Voice) -> Span {
 test "the notes that are heard are the ribbons that are drawn, in pitch, start and length" {
   set_time_limit(5m)
   carol = each(Sample.all)
-  tab = open_tab("/")
-  var tape = Tape.start(tab, css(".song", showing: carol.title))
+  is_written = carol == :wenceslas
+  tab = open_tab(if is_written { carol.link() } else { "/" })
+  var tape =
+    Tape.start(tab, if is_written { "Walk this carol" } else { css(".song", showing: carol.title) })
   var drawn = List.filled(4, Map<Int, Span>()), frame = 0
   loop {
     tape.play_frame()

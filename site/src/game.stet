@@ -14,7 +14,7 @@ import ./sharing
 // The last chord's echo dies away before the carol is sung back.
 pub const breath_before_encore = 1800ms
 
-pub type Phase = choosing | walking | paused | finished(Keepsake)
+pub type Phase = choosing | writing | walking | paused | finished(Keepsake)
 
 pub var phase = sharing.from_address().map(keepsake => Phase.finished(keepsake)) else :choosing
 pub var journey = Walk(:song(:silent_night))
@@ -32,7 +32,7 @@ pub live position = F64(max(@journey.now_ms, 0)) / F64(@journey.beat_ms)
 pub live vowel: Vowel? = match @phase {
   :finished(keepsake) =>
     encore.now_ms.map(ms => keepsake.score.beats[ms / keepsake.piece.carol().beat_ms].vowel)
-  :paused => none
+  :writing | :paused => none
   :walking if @journey.now_ms < 0 => none
   else => @journey.score.beats[@journey.beat()].vowel
 }
@@ -67,8 +67,12 @@ pub fn leave() {
   @phase = :choosing
 }
 
-pub fn toggle_encore() {
-  :finished(keepsake) = @phase else return
+pub fn open_editor() {
+  leave()
+  @phase = :writing
+}
+
+pub fn toggle_encore(keepsake: Keepsake) {
   if encore.sing.running { return encore.stop() }
   conductor.wake()
   encore.sing(keepsake, 0s)

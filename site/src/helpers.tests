@@ -1,8 +1,10 @@
 // Ways to read the picture back. In a test's window a beat is 51 pixels wide, a step is 21 high,
 // and the lowest pitch is at 586.
-import test_tabs { BrowserTab, css, open_tab }
+import json
+import test_tabs { BrowserTab, css, open_blank_tab, open_tab }
 import ./audio/speakers { Speakers }
 import ./rules/cue { Cue }
+import ./rules/draft { Draft, DraftLine, Scale }
 import ./rules/pitch { Voice }
 
 pub fn begin_walk() -> BrowserTab {
@@ -10,6 +12,43 @@ pub fn begin_walk() -> BrowserTab {
   tab.set_frame_rate(20)
   tab.click(css(".song", showing: "Silent Night"))
   tab
+}
+
+// Opens the editor from the first screen, and types a whole draft into it.
+pub fn write_carol(tab: BrowserTab, typed: Draft) {
+  tab.click("Write a carol")
+  tab.type("Title", typed.title)
+  tab.type("Key", typed.scale.label)
+  tab.type("Beats in a bar", typed.bar_beats)
+  tab.type("Beat in ms", typed.beat_ms)
+  for index, line in typed.lines {
+    if index == tab.count(css(".line")) { tab.click("Add a line") }
+    tab.type("Line {index + 1} tune", line.tune)
+    tab.type("Line {index + 1} words", line.words)
+  }
+}
+
+// Opens the editor on a draft that an earlier visit left, which is quicker than typing it.
+pub fn open_draft(typed: Draft) -> BrowserTab {
+  tab = open_blank_tab()
+  tab.store(:local, "draft", json.encode(typed))
+  tab.visit("/")
+  tab.click("Write a carol")
+  tab
+}
+
+// What the editor's fields hold.
+pub fn shown_draft(tab: BrowserTab) -> Draft {
+  Draft {
+    title: tab.value("Title"),
+    scale: Scale.from_name(tab.value("Key")) else panic("no key is chosen"),
+    bar_beats: tab.value("Beats in a bar"),
+    beat_ms: tab.value("Beat in ms"),
+    lines: List.filled_by(tab.count(css(".line")), index => DraftLine {
+      tune: tab.value("Line {index + 1} tune"),
+      words: tab.value("Line {index + 1} words"),
+    }),
+  }
 }
 
 // Reads the two numbers of a transform that's written "translate(X Y)".

@@ -3,20 +3,28 @@ import test_tabs { BrowserTab, css, wait }
 import ./audio/speakers { Speakers }
 import ./helpers { number_of }
 import ./rules/pitch { Voice }
+import ./rules/samples
 
 // The carols differ in tempo and in key, so a slip that suits one of them shows in the others.
 pub table Sample | title: Str               | beat_ms: Int | beats: Int | longest_line: Int {
   silent_night   | "Silent Night"           | 400          | 144        | 24
   midwinter      | "In the Bleak Midwinter" | 380          | 128        | 32
   three_kings    | "We Three Kings"         | 420          | 99         | 27
+  wenceslas      | "Wenceslas"              | 400          | 32         | 16
 }
 
-// The address of the carol with one bend for each singer, the last of them late in it.
-pub fn Sample.link(self) -> Text { "/?carol={@name}&bends=0421a5331537" }
+// The address of the carol. The page's own have one bend for each singer, the last of them late.
+pub fn Sample.link(self) -> Text {
+  if self == :wenceslas {
+    "/?walk={samples.sent_link}"
+  } else {
+    "/?carol={@name}&bends=0421a5331537"
+  }
+}
 
 // The frequency of a note that's `steps` up the carol's scale from C2, to the nearest hertz.
 pub fn Sample.hertz(self, steps: F64) -> Int {
-  f = if self == :three_kings { 92.4986 } else { 87.3071 }
+  f = if self is :three_kings | :wenceslas { 92.4986 } else { 87.3071 }
   b = if self == :midwinter { 116.5409 } else { 123.4708 }
   step = steps.to_int_clamped()
   expect F64(step) == steps

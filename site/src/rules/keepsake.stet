@@ -24,6 +24,13 @@ pub fn Keepsake.of(walk: Walk) -> Keepsake {
   }
 }
 
+// The carol as it's written, ready to be drawn and sung.
+pub fn Keepsake.unbent(piece: Piece) -> Keepsake {
+  var score = Score(piece.carol())
+  score.sing_until(score.beats.size)
+  Keepsake { piece, score, bends: [], route: none }
+}
+
 pub fn Keepsake.summary(self) -> Text {
   pressed = @bends.count(bend => bend.direction == :down)
   bends = if @bends.is_empty() {

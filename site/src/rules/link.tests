@@ -82,15 +82,7 @@ fn wenceslas_link() -> Text {
 }
 
 // If this fails, links that have been sent no longer open.
-test "a written carol's link stays as it is" {
-  expect wenceslas_link()
-    == [
-      "own_d8cf23c7_V2VuY2VzbGFz_2dfbWFqb3L_NP80MDD_RzQgRzQgRzQgQTQgRzQgRzQgRDQ6MiBFNCBENCBFNCBGI",
-      "zQgRzQ6MiBHNDoy_0dvb2QgS2luZyBXZW4tY2VzLWxhcyBsb29rZWQgb3V0LCBvbiB0aGUgZmVhc3Qgb2YgU3RlLXB",
-      "oZW4s_0Q1IEM1IEI0IEE0IEI0IEE0IEc0OjIgRTQgRDQgRTQgRjQgRzQ6MiBHNDoy_0JyaWdodC1seSBzaG9uZSB0a",
-      "GUgbW9vbiB0aGF0IG5pZ2h0LCB0aG91Z2ggdGhlIGZyb3N0IHdhcyBjcnUtZWwu-0420a5-end",
-    ].join("")
-}
+test "a written carol's link stays as it is" { expect wenceslas_link() == samples.sent_link }
 
 test "a written carol's link doesn't open with any character lost or changed" {
   set_time_limit(120s)

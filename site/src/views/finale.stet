@@ -11,7 +11,6 @@ import ./sheet { Sheet }
 pub view Finale(keepsake: Keepsake) {
   // A carol that came by a link is there to be heard first.
   live is_gift = keepsake.route is none
-  live position = encore.now_ms.map(ms => F64(ms) / F64(keepsake.piece.carol().beat_ms))
 
   // The footer is where the move buttons were, and the player may still be pressing those.
   var has_drawn_breath = false
@@ -31,16 +30,10 @@ pub view Finale(keepsake: Keepsake) {
       </hgroup>
       <MuteButton/>
     </header>
-    <Sheet keepsake={keepsake} position={@position}/>
+    <Sheet keepsake={keepsake} follows_singing={true}/>
     <p class="legend">"The dotted lines are the carol as it was written."</p>
     <footer inert={not @is_gift and not @has_drawn_breath}>
-      <button class.primary={@is_gift} autofocus={@is_gift} on.click={game.toggle_encore()}>
-        if encore.sing.running {
-          <Icon name={icons.square}/>"Stop"
-        } else {
-          <Icon name={icons.play}/>"Sing it"
-        }
-      </button>
+      <SingButton keepsake={keepsake} is_primary={@is_gift}/>
       <button on.click={sharing.copy_link(keepsake)}><Icon name={icons.link}/>"Copy link"</button>
       <button aria-busy={recording.save.running} on.click={recording.save(keepsake)}>
         <Icon name={icons.download}/>"Save sound"
@@ -53,4 +46,14 @@ pub view Finale(keepsake: Keepsake) {
       </button>
     </footer>
   </div>
+}
+
+pub view SingButton(keepsake: Keepsake, is_primary: Bool) {
+  <button class.primary={is_primary} autofocus={is_primary} on.click={game.toggle_encore(keepsake)}>
+    if encore.sing.running {
+      <Icon name={icons.square}/>"Stop"
+    } else {
+      <Icon name={icons.play}/>"Sing it"
+    }
+  </button>
 }

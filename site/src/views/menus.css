@@ -27,8 +27,8 @@ header p { max-width: 34em; margin: 10px auto 20px; color: var(--mist); font-siz
 .how b { color: var(--snow) }
 kbd { display: grid; flex: none; place-items: center; width: 26px; height: 26px; padding: 0; color: var(--flame); font-size: 15px }
 
-nav { display: flex; gap: 14px; justify-content: center }
-.song {
+nav { display: flex; flex-wrap: wrap; gap: 14px; justify-content: center }
+.song, .write {
   gap: 12px;
   height: auto;
   padding: 13px 24px 13px 18px;
@@ -39,9 +39,9 @@ nav { display: flex; gap: 14px; justify-content: center }
   text-align: start;
   white-space: normal;
 }
-.song:hover { border-color: var(--flame) }
+.song:hover, .write:hover { border-color: var(--flame) }
 .song.first { background: var(--flame); color: #2a1a05 }
-.song b { font: 20px / 1.2 var(--font-heading) }
+.song b, .write { font: 20px / 1.2 var(--font-heading) }
 .song small { display: block; color: inherit; font-weight: 400; opacity: 0.8 }
 
 @media (width < 760px) {
@@ -51,13 +51,14 @@ nav { display: flex; gap: 14px; justify-content: center }
   .welcome .how li { gap: 6px }
   nav { gap: 8px }
   .song { flex: 1; flex-direction: column; gap: 4px; justify-content: start; padding: 10px 6px; text-align: center }
-  .song b { font-size: 16px }
+  .write { flex-basis: 100%; padding: 10px 6px }
+  .song b, .write { font-size: 16px }
 }
 
 @media (height < 500px) {
   .welcome { padding: 14px; background: #070b22a0 }
   header p { margin: 6px auto 12px; font-size: 15px }
-  .song { padding-block: 8px }
+  .song, .write { padding-block: 8px }
 }
 
 @media (width < 560px) and (height < 500px) {
@@ -65,7 +66,7 @@ nav { display: flex; gap: 14px; justify-content: center }
   h1 { font-size: 22px }
   header p { margin: 2px auto 6px; font-size: 12px; line-height: 1.25 }
   .welcome .how { font-size: 11px; line-height: 1.2 }
-  .song { padding-block: 6px }
-  .song b { font-size: 14px }
+  .song, .write { padding-block: 6px }
+  .song b, .write { font-size: 14px }
   .song small { font-size: 11px }
 }

@@ -16,6 +16,9 @@ pub view Welcome() {
     </header>
     <nav aria-label="Carols">
       for song in Song.all { <SongButton song={song}/> }
+      <button class="write" on.click={game.open_editor()}>
+        <Icon name={icons.feather}/>"Write a carol"
+      </button>
     </nav>
   </div>
 }

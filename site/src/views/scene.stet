@@ -22,6 +22,8 @@ pub view Scene() {
     aria-label={
       if game.phase is :finished(_) {
         "Four singers in a village"
+      } else if game.phase == :writing {
+        "A snowy lane"
       } else {
         "A wren on the {game.journey.voice.name}'s ribbon"
       }
@@ -31,7 +33,7 @@ pub view Scene() {
     <Landscape/>
     if game.phase is :finished(keepsake) {
       <Village keepsake={keepsake}/>
-    } else {
+    } else if game.phase != :writing {
       <Lane lanterns={@lanterns}/>
     }
   </svg>

@@ -1,6 +1,6 @@
 .sheet {
   display: grid;
-  grid-template-columns: repeat(var(--columns, 3), minmax(0, 1fr));
+  grid-template-columns: repeat(var(--sheet-columns, var(--columns, 3)), minmax(0, 1fr));
   gap: 10px;
   /* The width follows the window's height, so that two rows fit above the singers. */
   width: min(100%, var(--columns, 3) * max(300px, 100vh - 420px));
@@ -10,7 +10,7 @@
   overflow-y: auto;
   list-style: none;
 }
-.sheet:has(> :nth-child(4):last-child) { --columns: 2 }
+.sheet:has(> :is(:nth-child(2), :nth-child(4)):last-child) { --columns: 2 }
 
 li {
   margin: 0;
@@ -39,4 +39,4 @@ svg { display: block; width: 100%; overflow: visible }
   .sheet:has(> :nth-child(4):last-child) { --columns: 4; margin-top: 6vh }
 }
 @media (width < 900px) { .sheet { --columns: 2 } }
-@media (width < 560px) { .sheet, .sheet:has(> :nth-child(4):last-child) { --columns: 1; width: 100% } }
+@media (width < 560px) { .sheet { --sheet-columns: 1; width: 100% } }

@@ -1,4 +1,5 @@
 // The whole of a finished carol, a line at a time.
+import ../encore
 import ../rules/carol { Line }
 import ../rules/keepsake { Keepsake }
 import ../rules/pitch { Pitch, Voice }
@@ -11,20 +12,24 @@ const sheet_height = 200
 
 fn height_of(note: Pitch) -> Int { 26 + 7 * (pitch.highest - note) }
 
-// `position` is how many beats have been sung back, if the singers are singing.
-pub view Sheet(keepsake: Keepsake, position: F64?) {
+// If it follows the singing, it scrolls to each line as that begins.
+pub view Sheet(keepsake: Keepsake, follows_singing: Bool) {
+  // How many beats have been sung back, if the singers are singing.
+  live position = encore.now_ms.map(ms => F64(ms) / F64(keepsake.piece.carol().beat_ms))
+
   <ol class="sheet" tabindex="0" aria-label="The carol">
     for line in keepsake.piece.carol().lines key line.start {
       <Stave
         keepsake={keepsake}
         line={line}
-        position={position?.clamp(F64(line.start) - 1.0, F64(line.end))}
+        position={@position?.clamp(F64(line.start) - 1.0, F64(line.end))}
+        follows_singing={follows_singing}
       />
     }
   </ol>
 }
 
-view Stave(keepsake: Keepsake, line: Line, position: F64?) {
+view Stave(keepsake: Keepsake, line: Line, position: F64?, follows_singing: Bool) {
   // Every line has the same scale, so that a longer note is longer wherever it is.
   live beat_width =
     sheet_width / F64(keepsake.piece.carol().lines.map(it => it.end - it.start).max() else 1)
@@ -33,7 +38,7 @@ view Stave(keepsake: Keepsake, line: Line, position: F64?) {
   live written = Score(keepsake.piece.carol())
 
   task keep_in_view {
-    run while @is_current
+    run while @is_current and follows_singing
 
     Window.scroll_into_view("line-{line.start}")
   }

@@ -1,0 +1,206 @@
+import test_tabs { BrowserTab, becomes_true, css, open_tab, wait }
+import ../audio/speakers { Speakers }
+import ../helpers { SilentSpeakers, open_draft, shown_draft, write_carol }
+import ../listening { Sample, Tape, sheet_notes }
+import ../rules/draft { Draft, example }
+import ../rules/pitch { Voice }
+import ../rules/samples { leaps, wenceslas, wordless }
+
+with test_tabs, Speakers = SilentSpeakers {}
+
+// The mistakes that a screen reader gives as a field's description.
+fn mistakes_beside(tab: BrowserTab, field: Str) -> List<Text> {
+  found = tab.texts(css("#{tab.attribute(field, "aria-describedby") else ""} p"))
+  expect tab.attribute(field, "aria-invalid") == "{not found.is_empty()}"
+  found
+}
+
+fn is_refused(tab: BrowserTab) -> Bool {
+  is_disabled = tab.is_disabled("Walk this carol")
+  expect tab.is_disabled("Sing it") == is_disabled
+  expect (tab.count(css(".mistakes p")) > 0) == is_disabled
+  expect (tab.count(css(".sheet")) == 0) == is_disabled
+  is_disabled
+}
+
+test "the editor starts with an example that can be walked" {
+  tab = open_tab("/")
+  tab.click("Write a carol")
+  expect shown_draft(tab) == example and not is_refused(tab)
+  expect tab.texts(css(".words")) == [
+    "The first Nowell the angel did say",
+    "was to certain poor shepherds in fields as they lay.",
+  ]
+  tab.click("Walk this carol")
+  expect tab.texts(css("h1")) == ["The First Nowell"]
+}
+
+test "the editor, and a walk that only hops, sing the tune that was typed and the parts that are drawn" {
+  set_time_limit(120s)
+  tab = open_tab("/")
+  write_carol(tab, wenceslas)
+  expect tab.texts(css(".words"))[0] == "Good King Wenceslas looked out, on the feast of Stephen,"
+  drawn = Voice.all.map(voice => sheet_notes(tab, Sample.wenceslas, voice))
+  button = each("Sing it", "Walk this carol")
+  var tape = Tape.start(tab, button)
+  tab.key_down("right")
+  for _ in 0..130 { tape.play_frame() }
+  expect Voice.all.map(voice => tape.notes(voice)) == drawn
+
+  tune = tape.notes(:soprano)
+  expect tune.size == 26 and tune[0].hertz == 392 and tune[25].end_ms == 12_800
+  expect tune.filter(note => note.hertz == 370).map(note => note.start_ms) == [11 * 400, 27 * 400]
+
+  // These are G2, D3, B3 and G4.
+  expect drawn.map(notes => notes[notes.size - 1].hertz) == [98, 147, 247, 392]
+  if button == "Walk this carol" { expect tab.texts(css("hgroup p"))[0].starts_with("1 of 4 ") }
+}
+
+test "acting on the advice every 350 ms lights every lantern, with slow speakers too" {
+  set_time_limit(120s)
+  Speakers.delay_ms = each(0, 250)
+  tab = open_draft(wenceslas)
+  tab.set_frame_rate(20)
+  tab.click("Walk this carol")
+  while tab.texts(css(".advice")).first() is some(advice) {
+    move = advice.cut(' ').0
+    if move is "Spring" | "Drop" | "Hop" { tab.click(move) }
+    wait(350ms)
+  }
+
+  expect tab.texts(css("hgroup p"))[0].starts_with("All 4 lanterns lit!")
+}
+
+test "a faulty note is quoted beside its tune, and stays as it was typed" {
+  tab = open_draft(wenceslas)
+  for name in ["H4", "B3", "B5", "Bb4", "C#5", "G4:0", "G4:17"] {
+    var typed = wenceslas
+    typed.lines[0].tune = "{name}{wenceslas.lines[0].tune[2..]}"
+    tab.type("Line 1 tune", typed.lines[0].tune)
+    expect mistakes_beside(tab, "Line 1 tune")[0].starts_with("“{name}”")
+    expect tab.count(css(".mistakes p")) == 1 and is_refused(tab) and shown_draft(tab) == typed
+  }
+
+  tab.type("Line 1 tune", wenceslas.lines[0].tune)
+  expect not is_refused(tab)
+}
+
+test "each other mistake is beside its own field, and outlasts a reload" {
+  (field, text, message) = each(
+    ("Title", "x".repeat(41), "A title needs 1 to 40 characters."),
+    ("Beats in a bar", Text("1x"), "Give a whole number from 2 to 12."),
+    ("Beat in ms", Text(""), "Give a whole number from 250 to 1000."),
+    ("Line 1 words", Text(wenceslas.lines[0].words[5..]), "There are 12 syllables for 13 notes."),
+    ("Line 2 words", "a".repeat(161), "These words have 161 characters, and can have at most 160."),
+  )
+  tab = open_draft(wenceslas)
+  tab.type(field, text)
+  tab.reload()
+  tab.click("Write a carol")
+  expect tab.value(field) == text and mistakes_beside(tab, field) == [message] and is_refused(tab)
+}
+
+test "a line of 7 or 49 beats is refused, and so is a carol of 257" {
+  set_time_limit(120s)
+  tab = open_draft(wordless(["G4:8", "G4:8"]))
+  for (tune, is_wrong) in [("G4:7", true), ("G4:8", false), ("G4:16 G4:16 G4:16", false)] {
+    tab.type("Line 2 tune", tune)
+    expect is_refused(tab) == is_wrong
+  }
+
+  tab.type("Line 2 tune", "G4:16 G4:16 G4:16 G4")
+  expect mistakes_beside(tab, "Line 2 tune") == ["This line has 49 beats, and needs 8 to 48."]
+  tab.click("All carols")
+  write_carol(tab, wordless(List.filled(8, "G4:16 G4:16")))
+  expect not is_refused(tab) and tab.is_disabled("Add a line")
+  tab.type("Line 8 tune", "G4:16 G4:16 G4")
+  expect mistakes_beside(tab, "Line 8 tune")[0].contains("257") and is_refused(tab)
+}
+
+test "the widest leaps are accepted in every key, and sung to la" {
+  set_time_limit(120s)
+  tab = open_draft(leaps(:c_major))
+  for scale in Scale.all {
+    tab.type("Key", scale.label)
+    expect not is_refused(tab) and shown_draft(tab).scale == scale
+  }
+
+  expect tab.texts(css(".words")) == List.filled(8, Text("la ".repeat(32).trim()))
+}
+
+test "a line can be added, and any can be removed while there are more than two" {
+  tab = open_draft(wenceslas)
+  expect tab.is_disabled("Remove line 1")
+  tab.click("Add a line")
+  expect tab.is_focused("Line 3 tune") and is_refused(tab)
+  tab.type("Line 3 tune", "G4:8")
+  tab.click("Remove line 1")
+  expect shown_draft(tab).lines == [wenceslas.lines[1], DraftLine { tune: "G4:8" }]
+}
+
+test "any edit stops the singing, and so does leaving the editor" {
+  tab = open_draft(Draft { ..wenceslas, lines: wenceslas.lines + wenceslas.lines })
+  tab.click("Sing it")
+  wait(1s)
+  match each("title", "key", "words", "add", "remove", "leave") {
+    "title" => tab.type("Title", "W")
+    "key" => tab.type("Key", "E minor")
+    "words" => tab.type("Line 2 words", "")
+    "add" => tab.click("Add a line")
+    "remove" => tab.click("Remove line 4")
+    else => tab.click("All carols")
+  }
+
+  notes = Speakers.sing.calls.size
+  wait(2s)
+  expect notes > 0 and Speakers.sing.calls.size == notes and Speakers.hush.calls.size == 1
+  expect not tab.is_visible("Stop")
+}
+
+test "the game's keys are only text in the editor, even while it sings" {
+  tab = open_draft(wordless(["G4:8", "G4:8"]))
+  is_singing = each(false, true)
+  field = each("Title", "Line 1 words")
+  tab.type(field, "")
+  tab.type(field, "a")
+  for key in ["m", "p", "w", "s", "d", "space", "left", "left", "right", "x"] {
+    if is_singing and not tab.is_visible("Stop") and tab.is_enabled("Sing it") {
+      tab.click("Sing it")
+    }
+
+    if not tab.is_focused(field) { tab.focus(field) }
+    tab.press(key)
+  }
+
+  expect tab.value(field) == "ampwsdx "
+  tab.press_in("Add a line", "m")
+  expect tab.is_visible("Mute") and not Speakers.mix.calls.any(call => call.args.is_muted)
+}
+
+test "two tabs share the draft, and neither loses the other's edits" {
+  (one, other) = (open_draft(wenceslas), open_tab("/"))
+  other.click("Write a carol")
+  one.type("Title", "One")
+  other.type("Beat in ms", "500")
+  expect becomes_true(1s, () => shown_draft(one) == shown_draft(other))
+  expect shown_draft(one) == Draft { ..wenceslas, title: "One", beat_ms: "500" }
+}
+
+test "a carol can still be written when the browser can't keep it" {
+  tab = open_tab("/")
+  tab.set_storage_full(true)
+  write_carol(tab, wenceslas)
+  expect shown_draft(tab) == wenceslas and not is_refused(tab)
+}
+
+test "a written carol keeps no best score, and is followed by Silent Night" {
+  tab = open_draft(Draft { ..wordless(["G4:8", "G4:8"]), title: "Silent Night" })
+  records = each(`{"lanterns":{}}`, `{"lanterns":{"silent_night":0}}`)
+  tab.store(:local, "records", records)
+  tab.set_frame_rate(4)
+  tab.click("Walk this carol")
+  wait(7s)
+  expect tab.count(css(".spark.lit")) > 0 and tab.stored(:local, "records") == records
+  tab.click("Next carol")
+  expect tab.texts(css(".tally p")) == ["0 of 9 lanterns"]
+}

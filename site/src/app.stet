@@ -1,9 +1,11 @@
 // A wren walks on the frozen breath of four singers, and bends their carol as it goes.
 import router
 import site
+import widgets/dialog
 import widgets/toasts
 import ./audio/speakers { Speakers, WebSpeakers }
 import ./conductor
+import ./drafts
 import ./game
 import ./rules/keys
 import ./sharing
@@ -23,6 +25,10 @@ claim never uses Speakers.sing except [conductor.conduct]
 // A finished carol is kept only in the address, so nothing may write over that but the walk's end.
 claim never uses router.replace except [sharing.put_in_address]
 
+// Opening or walking a link leaves the draft alone. Only the editor and the Edit button change it.
+claim never uses drafts.revise except [Editor]
+claim never uses drafts.adopt except [game.edit_carol]
+
 task check_link { sharing.warn_if_damaged() }
 
 view Page() {
@@ -35,6 +41,7 @@ view Page() {
       :finished(keepsake) => <Finale keepsake={keepsake}/>
     }
     if game.phase == :paused { <PauseDialog/> }
+    <dialog.ConfirmDialog/>
     <toasts.ToastList/>
   </main>
 }

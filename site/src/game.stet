@@ -2,9 +2,11 @@
 import router
 import ./audio/speakers { Speakers }
 import ./conductor
+import ./drafts
 import ./encore
 import ./records
 import ./rules/carol { Vowel }
+import ./rules/draft { Draft }
 import ./rules/keepsake { Keepsake }
 import ./rules/piece { Piece }
 import ./rules/stage { Stage }
@@ -70,6 +72,12 @@ pub fn leave() {
 pub fn open_editor() {
   leave()
   @phase = :writing
+}
+
+pub action edit_carol(written: Draft) {
+  skip if running
+
+  if await drafts.adopt(written) { open_editor() }
 }
 
 pub fn toggle_encore(keepsake: Keepsake) {

@@ -1,6 +1,10 @@
 import test_tabs { BrowserTab, becomes_true, css, open_tab, role, wait }
 import ./audio/speakers { Speakers }
-import ./helpers { SilentSpeakers, place_of }
+import ./helpers { SilentSpeakers, open_draft, place_of }
+import ./listening { Sample, sheet_notes }
+import ./rules/draft { Draft }
+import ./rules/pitch { Voice }
+import ./rules/samples { wenceslas }
 
 with test_tabs, Speakers = SilentSpeakers {}
 
@@ -160,4 +164,40 @@ test "a link of the first form still opens, and its copy opens only if it's whol
   tab = open_tab("/?carol={name}{rest}")
   expect tab.texts(css("hgroup p")) == [summary]
   expect_only_whole(tab, copy_address(tab), name, summary)
+}
+
+// Where the lanterns hang that are in sight as a walk begins.
+fn first_lanterns(tab: BrowserTab) -> List<Text?> {
+  tab.click("Walk this carol")
+  expect tab.count(css(".lantern")) == 3
+  [1, 2, 3].map(nth => tab.attribute(css(".carol > :nth-child({nth} of .lantern)"), "transform"))
+}
+
+test "a written carol's link opens in another browser as it was heard, and only if it's whole" {
+  set_time_limit(10m)
+  title = `<b>Noël</b> & "co"-end`
+  mine = open_draft(Draft { ..wenceslas, title })
+  mine.set_frame_rate(4)
+  lanterns = first_lanterns(mine)
+  wait(3s)
+  mine.press("up")
+  wait(12s)
+  mine.click("Stop")
+  address = copy_address(mine)
+  expect mine.address() == address
+
+  theirs = open_tab(address, browser: "friend")
+  expect theirs.texts(css("h1")) == ["{title}, as the wren left it"]
+    and theirs.count(css("h1 b")) == 0
+  summary = "4 ribbons pressed down, and 1 flicked up."
+  expect mine.texts(css("hgroup p"))[0].ends_with(summary)
+  expect theirs.texts(css(".words")) == mine.texts(css(".words"))
+  for voice in Voice.all {
+    expect sheet_notes(theirs, Sample.wenceslas, voice)
+      == sheet_notes(mine, Sample.wenceslas, voice)
+  }
+
+  expect first_lanterns(theirs) == lanterns and theirs.texts(css("h1")) == [title]
+  theirs.click("Pause")
+  expect_only_whole(theirs, address, "?walk", summary)
 }

@@ -25,7 +25,7 @@ pub view Finale(keepsake: Keepsake) {
         <Icon name={icons.arrow_left}/>
       </button>
       <hgroup>
-        <h1>"{keepsake.piece.title()}, " <i>"as the wren left it"</i></h1>
+        <h1><bdi>{keepsake.piece.title()}</bdi>", " <i>"as the wren left it"</i></h1>
         <p role="status">{keepsake.summary()}</p>
       </hgroup>
       <MuteButton/>
@@ -38,6 +38,11 @@ pub view Finale(keepsake: Keepsake) {
       <button aria-busy={recording.save.running} on.click={recording.save(keepsake)}>
         <Icon name={icons.download}/>"Save sound"
       </button>
+      if keepsake.piece is :written(composition) {
+        <button on.click={game.edit_carol(composition.draft)}>
+          <Icon name={icons.feather}/>"Edit"
+        </button>
+      }
       <button on.click={game.begin(keepsake.piece)}>
         <Icon name={icons.bird}/>if @is_gift { "Walk this carol" } else { "Walk again" }
       </button>

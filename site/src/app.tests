@@ -1,5 +1,10 @@
 import test_tabs { BoundingBox, BrowserTab, css, open_tab, role, wait }
-import ./helpers { SilentSpeakers, begin_walk, drawn_chord, drawn_pitch, number_of, place_of }
+import ./helpers {
+  SilentSpeakers, begin_walk, open_draft, drawn_chord, drawn_pitch, number_of, place_of,
+}
+import ./rules/keepsake { Keepsake }
+import ./rules/link
+import ./rules/samples { piece_of, wordy }
 import ./rules/stage { Stage }
 
 with test_tabs, Speakers = SilentSpeakers {}
@@ -333,5 +338,51 @@ test "in a small window, neither the advice nor the words can cover the wren at 
     lowest = F64(Stage.fitting((width, height)).y(3))
     reach = BoundingBox { ..wren, y: 0.0, height: lowest + wren.height / 2.0 }
     expect not tab.bounding_boxes(css(".advice, .words")).any(box => box.overlaps(reach))
+  }
+}
+
+test "every field and button of the editor, and of a long carol's last screen, can be scrolled to" {
+  set_time_limit(10m)
+  (width, height) = each((1280, 800), (390, 800), (320, 256))
+  tab = open_draft(wordy())
+  tab.resize(width, height)
+  var controls: List<Text> = ["All carols", "Mute", "Title", "Key", "Beats in a bar", "Beat in ms"]
+  for line in 1..=8 {
+    controls.extend(["Remove line {line}", "Line {line} tune", "Line {line} words"])
+  }
+
+  controls.extend(["Add a line", "Sing it", "Walk this carol"])
+  expect tab.count(css(".editor :is(button, input, select, textarea)")) == controls.size
+  for control in controls { scroll_to(tab, control, ".editor", width, height) }
+  expect not tab.overflows_horizontally(css(".editor"))
+
+  tab.type("Title", "Mine")
+  tab.visit("/?walk={link.write(Keepsake.unbent(piece_of(wordy())))}")
+  for button in [
+    "All carols", "Mute", "Sing it", "Copy link", "Save sound", "Walk this carol", "Next carol",
+    "Edit",
+  ] {
+    scroll_to(tab, button, ".finale", width, height)
+  }
+
+  expect not tab.overflows_horizontally(css(".finale"))
+  tab.click("Edit")
+  for button in ["Keep my draft", "Replace my draft"] {
+    scroll_to(tab, button, "dialog", width, height)
+  }
+}
+
+test "the longest title and words leave a walk's buttons in view, and its ribbons clear" {
+  set_time_limit(5m)
+  tab = open_draft(wordy())
+  tab.set_frame_rate(4)
+  tab.click("Walk this carol")
+  for (width, height) in [(1280, 800), (390, 800), (320, 256), (320, 500), (560, 256), (760, 500)] {
+    tab.resize(width, height)
+    expect_buttons_inside(tab, width, height)
+
+    // The smallest window leaves the words out.
+    if (width, height) == (320, 256) { continue }
+    expect tab.bounding_box(css(".words")).y > F64(Stage.fitting((width, height)).y(3))
   }
 }

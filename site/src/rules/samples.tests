@@ -79,3 +79,11 @@ pub fn Sketch.draft(self) -> Draft {
     @notes().map(line => line.map(((pitch, beats)) => "{names[pitch - 14]}:{beats}").join(" "))
   wordless(tunes, scale: @scale, beat_ms: @beat_ms)
 }
+
+// The longest title and words, with no space to wrap at in the title or the first line.
+pub fn wordy() -> Draft {
+  var typed = Draft { ..leaps(:g_major), title: "W".repeat(40) }
+  for edit line in typed.lines { line.words = "snow ".repeat(32) }
+  typed.lines[0].words = "moon-".repeat(32)
+  typed
+}

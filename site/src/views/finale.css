@@ -13,6 +13,7 @@
 
 header { display: flex; gap: 8px; justify-content: space-between; align-items: start }
 h1 { margin: 0; font-size: clamp(21px, min(3.4vw, 6vh), 46px); font-weight: 400; line-height: 1.15 }
+bdi { overflow-wrap: anywhere; white-space: pre-wrap }
 h1 i { display: inline-block; color: var(--mist) }
 hgroup p { margin: 6px 0 4px; color: var(--flame); font-size: 16px; text-wrap: balance }
 .legend { margin: auto 0 0; color: var(--mist); font-size: 13px }
@@ -20,7 +21,7 @@ hgroup p { margin: 6px 0 4px; color: var(--flame); font-size: 16px; text-wrap: b
 footer { display: flex; flex-wrap: wrap; gap: 8px; justify-content: center; transition: opacity 0.3s }
 footer[inert] { opacity: 0.35 }
 footer button { min-width: 110px; height: 46px; padding-inline: 16px; font-size: 15px }
-footer button:not(.primary) { border: 1px solid #9db4f050; background: #0b1232d8 }
+.sing:not(.primary), footer button:not(.primary) { border: 1px solid #9db4f050; background: #0b1232d8 }
 
 @media (width < 760px) or (height < 600px) {
   .finale { gap: 6px; padding: 10px 10px 12px }

@@ -54,7 +54,12 @@ pub view Finale(keepsake: Keepsake) {
 }
 
 pub view SingButton(keepsake: Keepsake, is_primary: Bool) {
-  <button class.primary={is_primary} autofocus={is_primary} on.click={game.toggle_encore(keepsake)}>
+  <button
+    class="sing"
+    class.primary={is_primary}
+    autofocus={is_primary}
+    on.click={game.toggle_encore(keepsake)}
+  >
     if encore.sing.running {
       <Icon name={icons.square}/>"Stop"
     } else {

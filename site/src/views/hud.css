@@ -11,13 +11,14 @@
 }
 
 header { display: grid; grid-template-columns: 1fr minmax(0, auto) 1fr; gap: 4px 20px; align-items: start }
-h1 { margin: 0; font-size: 20px; font-weight: 400; white-space: nowrap }
+h1 { max-width: 30vw; margin: 0; overflow: hidden; font-size: 20px; font-weight: 400; text-overflow: ellipsis; white-space: pre }
 .tally p { display: flex; gap: 6px; align-items: center; margin: 0; color: var(--flame); white-space: nowrap }
 .advice { margin: 6px 0 0; font-size: 17px; text-align: center; text-wrap: balance }
 .tools { display: flex; justify-content: end }
 
 footer { display: flex; gap: 10px 24px; justify-content: space-between; align-items: center }
 .lyric { font-size: clamp(18px, 2vw, 30px); line-height: 1.2 }
+.lyric.long { font-size: clamp(14px, 1.5vw, 24px) }
 .moves { display: flex; flex: none; gap: 10px }
 .move {
   gap: 10px;
@@ -39,7 +40,7 @@ kbd { display: grid; place-items: center; width: 30px; height: 30px; padding: 0;
 @media (width < 760px) and (height >= 500px) {
   .hud { padding: 10px 14px 14px }
   header { grid-template-columns: 1fr auto }
-  h1 { font-size: 17px }
+  h1 { max-width: calc(100vw - 130px); font-size: 17px }
   .advice { grid-area: 2 / 1 / 3 / 3; margin: 0; font-size: 15px; line-height: 1.3 }
   footer { flex-direction: column; align-items: stretch; text-align: center }
   .moves { gap: 8px }
@@ -53,6 +54,7 @@ kbd { display: grid; place-items: center; width: 30px; height: 30px; padding: 0;
   header { align-items: center }
   .advice { margin: 0; font-size: 14px }
   .lyric { font-size: 16px }
+  .lyric.long { font-size: 11px }
   .move { height: 46px }
 }
 

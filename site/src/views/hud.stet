@@ -11,6 +11,7 @@ pub view Hud() {
 
   // No syllable is lit until the first note is heard.
   live heard = if game.journey.now_ms < 0 { -1 } else { game.journey.beat() }
+  live line = @carol.line_at(@heard)
 
   // A click mustn't move the focus to a button, or Space would press that in place of springing.
   <div class="hud" on.mousedown.prevent={}>
@@ -31,8 +32,8 @@ pub view Hud() {
       </div>
     </header>
     <footer>
-      <div class="lyric">
-        <Words line={@carol.line_at(@heard)} beat={@heard}/>
+      <div class="lyric" class.long={@line.syllables.sum(it => it.spelling().char_count()) > 80}>
+        <Words line={@line} beat={@heard}/>
       </div>
       <div class="moves" on.keydown.space={event.stop_propagation()}>
         <MoveButton move={:drop} label="Drop" effect="to the voice below">

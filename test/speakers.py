@@ -44,10 +44,14 @@ STEPS = [
 
 
 def record(steps, length_ms, query=""):
-    """Serves the site with ear.js in it, opens it, and returns what ear.js posts."""
-    site = pathlib.Path(os.environ["SITE"])
     plan = {"sampleRate": SAMPLE_RATE, "frameMs": FRAME_MS, "lengthMs": length_ms, "steps": steps}
-    tag = f'<script src="/ear.js" data-plan="{html.escape(json.dumps(plan))}"></script>'
+    return run_in_page("ear.js", plan, query, last_post="frames")
+
+
+def run_in_page(script, plan, query, last_post):
+    """Serves the site with a script in it, opens it, and returns what the script posts."""
+    site = pathlib.Path(os.environ["SITE"])
+    tag = f'<script src="/{script}" data-plan="{html.escape(json.dumps(plan))}"></script>'
     page = (site / "index.html").read_text().replace("<title>", tag + "<title>", 1)
 
     # The page's own policy needn't let it post anything.
@@ -58,8 +62,8 @@ def record(steps, length_ms, query=""):
         def do_GET(self):
             if self.path == "/" + query:
                 self.reply("text/html", page.encode())
-            elif self.path == "/ear.js":
-                self.reply("text/javascript", (pathlib.Path(__file__).parent / "ear.js").read_bytes())
+            elif self.path == "/" + script:
+                self.reply("text/javascript", (pathlib.Path(__file__).parent / script).read_bytes())
             elif self.path.endswith(".js"):
                 self.reply("text/javascript", (site / self.path[1:]).read_bytes())
             else:
@@ -90,7 +94,7 @@ def record(steps, length_ms, query=""):
         threading.Thread(target=report_exit, daemon=True).start()
         try:
             posted = {}
-            while "frames" not in posted:
+            while last_post not in posted:
                 name, body = posts.get(timeout=300)
                 if name == "error":
                     sys.exit(f"The walk couldn't be recorded: {body.decode()}")

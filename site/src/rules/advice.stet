@@ -14,6 +14,8 @@ pub fn next_approach(walk: Walk) -> Approach? {
 }
 
 pub fn approach_to(lantern: Lantern, score: Score, wren: Voice) -> Approach? {
+  require 0 <= lantern.beat < score.beats.size
+
   // Of two ribbons that are equally near, the one that's closer to the wren is less trouble.
   Voice.all
     .filter(voice => voice.can_sing(lantern.pitch))

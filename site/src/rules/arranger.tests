@@ -52,7 +52,9 @@ fn ends_at_home(tune: [TunePitch], scale: Scale) -> Bool {
   true
 }
 
-test "any tune is arranged by the rules" (tune: List<TunePitch>, scale: Scale) {
+type Tune = List<TunePitch> where it.size <= 256
+
+test "any tune is arranged by the rules" (tune: Tune, scale: Scale) {
   _ = ends_at_home(tune, scale)
 }
 

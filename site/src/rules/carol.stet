@@ -10,6 +10,13 @@ pub type Onset = nothing | syllable | bar | line
 // The smallest unit of a carol. `tune` stays as it was written, however the harmony is bent.
 pub data Beat { harmony: Harmony, tune: Pitch, vowel: Vowel, onset: Onset }
 
+// What the soprano sings on a beat, and whether that's a new note.
+pub spec fn Beat.as_sung(self) -> (Int, Bool) { (@harmony.soprano, @onset != :nothing) }
+
+pub spec fn held(pitch: Int, beats: Int) -> [(Int, Bool)] {
+  range_list(0, beats).map(beat => (pitch, beat == 0))
+}
+
 // These run from the beat `start` up to the beat `end`, which they don't include.
 pub data Syllable { text: Text, start: Int, end: Int }
 pub data Line { start: Int, end: Int, syllables: List<Syllable> }
@@ -50,6 +57,10 @@ pub fn arrange(key: Key, beat_ms: BeatLength, bar_beats: Int, lines: [Notation])
 
 pub fn Carol.duration_ms(self) -> Int { @beats.size * @beat_ms }
 
+pub spec fn Carol.has_whole_lines(self) -> Bool {
+  @beats.size <= 256 and every line in @lines { 0 <= line.start < line.end <= @beats.size }
+}
+
 // The line that's sung on a beat. Before the carol that's the first, and after it the last.
 pub fn Carol.line_at(self, beat: Int) -> read Line {
   @lines[@lines.find_last_where(line => line.start <= beat) else 0]
@@ -79,6 +90,13 @@ pub fn Carol.add_syllable(
   chord: Harmony,
   length: Int,
 ) {
+  require 0 < length and 0 <= line.start <= line.end and 0 < @bar_beats
+  claim @beats.map(it => it.as_sung())
+    == old @beats.map(it => it.as_sung()) + held(chord.soprano, length)
+  claim @beats.size == old @beats.size + length
+  claim identical(self, Carol { ..old self, beats: @beats })
+  claim line.start == old line.start and line.end == @beats.size
+
   first = Beat {
     harmony: chord,
     tune: chord.soprano,

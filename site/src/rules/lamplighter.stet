@@ -1,7 +1,7 @@
 // Hangs a written carol's lanterns, by planning the walk of a player who follows the advice. Each
 // is one bend away, and far enough from the last for that player to get there.
 import ./advice
-import ./carol { Carol, Hook, Lantern, Line }
+import ./carol { BeatLength, Carol, Lantern }
 import ./harmony { penalty }
 import ./pitch { Pitch, Voice }
 import ./score { Score }
@@ -16,65 +16,107 @@ table Pace | move_ms: Int {
   easy     | 650
 }
 
-// Here a hook's beat is counted in the whole carol, and its steps are from the bent ribbon.
+type BeatCount = Int where 0 <= it <= 256
+type Steps = Int where -1 <= it <= 1
+
+// Where a lantern hangs: `steps` above a singer's ribbon, as the line's earlier bends leave that.
+data Hook { beat: BeatCount, voice: Voice, steps: Steps }
+
 type Plan {
   written: Score,
   bent: Score,
-  beat_ms: Int,
+  beat_ms: BeatLength,
   hooks: List<Hook> = [],
   lanterns: List<Lantern> = [],
-  disliked: Int = 0,
 }
+  claim @bent.beats.size == @written.beats.size <= 256
+  claim every lantern in @lanterns { 0 < lantern.beat < @written.beats.size }
 
 // The part of a line that gets one lantern, and how many more parts the line has.
-data Stretch { line: Line, start: Int, end: Int, still_to_come: Int }
+data Stretch { line: Span, start: BeatCount, end: BeatCount, still_to_come: u8 }
+  where line.start <= start <= end <= line.end
+
+data Span { start: BeatCount, end: BeatCount } where start < end
 
 // Gives none if a line would have no lantern. But the wren is only ever left with a singer whom it
 // can flick up, and eight beats are time enough for that.
 pub fn hang(carol: Carol) -> List<Lantern>? {
+  proved require carol.has_whole_lines()
+  claim if result is some(lanterns) {
+    (every lantern in lanterns { 0 < lantern.beat < carol.beats.size })
+      and every line in carol.lines {
+        any lantern in lanterns { suits(lantern, Score(carol), line.start, line.end) }
+      }
+  }
+
   var plan = Plan { written: Score(carol), bent: Score(carol), beat_ms: carol.beat_ms }
-  for line in carol.lines {
+  for index, line in carol.lines {
+    invariant identical(plan.written, Score(carol))
+    invariant every done in carol.lines[..index] {
+      any lantern in plan.lanterns { suits(lantern, Score(carol), done.start, done.end) }
+    }
+
     // A line's first bend decides what others there's room for, so each direction is tried.
-    tries = [-1, 0, 1].filter_map(steps => plan.with_line(line, steps))
-    plan = try tries.min_by(it => (-it.lanterns.size, it.disliked))
+    span = Span { start: line.start, end: line.end }
+    tries = [-1, 0, 1].filter_map(steps => plan.with_line(span, steps))
+    plan = (try tries.min_by(((tried, disliked)) => (-tried.lanterns.size, disliked))).0
   }
 
   plan.lanterns
 }
 
-fn Plan.with_line(self, line: Line, first_steps: Int) -> Plan? {
-  var plan = self
-  for stretch in stretches(line, @beat_ms) {
-    is_first = stretch.start == line.start
+// The lantern is in the line, and unless that's the last, no written ribbon passes it.
+spec fn suits(lantern: Lantern, written: Score, start: Int, end: Int) -> Bool {
+  start <= lantern.beat < end
+    and (end == written.beats.size
+      or every voice: Voice { written.pitch(voice, lantern.beat) != lantern.pitch })
+}
+
+// Gives the plan with that line's lanterns too, and how much there is to dislike about them.
+fn Plan.with_line(self, line: Span, first_steps: Int) -> (Plan, Int)? {
+  require line.end <= @written.beats.size
+  claim if result is some((plan, _)) {
+    identical(plan.written, @written)
+      and plan.lanterns.starts_with(@lanterns)
+      and plan.lanterns.size > @lanterns.size
+      and suits(plan.lanterns[@lanterns.size], @written, line.start, line.end)
+  }
+
+  var plan = self, disliked = 0
+  for index, stretch in stretches(line, @beat_ms) {
+    is_first = index == 0
     best = plan.hooks_in(stretch)
-      .filter(
-        it => (it.steps == first_steps or not is_first) and plan.is_in_reach(it, line, :brisk)
-      )
+      .filter(it => not is_first or (it.steps == first_steps and plan.may_be_first(it, line)))
       .min_by(it => plan.dislike(it, stretch))
     if best is some(hook) {
+      disliked += plan.dislike(hook, stretch)
       plan.add(hook, try plan.lantern_on(hook), stretch)
     } else if is_first {
       return none
     }
   }
 
-  plan
+  (plan, disliked)
 }
 
 // If a line has more than one, each is at least eight beats and three seconds long.
-fn stretches(line: Line, beat_ms: Int) -> List<Stretch> {
+fn stretches(line: Span, beat_ms: BeatLength) -> List<Stretch> {
+  claim 1 <= result.size <= 3 and every stretch in result { stretch.line == line }
+
   beats = line.end - line.start
   count = min((beats + 8) / 12, beats * beat_ms / 3000).clamp(1, 3)
   List.filled_by(count, index => Stretch {
     line,
     start: line.start + beats * index / count,
     end: line.start + beats * (index + 1) / count,
-    still_to_come: count - index - 1,
+    still_to_come: u8(count - index - 1),
   })
 }
 
 fn Plan.add(edit self, hook: Hook, lantern: Lantern, stretch: Stretch) {
-  @disliked += @dislike(hook, stretch)
+  require 0 < lantern.beat < @written.beats.size
+  claim identical(@written, old @written) and @lanterns == old @lanterns + [lantern]
+
   @lanterns.push(lantern)
   @hooks.push(hook)
   if hook.steps == 0 or stretch.still_to_come == 0 { return }
@@ -85,15 +127,21 @@ fn Plan.add(edit self, hook: Hook, lantern: Lantern, stretch: Stretch) {
 // A bend in the last line would last into the last chord, so its lanterns need none. The very last
 // is near the end, which keeps the wren too busy to press that chord.
 fn Plan.hooks_in(self, stretch: Stretch) -> List<Hook> {
-  is_last_line = stretch.line.end == @written.beats.size
+  require stretch.line.end <= @written.beats.size
+  claim every hook in result { 0 < hook.beat and stretch.start <= hook.beat < stretch.end }
+
   var hooks = List<Hook>()
   for beat in stretch.start..stretch.end {
     for voice in Voice.all {
-      if not is_last_line {
-        bends = [-1, 1].map(steps => Hook { beat, voice, steps })
-        hooks.append(bends.filter(it => @is_one_bend_away(it, stretch.line)))
-      } else if stretch.still_to_come > 0 or beat == stretch.end - 2 {
-        hooks.push(Hook { beat, voice, steps: 0 })
+      for steps in -1..=1 {
+        hook = Hook { beat, voice, steps }
+        is_fit = if stretch.line.end == @written.beats.size {
+          steps == 0 and (stretch.still_to_come > 0 or beat == stretch.end - 2)
+        } else {
+          steps != 0 and @is_one_bend_away(hook, stretch.line)
+        }
+
+        if is_fit and @is_in_reach(hook, stretch.line, :brisk) { hooks.push(hook) }
       }
     }
   }
@@ -101,30 +149,47 @@ fn Plan.hooks_in(self, stretch: Stretch) -> List<Hook> {
   hooks
 }
 
+fn Plan.may_be_first(self, hook: Hook, line: Span) -> Bool {
+  require hook.beat < @written.beats.size
+
+  line.end == @written.beats.size or (@lantern_on(hook) is some(it) and not @written.reaches(it))
+}
+
 // Where the wren is as it lights the latest lantern.
 fn Plan.latest(self) -> Hook { @hooks.last() else Hook { beat: 0, voice: :tenor, steps: 0 } }
 
 fn Plan.lantern_on(self, hook: Hook) -> Lantern? {
+  require hook.beat < @bent.beats.size
+
   Lantern { beat: hook.beat, pitch: try Pitch.of(@bent.pitch(hook.voice, hook.beat) + hook.steps) }
 }
 
-// No written ribbon passes a line's first lantern, the advice names this singer, and the bend can't
-// be refused whenever it's made. In case nothing else will do, later lines can flick the singer up.
-fn Plan.is_one_bend_away(self, hook: Hook, line: Line) -> Bool {
+// The advice names this singer, and the bend can't be refused whenever it's made. The singer can
+// also be flicked up in any later line, in case nothing else will do there.
+fn Plan.is_one_bend_away(self, hook: Hook, line: Span) -> Bool {
+  require line.start <= hook.beat < line.end <= @written.beats.size
+
   lantern = @lantern_on(hook) else return false
   first = max(line.start, @latest().beat)
-  (not @written.reaches(lantern) or @latest().beat > line.start)
-    and advice.approach_to(lantern, @bent, @latest().voice)?.voice == hook.voice
+  advice.approach_to(lantern, @bent, @latest().voice)?.voice == hook.voice
     and can_move(@bent, hook.voice, hook.steps, first, hook.beat + 1)
     and can_move(@written, hook.voice, 1, line.end, @written.beats.size)
 }
 
-fn can_move(score: Score, voice: Voice, steps: Int, from: Int, to: Int) -> Bool {
-  score.beats[from..to].all(beat => voice.can_sing(beat.harmony.pitch(voice) + steps))
+fn can_move(score: Score, voice: Voice, steps: Steps, from: Int, to: Int) -> Bool {
+  require 0 <= from and to <= score.beats.size
+
+  for beat in from..to {
+    if not voice.can_sing(score.pitch(voice, beat) + steps) { return false }
+  }
+
+  true
 }
 
 // Whether the wren can be on the ribbon, and have bent it, by the time that the hook's beat begins.
-fn Plan.is_in_reach(self, hook: Hook, line: Line, pace: Pace) -> Bool {
+fn Plan.is_in_reach(self, hook: Hook, line: Span, pace: Pace) -> Bool {
+  claim if result { 0 < hook.beat }
+
   climb = Int(hook.voice) - Int(@latest().voice)
   set_off_ms = @latest().beat * @beat_ms + climb.abs() * pace.move_ms
 
@@ -145,12 +210,15 @@ fn Plan.is_in_reach(self, hook: Hook, line: Line, pace: Pace) -> Bool {
 
 // The rest is a matter of taste. The lanterns should be varied, and allow for an easy pace.
 fn Plan.dislike(self, hook: Hook, stretch: Stretch) -> Int {
+  require hook.beat < @written.beats.size
+  claim 0 <= result <= 1000 + 3 * @hooks.size
+
   best_beat = stretch.end - 2 - (2 * Pace.easy.move_ms + notice_ms) / @beat_ms
   latest = @latest()
   (hook.beat - best_beat).abs()
     + 3 * @hooks.count(it => it.voice == hook.voice)
     + penalty(hook.voice == latest.voice and not @hooks.is_empty(), 8)
-    + penalty(hook.steps * @hooks.sum(it => it.steps) > 0, 24)
+    + penalty(hook.steps * @hooks.sum(it => Int(it.steps)) > 0, 24)
     + @confusion(hook)
     + penalty(@is_stranded_by(hook, stretch), 16)
     + penalty(not @is_in_reach(hook, stretch.line, :easy), 5)
@@ -158,6 +226,9 @@ fn Plan.dislike(self, hook: Hook, stretch: Stretch) -> Int {
 
 // Until the line's earlier bends are made, the lantern may seem to need no bend, or another one.
 fn Plan.confusion(self, hook: Hook) -> Int {
+  require hook.beat < @written.beats.size
+  claim 0 <= result <= 100
+
   lantern = @lantern_on(hook) else return 0
   seen = [Voice.bass, :soprano].filter_map(wren => advice.approach_to(lantern, @written, wren))
   penalty(seen.any(it => it.voice != hook.voice), 6)

@@ -71,8 +71,19 @@ fn whole_number(text: Str) -> Int? {
 
 // A line that has a mistake is left out.
 fn read_lines(draft: Draft, edit mistakes: List<Mistake>) -> List<Phrase> {
+  require draft.lines.size <= most_lines
+  claim mistakes.size >= old mistakes.size
+  claim if mistakes.is_empty() {
+    result.size == draft.lines.size and result.sum(phrase => beats_in(phrase)) <= most_beats
+  }
+
   var phrases = List<Phrase>(), beats = 0, vowel = Vowel.a
   for index, line in draft.lines {
+    invariant 0 <= beats <= 48 * index
+    invariant if mistakes.is_empty() {
+      phrases.size == index and phrases.sum(phrase => beats_in(phrase)) == beats <= most_beats
+    }
+
     notes = read_tune(line, index, draft.scale.key, edit mistakes)
     syllables = read_words(line, index, edit mistakes)
     tune = notes else continue
@@ -108,6 +119,13 @@ fn read_tune(
   key: Key,
   edit mistakes: List<Mistake>,
 ) -> List<TuneNote>? {
+  claim mistakes.size >= old mistakes.size
+  claim if result is some(notes) {
+    notes.size == unicode.words(line.tune).size
+  } else {
+    not mistakes.is_empty()
+  }
+
   names = unicode.words(line.tune)
   var notes = List<TuneNote>()
   for name in names {
@@ -125,6 +143,13 @@ fn read_tune(
 
 // A faulty note needs its syllable too, so that one slip isn't reported twice.
 fn read_words(line: DraftLine, index: Int, edit mistakes: List<Mistake>) -> List<Text>? {
+  claim mistakes.size >= old mistakes.size
+  claim if result is some(texts) {
+    texts.size == unicode.words(line.tune).size
+  } else {
+    not mistakes.is_empty()
+  }
+
   if line.words.char_count() > 160 {
     message = "These words have {line.words.char_count()} characters, and can have at most 160."
     mistakes.push(Mistake { field: :words(index), message })

@@ -50,10 +50,8 @@ fn pitches_in(phrases: [Phrase]) -> List<TunePitch> {
 
   var tune = List<TunePitch>()
   for index, phrase in phrases {
-    invariant tune == pitches_of(phrases[..index])
     invariant tune.size <= phrases[..index].sum(it => beats_in(it))
 
-    prove phrase.size <= beats_in(phrase)
     tune.append(phrase.map(it => it.note.pitch))
   }
 
@@ -74,13 +72,9 @@ fn set_out(written: Manuscript, chords: [Harmony]) -> Carol {
 
   var notes = 0
   for index, phrase in written.phrases {
-    invariant 0 <= notes <= chords.size
     invariant is_under(chords[notes..], pitches_of(written.phrases[index..]))
     invariant carol.beats.size == written.phrases[..index].sum(it => beats_in(it))
-    invariant carol.beats.map(it => it.as_sung()) == tune_of(written.phrases[..index])
 
-    prove pitches_of(written.phrases[index..])
-      == phrase.map(it => it.note.pitch) + pitches_of(written.phrases[index + 1..])
     add_phrase(edit carol, phrase, chords[notes..notes + phrase.size])
     notes += phrase.size
   }

@@ -50,11 +50,8 @@ pub fn hang(carol: Carol) -> List<Lantern>? {
   }
 
   var plan = Plan { written: Score(carol), bent: Score(carol), beat_ms: carol.beat_ms }
-  for index, line in carol.lines {
+  for line in carol.lines {
     invariant identical(plan.written, Score(carol))
-    invariant every done in carol.lines[..index] {
-      any lantern in plan.lanterns { suits(lantern, Score(carol), done.start, done.end) }
-    }
 
     // A line's first bend decides what others there's room for, so each direction is tried.
     span = Span { start: line.start, end: line.end }

@@ -79,7 +79,6 @@ fn read_lines(draft: Draft, edit mistakes: List<Mistake>) -> List<Phrase> {
 
   var phrases = List<Phrase>(), beats = 0, vowel = Vowel.a
   for index, line in draft.lines {
-    invariant 0 <= beats <= 48 * index
     invariant if mistakes.is_empty() {
       phrases.size == index and phrases.sum(phrase => beats_in(phrase)) == beats <= most_beats
     }

@@ -1,5 +1,6 @@
 import test_tabs { css, open_tab, wait }
 import ../helpers { begin_walk }
+import ../rules/samples
 
 test "the real synthesizer takes notes, a bell, a pause, muting and a reload" with test_tabs {
   tab = begin_walk()
@@ -16,7 +17,7 @@ test "the real synthesizer takes notes, a bell, a pause, muting and a reload" wi
 
 test "nothing that's clicked or pressed at random breaks the page" with test_tabs {
   set_time_limit(120s)
-  tab = open_tab(each("/", "/?carol=midwinter&bends=042"))
+  tab = open_tab(each("/", "/?carol=midwinter&bends=042", "/?walk={samples.sent_link}"))
   tab.set_frame_rate(4)
   tab.run_random_steps(25)
 }

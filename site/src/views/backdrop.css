@@ -23,7 +23,7 @@
 }
 
 /* The finished carol needs the moon's corner, and so does the title on a narrow screen. */
-:global(main:has(.finale)) .moon { display: none }
+:global(main:has(.finale, .editor)) .moon { display: none }
 @media (width < 1100px) { :global(main:has(.welcome)) .moon { display: none } }
 
 .far-hills { fill: #1b275c }

@@ -34,8 +34,8 @@ test "the page sings back the very notes that the journey made, and then stops" 
 test "the last screen shows the bent carol and what the walk did" {
   tab = finish_walk()
   expect tab.texts(css("hgroup p"))
-    == ["1 of 9 lanterns lit. 0 ribbons pressed down, and 1 flicked up."]
-  expect tab.count(css(".spark.lit")) == 1 and tab.count(css(".awake")) == 1
+    == ["2 of 9 lanterns lit. 0 ribbons pressed down, and 1 flicked up."]
+  expect tab.count(css(".spark.lit")) == 2 and tab.count(css(".awake")) == 2
   expect tab.texts(css(".words")).size == 6
 
   // The tenor's G3 is written at a height of 131, and a step is 7. A beat is 400 / 24 wide.
@@ -223,7 +223,7 @@ test "Back brings a finished carol back after the next one has begun" {
 }
 
 test "the first screen remembers each carol's best walk, and not its latest" {
-  (earlier, best) = each((0, 1), (5, 5))
+  (earlier, best) = each((0, 2), (5, 5))
   tab = open_tab("/")
   tab.store(:local, "records", `{"lanterns":{"silent_night":` + "{earlier}" + "}}")
   walk_in(tab).click("All carols")

@@ -11,7 +11,7 @@ pub fn Song.carol(self) -> read Carol { carols[Int(self)] }
 
 pub fn Song.next(self) -> Song { Song.all[(Int(self) + 1) % Song.all.size] }
 
-// Each carol's last lantern is near its end, which keeps the wren too busy to press the last chord.
+// Each carol's last lantern is in its ending, so it hangs on a written ribbon.
 const carols: List<Carol> = [
   carol.arrange(:natural, 400, 6, silent_night),
   carol.arrange(:one_flat, 380, 8, midwinter),
@@ -68,7 +68,7 @@ const silent_night: List<Notation> = [
     vowels: "i i i e e i i",
     tune: "C5:3 G4:1 E4:2 G4:3 F4:1 D4:2 C4:12",
     chords: "C C A G D G C",
-    lanterns: [Hook { beat: 22, voice: :alto, steps: 1 }],
+    lanterns: [Hook { beat: 22, voice: :alto, steps: 0 }],
   },
 ]
 
@@ -112,7 +112,7 @@ const midwinter: List<Notation> = [
     chords: "F B F F C D G F C F F",
     lanterns: [
       Hook { beat: 13, voice: :bass, steps: 2 },
-      Hook { beat: 30, voice: :soprano, steps: 2 },
+      Hook { beat: 30, voice: :soprano, steps: 0 },
     ],
   },
 ]
@@ -157,7 +157,7 @@ const three_kings: List<Notation> = [
     lanterns: [
       Hook { beat: 7, voice: :bass, steps: 2 },
       Hook { beat: 15, voice: :alto, steps: 1 },
-      Hook { beat: 24, voice: :soprano, steps: 4 },
+      Hook { beat: 24, voice: :soprano, steps: 0 },
     ],
   },
 ]

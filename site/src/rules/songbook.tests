@@ -57,3 +57,14 @@ test "lanterns hang in the order that they're reached" {
     expect beats == beats.sorted()
   }
 }
+
+test "each carol's last lantern is on a written ribbon" {
+  (song, beat, voice, name) = each(
+    (Song.silent_night, 142, Voice.alto, "G3"),
+    (Song.midwinter, 126, Voice.soprano, "F4"),
+    (Song.three_kings, 96, Voice.soprano, "G4"),
+  )
+  height = song.carol().beats[beat].harmony.pitch(voice)
+  expect pitch.parse_pitch(name) == height
+  expect song.carol().lanterns.last() == carol.Lantern { beat, pitch: height }
+}

@@ -57,6 +57,11 @@ pub fn arrange(key: Key, beat_ms: BeatLength, bar_beats: Int, lines: [Notation])
 
 pub fn Carol.duration_ms(self) -> Int { @beats.size * @beat_ms }
 
+// The first beat of the tune's last note. From there on, the singers keep to what's written.
+pub fn Carol.ending(self) -> Int {
+  @beats.find_last_where(beat => beat.onset != :nothing) else 0
+}
+
 pub spec fn Carol.has_whole_lines(self) -> Bool {
   @beats.size <= 256 and every line in @lines { 0 <= line.start < line.end <= @beats.size }
 }

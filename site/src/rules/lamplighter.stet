@@ -121,8 +121,8 @@ fn Plan.add(edit self, hook: Hook, lantern: Lantern, stretch: Stretch) {
   _ = @bent.bend(hook.voice, if hook.steps > 0 { :up } else { :down })
 }
 
-// A bend in the last line would last into the last chord, so its lanterns need none. The very last
-// is near the end, which keeps the wren too busy to press that chord.
+// The last line's lanterns need no bend, so one that's in the ending can be lit. The very last is
+// near the end.
 fn Plan.hooks_in(self, stretch: Stretch) -> List<Hook> {
   require stretch.line.end <= @written.beats.size
   claim every hook in result { 0 < hook.beat and stretch.start <= hook.beat < stretch.end }

@@ -102,7 +102,8 @@ fn unpack(packed: Str) -> Draft? {
   Draft { title, scale: try Scale.from_name(scale), bar_beats, beat_ms, lines }
 }
 
-// Gives none unless every bend can be made, in order.
+// Gives none unless the bends are in order, and each can be made. Those in the ending are left out,
+// since links have been sent from when it could be bent.
 fn replay(piece: Piece, code: Str) -> Keepsake? {
   if code.size % 3 != 0 or code.size > most_bends(piece) * 3 { return none }
 
@@ -110,6 +111,7 @@ fn replay(piece: Piece, code: Str) -> Keepsake? {
   for digits in code.bytes.chunks(3) {
     bend = try read_bend(digits)
     score.sing_until(bend.beat)
+    if score.sung == bend.beat and score.ending <= bend.beat < score.beats.size { continue }
     if score.bend(bend.voice, bend.direction) != bend { return none }
     bends.push(bend)
   }

@@ -111,3 +111,28 @@ test "a link is refused if its sender heard other parts" {
   packed = pack(wenceslas)
   expect read_whole("own_{checksum(packed, score)}_{packed}--end") is none
 }
+
+// Such links were sent while the ending could be bent. Beat 0x7b is 123, and 0x84 is 132.
+test "an earlier link to one of the three carols opens, without its bends in the ending" {
+  opened = read("silent_night", each("7b3", "7b3842", "7b38428858f7")) else panic("it was refused")
+  expect opened.bends == [Bend { beat: 123, voice: :tenor, direction: :up }]
+  written = Score(Song.silent_night.carol())
+  expect opened.score.pitch(:tenor, 131) == written.pitch(:tenor, 131) + 1
+  expect opened.score.beats[132..] == written.beats[132..]
+  expect write(opened) == "silent_night-7b3-end"
+}
+
+test "bends in the ending still have to be in order, and inside the carol" {
+  expect read("silent_night", each("885842", "8427b3", "902", "842902", "848")) is none
+}
+
+// The checksums are those that the page gave while the ending, beats 30 and 31, could be bent.
+test "an earlier link to a written carol opens only if its sender heard the written ending" {
+  (sum, code, opens) = each(
+    ("d8cf23c7", "0420a5", true),
+    ("be9b4591", "0420a5183", false),
+    ("f2201a33", "0420a51f3", false),
+    ("91ae02b5", "0420820c2102142182", false),
+  )
+  expect (read_whole("own_{sum}_{pack(wenceslas)}-{code}-end") is not none) == opens
+}

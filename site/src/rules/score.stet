@@ -14,10 +14,18 @@ pub data Bend { beat: Int, voice: Voice, direction: Direction }
 pub data Note { voice: Voice, pitch: Pitch, start: Int, end: Int }
 
 // The first `sung` beats have been given to the choir, and nothing changes them after that.
-pub type Score { pub readonly key: Key, pub readonly beats: List<Beat>, pub readonly sung: Int }
-  claim 0 <= @sung <= @beats.size
+pub type Score {
+  pub readonly key: Key,
+  pub readonly beats: List<Beat>,
+  pub readonly sung: Int,
+  // No bend reaches this beat, or any after it.
+  pub readonly ending: Int,
+}
+  claim 0 <= @sung <= @beats.size and 0 <= @ending <= @beats.size
 
-pub fn Score.new(carol: Carol) -> Score { Score { key: carol.key, beats: carol.beats, sung: 0 } }
+pub fn Score.new(carol: Carol) -> Score {
+  Score { key: carol.key, beats: carol.beats, sung: 0, ending: carol.ending() }
+}
 
 pub fn Score.pitch(self, voice: Voice, beat: Int) -> Pitch { @beats[beat].harmony.pitch(voice) }
 
@@ -34,8 +42,9 @@ pub fn Score.sing_until(edit self, end: Int) {
   @sung = max(@sung, min(end, @beats.size))
 }
 
-// Moves `voice` by one step, from the first beat that isn't sung to the end of that line. It gives
-// none, and changes nothing, if the singer can't reach the first of those notes.
+// Moves `voice` by one step, from the first beat that isn't sung to the end of that line, or to the
+// ending. It gives none, and changes nothing, if that first beat is in the ending or the singer
+// can't reach its note.
 pub fn Score.bend(edit self, voice: Voice, direction: Direction) -> Bend? {
   claim result
     == if old @can_bend(voice, direction) {
@@ -45,6 +54,7 @@ pub fn Score.bend(edit self, voice: Voice, direction: Direction) -> Bend? {
     }
 
   claim @key == old @key and @sung == old @sung and @beats.size == old @beats.size
+  claim @ending == old @ending
   claim @is_bent_from(old self, voice, direction)
 
   // The harm to avoid is a note that's drawn one way after it has been heard another.
@@ -52,24 +62,26 @@ pub fn Score.bend(edit self, voice: Voice, direction: Direction) -> Bend? {
   claim never panics
   claim terminates
 
-  if @sung == @beats.size or not voice.can_sing(@pitch(voice, @sung) + direction.steps) {
-    return none
-  }
+  if @sung >= @ending or not voice.can_sing(@pitch(voice, @sung) + direction.steps) { return none }
 
-  for beat in @sung..@line_end(@sung) { @beats[beat] = bent(@beats[beat], voice, direction, @key) }
+  for beat in @sung..min(@line_end(@sung), @ending) {
+    @beats[beat] = bent(@beats[beat], voice, direction, @key)
+  }
 
   Bend { beat: @sung, voice, direction }
 }
 
 pub spec fn Score.can_bend(self, voice: Voice, direction: Direction) -> Bool {
-  @sung < @beats.size and voice.can_sing(@pitch(voice, @sung) + direction.steps)
+  @sung < @ending and voice.can_sing(@pitch(voice, @sung) + direction.steps)
 }
 
-// The rest of the line that `earlier` had got to is bent, if it could be, and nothing else is.
+// The rest of the line that `earlier` had got to is bent, if it could be, apart from the ending.
+// Nothing else is.
 pub spec fn Score.is_bent_from(self, earlier: Score, voice: Voice, direction: Direction) -> Bool {
   @beats.size == earlier.beats.size and every beat in 0..@beats.size {
     if earlier.can_bend(voice, direction)
-        and earlier.sung <= beat < earlier.line_end(earlier.sung) {
+        and earlier.sung <= beat < earlier.line_end(earlier.sung)
+        and beat < earlier.ending {
       is_bent(earlier.beats[beat], @beats[beat], voice, direction, earlier.key)
     } else {
       @beats[beat] == earlier.beats[beat]

@@ -37,3 +37,22 @@ test "nothing can be bent once it has all been sung" {
   score.sing_until(1000)
   expect score.bend(:bass, :up) is none
 }
+
+test "a bend in the last line stops where the ending begins" {
+  (written, from) = (silent_night(), each(120, 123, 131))
+  var score = silent_night()
+  score.sing_until(from)
+  expect score.bend(:tenor, :up) == Bend { beat: from, voice: :tenor, direction: :up }
+  for beat in from..132 {
+    expect score.pitch(:tenor, beat) == written.pitch(:tenor, beat) + 1
+  }
+
+  expect score.beats[..from] == written.beats[..from] and score.beats[132..] == written.beats[132..]
+}
+
+test "no bend starts in the ending" {
+  var score = silent_night()
+  score.sing_until(each(132, 133, 143))
+  before = copy score
+  expect score.bend(each(Voice.all), each(Direction.all)) is none and score == before
+}

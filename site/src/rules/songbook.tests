@@ -68,3 +68,7 @@ test "each carol's last lantern is on a written ribbon" {
   expect pitch.parse_pitch(name) == height
   expect song.carol().lanterns.last() == carol.Lantern { beat, pitch: height }
 }
+
+test "each carol's ending begins with its last note" {
+  expect Song.all.map(song => song.carol().ending()) == [132, 120, 93]
+}

@@ -1,5 +1,6 @@
 // In Silent Night a beat is 400 ms. The tenor opens on G3, which is pitch 11.
 
+import ./samples { Sketch, piece_of, wordless }
 import ./songbook { Song }
 
 fn bends(walk: Walk) -> List<Bend> { walk.marks.map(mark => mark.bend) }
@@ -141,4 +142,56 @@ test "the trail that's retraced has the wren where it was seen, whatever the del
   walk.make(:drop)
   walk.run_until(100_000, delay_ms)
   expect walk.trail[..4] == [:tenor, :tenor, :tenor, :bass] and walk.trail.size == 144
+}
+
+test "a written carol's last line can be bent up to its last note" {
+  (tune, bendable) = each(("G4:7 G4", 7), ("G4:8", 0))
+  piece = piece_of(wordless(["C4:4 E4:4", tune]))
+  expect piece.carol().ending() == 8 + bendable
+  for beat in 8..16 {
+    var walk = Walk(piece)
+    while walk.score.sung < beat {
+      walk.make(:hop)
+      walk.run_until(walk.now_ms + 10)
+    }
+
+    walk.make(:spring)
+    expect walk.voice == :alto and walk.marks.size == if beat < 8 + bendable { 1 } else { 0 }
+    for later in 0..16 {
+      is_changed = walk.score.beats[later] != piece.carol().beats[later]
+      expect is_changed == (beat <= later < 8 + bendable)
+    }
+  }
+}
+
+// Makes the moves over and over until the walk ends, and lingers if there are none.
+fn expect_written_ending(piece: Piece, last_note_beats: Int, moves: [(Move, u8)], delay_ms: Delay) {
+  var walk = Walk(piece, delay_ms)
+  while not walk.is_over() {
+    for (move, pause) in moves {
+      walk.run_until(walk.sound_ms() + Int(pause) * 10, delay_ms)
+      walk.make(move)
+    }
+
+    walk.run_until(walk.sound_ms() + 100, delay_ms)
+  }
+
+  start = piece.carol().beats.size - last_note_beats
+  expect walk.score.beats[start..] == piece.carol().beats[start..]
+  expect bends(walk).all(bend => bend.beat < start)
+}
+
+test "however the wren moves, each of the three carols ends as it's written" (
+  song: Song,
+  moves: List<(Move, u8)>,
+  delay_ms: Delay,
+) {
+  set_time_limit(120s)
+  expect_written_ending(:song(song), [12, 8, 6][Int(song)], moves, delay_ms)
+}
+
+test "so does any written carol" (sketch: Sketch, moves: List<(Move, u8)>, delay_ms: Delay) {
+  set_time_limit(120s)
+  (_, beats) = sketch.notes().last()?.last() else panic("the tune is empty")
+  expect_written_ending(piece_of(sketch.draft()), beats, moves, delay_ms)
 }

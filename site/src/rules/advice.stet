@@ -34,8 +34,7 @@ fn is_still_open(lantern: Lantern, walk: Walk) -> Bool {
 }
 
 pub fn advise(walk: Walk) -> Text {
-  approach =
-    next_approach(walk) else return "No lanterns are left ahead. Bend the ending as you like."
+  approach = next_approach(walk) else return "No lanterns are left ahead."
   if approach.voice != walk.voice {
     way = if Int(approach.voice) > Int(walk.voice) { "Spring up" } else { "Drop down" }
     return "{way} to the {approach.voice.name}. {describe(approach, "that")}"

@@ -26,6 +26,15 @@ test "doing as the advice says lights every lantern with slow speakers, whenever
   }
 }
 
+test "a walk that lights every lantern ends on the written chord, with nothing more to advise" {
+  (song, lanterns, ending) =
+    each((Song.silent_night, 9, 132), (Song.midwinter, 10, 120), (Song.three_kings, 10, 93))
+  walk = follow_advice(:song(song), 350, delay_ms: each(0, 250))
+  expect walk.lightings.size == lanterns
+  expect walk.score.beats[ending..] == song.carol().beats[ending..]
+  expect advise(walk) == "No lanterns are left ahead."
+}
+
 test "doing nothing lights few of them" {
   var walk = Walk(:song(each(Song.silent_night, Song.midwinter, Song.three_kings)))
   walk.run_until(100_000)

@@ -5,6 +5,9 @@ import ./lanterns { middle_x }
 
 const mark_lifetime_ms = 1400
 
+// "new line" fits in this many pixels, with some to spare.
+const label_width = 72
+
 // Shows which way the latest ribbon went, and the name of its new note.
 pub view BendMark() {
   live latest =
@@ -43,13 +46,22 @@ pub view Signpost() {
 
 // A bend lasts until the next of these.
 pub view BreathMarks() {
-  for line in game.journey.piece.carol().lines[1..] key line.start {
-    <g
-      class="breath-mark"
-      transform="translate({line.start * game.stage.beat_width} {game.stage.y(26)})"
-    >
-      <path d="M 0 0 V {game.stage.y(3) - game.stage.y(26) + 12}"/>
-      <text x="8" y="12">"new line"</text>
-    </g>
+  live lines = game.journey.piece.carol().lines
+  live ending = game.journey.score.ending
+  live room = (@ending - game.journey.piece.carol().line_at(@ending).start) * game.stage.beat_width
+
+  for line in @lines[1..] key line.start {
+    if line.start != @ending { <BreathMark beat={line.start} label="new line"/> }
   }
+  <BreathMark beat={@ending} label="last note" is_crowded={0 < @room < label_width}/>
+}
+
+// A label that's crowded by the one before it is set lower.
+view BreathMark(beat: Int, label: Str, is_crowded: Bool = false) {
+  <g class="breath-mark" transform="translate({beat * game.stage.beat_width} {game.stage.y(26)})">
+    <path d="M 0 0 V {game.stage.y(3) - game.stage.y(26) + 12}"/>
+    <text x="8" y={if is_crowded { 30 } else { 12 }}>
+      {label}
+    </text>
+  </g>
 }

@@ -2,6 +2,9 @@
 import test_tabs { BrowserTab, css, wait }
 import ./audio/speakers { Speakers }
 import ./helpers { number_of }
+import ./rules/draft
+import ./rules/keepsake { Keepsake }
+import ./rules/link
 import ./rules/pitch { Voice }
 import ./rules/samples
 
@@ -11,14 +14,15 @@ pub table Sample | title: Str               | beat_ms: Int | beats: Int | longes
   midwinter      | "In the Bleak Midwinter" | 380          | 128        | 32
   three_kings    | "We Three Kings"         | 420          | 99         | 27
   wenceslas      | "Wenceslas"              | 400          | 32         | 16
+  nowell         | "The First Nowell"       | 350          | 48         | 24
 }
 
 // The address of the carol. The page's own have one bend for each singer, the last of them late.
 pub fn Sample.link(self) -> Text {
-  if self == :wenceslas {
-    "/?walk={samples.sent_link}"
-  } else {
-    "/?carol={@name}&bends=0421a5331537"
+  match self {
+    :wenceslas => "/?walk={samples.sent_link}"
+    :nowell => "/?walk={link.write(Keepsake.unbent(samples.piece_of(draft.example)))}"
+    else => "/?carol={@name}&bends=0421a5331537"
   }
 }
 
@@ -51,10 +55,10 @@ pub type Tape {
 }
 
 // Clicks what starts the singing, which runs its first frame at once.
-pub fn Tape.start(tab: BrowserTab, target: Str) -> Tape {
+pub fn Tape.start(tab: BrowserTab, target: Str, after: Tape = Tape {}) -> Tape {
   tab.set_frame_rate(1000 / frame_ms)
   tab.click(target)
-  var tape = Tape {}
+  var tape = after.rest()
   tape.read_calls()
   tape
 }

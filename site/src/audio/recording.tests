@@ -1,7 +1,9 @@
 import math { tau }
-import test_tabs { BrowserTab, TestFile, open_tab, wait }
+import test_tabs { BrowserTab, TestFile, becomes_true, css, open_tab, wait }
+import ../helpers { SilentSpeakers }
 import ../listening { Sample, sheet_notes }
 import ../rules/pitch { Voice }
+import ./speakers { Speakers }
 
 // The browser records in real time, of which a slow machine needs more. A deadline on the page's
 // clock would pass at once, so this waits for the button, and only the test's time limit bounds it.
@@ -79,7 +81,10 @@ test "in every carol's saved sound, each note that's drawn is heard from its sta
 
   // There are 96 bytes to a millisecond, and the echo takes 2.4 seconds to die away.
   expect file.body.size - 44 - (carol.beats * carol.beat_ms + 2400) * 96 is 0 | 4
+  expect_drawn_notes(file, tab, carol)
+}
 
+fn expect_drawn_notes(file: TestFile, tab: BrowserTab, carol: Sample) {
   for voice in Voice.all {
     notes = sheet_notes(tab, carol, voice)
     expect notes.sum(note => note.end_ms - note.start_ms) == carol.beats * carol.beat_ms
@@ -87,5 +92,36 @@ test "in every carol's saved sound, each note that's drawn is heard from its sta
       expect brief_strength(file.body, note.start_ms + 60, note.hertz) > 0.02
       expect brief_strength(file.body, note.end_ms - 100, note.hertz) > 0.02
     }
+  }
+}
+
+test "a walk that bent its last line is saved with those bends, and the written ending"
+    with test_tabs, Speakers = SilentSpeakers {} {
+  set_time_limit(5m)
+  (carol, summary, chord) = each(
+    (Sample.silent_night, "0 ribbons pressed down, and 1 flicked up.", [131, 165, 196, 262]),
+    (Sample.nowell, "8 ribbons pressed down, and 0 flicked up.", [131, 196, 262, 330]),
+  )
+  tab = open_tab("/")
+  tab.set_frame_rate(4)
+  if carol == :nowell {
+    tab.click("Write a carol")
+    tab.click("Walk this carol")
+  } else {
+    tab.click(css(".song", showing: carol.title))
+    tab.key_down("right")
+    wait(49s)
+    tab.press("up")
+  }
+
+  expect becomes_true(20s, () => tab.count(css(".finale")) == 1)
+  expect tab.texts(css("hgroup p"))[0].ends_with(summary)
+  if carol == :silent_night { expect tab.address() == "/?walk=silent_night-7b3-end" }
+  wait(2s)
+  tab.click("Stop")
+  file = saved_sound(tab)
+  expect_drawn_notes(file, tab, carol)
+  for hertz in chord {
+    expect brief_strength(file.body, carol.beats * carol.beat_ms - 100, hertz) > 0.02
   }
 }

@@ -144,6 +144,30 @@ test "the trail that's retraced has the wren where it was seen, whatever the del
   expect walk.trail[..4] == [:tenor, :tenor, :tenor, :bass] and walk.trail.size == 144
 }
 
+test "a spring bends Silent Night's last line only if its bend starts before the ending" {
+  (at_ms, delay_ms, from) = each(
+    (48_900, 0, 123),
+    (52_100, 0, 131),
+    (52_279, 0, 131),
+    (52_280, 0, 132),
+    (52_500, 0, 132),
+    (52_100, 250, 132),
+  )
+  var walk = Walk(:song(:silent_night), delay_ms)
+  while walk.now_ms < at_ms {
+    walk.make(:hop)
+    walk.run_until(min(walk.now_ms + 100, at_ms) + delay_ms, delay_ms)
+  }
+
+  written = copy walk.score
+  walk.make(:spring)
+  expect walk.voice == :alto and walk.marks.size == if from < 132 { 1 } else { 0 }
+  for beat in 0..144 {
+    steps = walk.score.pitch(:tenor, beat) - written.pitch(:tenor, beat)
+    expect steps == if from <= beat < 132 { 1 } else { 0 }
+  }
+}
+
 test "a written carol's last line can be bent up to its last note" {
   (tune, bendable) = each(("G4:7 G4", 7), ("G4:8", 0))
   piece = piece_of(wordless(["C4:4 E4:4", tune]))

@@ -1,0 +1,144 @@
+// How a carol ends, wherever it's drawn or sung.
+import test_tabs { BrowserTab, css, open_tab, role }
+import ./audio/speakers { Speakers }
+import ./helpers { SilentSpeakers, drawn_chord, place_of }
+import ./listening { Sample, Span, Tape, sheet_notes }
+import ./rules/pitch { Voice }
+
+with test_tabs, Speakers = SilentSpeakers {}
+
+// C3, E3, G3 and C4, in hertz.
+const silent_night_chord: List<Int> = [131, 165, 196, 262]
+
+fn play_until(edit tape: Tape, sound_ms: Int) {
+  while tape.is_blank() or tape.now_ms() < sound_ms { tape.play_frame() }
+}
+
+fn sung(tape: Tape) -> List<List<Span>> { Voice.all.map(voice => tape.notes(voice)) }
+
+fn drawn(tab: BrowserTab, carol: Sample) -> List<List<Span>> {
+  Voice.all.map(voice => sheet_notes(tab, carol, voice))
+}
+
+// Each singer's last note is in `chord`, and lasts all through the ending.
+fn expect_ending(parts: [List<Span>], carol: Sample, ending: Int, chord: [Int]) {
+  last = parts.filter_map(notes => notes.last())
+  expect last.map(note => note.hertz) == chord
+  expect last.all(note => note.start_ms <= ending * carol.beat_ms)
+  expect last.all(note => note.end_ms == carol.beats * carol.beat_ms)
+}
+
+// The last screen, its singing back and its link in another browser all have the walk's notes.
+fn expect_same_everywhere(tab: BrowserTab, carol: Sample, walked: Tape) {
+  expect drawn(tab, carol) == sung(walked)
+  var encore = walked.rest()
+  play_until(edit encore, carol.beats * carol.beat_ms + 100)
+  expect sung(encore) == sung(walked)
+
+  tab.click("Copy link")
+  query = tab.copied()?.cut('?').1 else panic("no link was copied")
+  theirs = open_tab("/?{query}", browser: "friend")
+  expect drawn(theirs, carol) == sung(walked)
+  var gift = Tape.start(theirs, "Sing it", after: encore)
+  play_until(edit gift, carol.beats * carol.beat_ms + 100)
+  expect sung(gift) == sung(walked)
+}
+
+fn hop_through_silent_night(tab: BrowserTab, until_ms: Int) -> Tape {
+  var tape = Tape.start(tab, css(".song", showing: "Silent Night"))
+  tab.key_down("right")
+  play_until(edit tape, until_ms + Speakers.delay_ms)
+  tape
+}
+
+fn hertz_on(notes: [Span], carol: Sample, beat: Int) -> Int? {
+  notes.first_where(note => note.start_ms <= beat * carol.beat_ms < note.end_ms)?.hertz
+}
+
+// The beats of Silent Night on which the tenor's notes aren't the written ones.
+fn bent_beats(notes: [Span]) -> List<Int> {
+  written = sheet_notes(open_tab("/?carol=silent_night"), :silent_night, :tenor)
+  List
+    .filled_by(144, beat => beat)
+    .filter(beat => hertz_on(notes, :silent_night, beat) != hertz_on(written, :silent_night, beat))
+}
+
+test "a spring in the last line bends it up to the ending, which is drawn and sung as written" {
+  set_time_limit(5m)
+  (spring_ms, first_bent) = each((48_900, 123), (52_100, 131))
+  tab = open_tab("/")
+  var tape = hop_through_silent_night(tab, spring_ms)
+  tab.press("up")
+  expect tab.count(css(".bend.tenor")) == 1
+  play_until(edit tape, 52_800)
+  expect drawn_chord(tab) == [7.0, 9.0, 11.0, 14.0]
+
+  // The last lantern is at G3, on beat 142.
+  play_until(edit tape, 57_000)
+  expect place_of(tab, ".lit") == (142.5 * 51.0, 418.0)
+  expect tab.texts(css(".advice")) == ["No lanterns are left ahead."]
+  play_until(edit tape, 57_700)
+  expect tab.texts(css("hgroup p"))
+    == ["1 of 9 lanterns lit. 0 ribbons pressed down, and 1 flicked up."]
+  expect_ending(sung(tape), :silent_night, 132, silent_night_chord)
+  if first_bent == 123 { expect_same_everywhere(tab, :silent_night, tape) }
+  expect bent_beats(tape.notes(:tenor)) == List.filled_by(132 - first_bent, at => first_bent + at)
+}
+
+test "a spring or a linger that's too late bends nothing, and shows no mark" {
+  set_time_limit(5m)
+  (at_ms, delay_ms, is_spring) = each((52_500, 0, true), (52_100, 250, true), (52_800, 0, false))
+  Speakers.delay_ms = delay_ms
+  tab = open_tab("/")
+  var tape = hop_through_silent_night(tab, at_ms)
+  if is_spring { tab.press("up") } else { tab.key_up("right") }
+  (voice, lit) = if is_spring { ("alto", 1) } else { ("tenor", 0) }
+  while tab.count(css(".finale")) == 0 {
+    expect tab.count(css(".bend")) == 0
+    expect tab.is_visible(role(:img, "A wren on the {voice}'s ribbon"))
+    tape.play_frame()
+  }
+
+  expect tab.texts(css("hgroup p")) == ["{lit} of 9 lanterns lit. Not one ribbon was bent."]
+  expect sung(tape) == drawn(open_tab("/?carol=silent_night"), :silent_night)
+}
+
+test "left alone, each of the three carols comes home" {
+  set_time_limit(5m)
+
+  // The others are F3, A3, C4 and F4, and G2, D3, B3 and G4.
+  (carol, pressed, ending, chord) = each(
+    (Sample.silent_night, 22, 132, [131, 165, 196, 262]),
+    (Sample.midwinter, 21, 120, [175, 220, 262, 349]),
+    (Sample.three_kings, 16, 93, [98, 147, 247, 392]),
+  )
+  tab = open_tab("/")
+  var tape = Tape.start(tab, css(".song", showing: carol.title))
+  play_until(edit tape, carol.beats * carol.beat_ms + 100)
+  expect tab.texts(css("hgroup p"))[0]
+    .ends_with(" lit. {pressed} ribbons pressed down, and 0 flicked up.")
+  expect_ending(sung(tape), carol, ending, chord)
+  expect drawn(tab, carol) == sung(tape)
+}
+
+test "left alone, the editor's example ends as the editor drew it" {
+  set_time_limit(5m)
+  tab = open_tab("/")
+  tab.click("Write a carol")
+
+  // These are C3, G3, C4 and E4.
+  chord = [131, 196, 262, 330]
+  expect_ending(drawn(tab, :nowell), :nowell, 44, chord)
+  var tape = Tape.start(tab, "Walk this carol")
+  play_until(edit tape, 48 * 350 + 100)
+  expect tab.texts(css("hgroup p"))
+    == ["1 of 4 lanterns lit. 8 ribbons pressed down, and 0 flicked up."]
+  expect_ending(sung(tape), :nowell, 44, chord)
+  expect_same_everywhere(tab, :nowell, tape)
+}
+
+test "an earlier link that bent the ending opens with the written one, in either form" {
+  tab = open_tab(each("/?walk=silent_night-7b3884-end", "/?carol=silent_night&bends=7b3884"))
+  expect tab.texts(css("hgroup p")) == ["0 ribbons pressed down, and 1 flicked up."]
+  expect_ending(drawn(tab, :silent_night), :silent_night, 132, silent_night_chord)
+}

@@ -59,6 +59,10 @@ pub fn Carol.duration_ms(self) -> Int { @beats.size * @beat_ms }
 
 // The first beat of the tune's last note. From there on, the singers keep to what's written.
 pub fn Carol.ending(self) -> Int {
+  claim 0 <= result < max(@beats.size, 1)
+  claim result == 0 or @beats[result].onset != :nothing
+  claim every beat in result + 1..@beats.size { @beats[beat].onset == :nothing }
+
   @beats.find_last_where(beat => beat.onset != :nothing) else 0
 }
 

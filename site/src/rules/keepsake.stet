@@ -12,9 +12,18 @@ pub data Route { trail: List<Voice>, lit: List<Lantern> }
 pub data Keepsake { piece: Piece, score: Score, bends: List<Bend>, route: Route? }
   where score.sung == score.beats.size
 
+// Its ending has the written notes, and none of the bends that it counts.
+pub spec fn Keepsake.ends_as_written(self) -> Bool {
+  @score.keeps_ending_of(@piece.carol()) and every bend in @bends { bend.beat < @score.ending }
+}
+
 pub fn Keepsake.of(walk: Walk) -> Keepsake {
   require walk.is_over()
   claim result.piece == walk.piece and identical(result.score, walk.score)
+  claim result.ends_as_written()
+
+  // The harm to avoid is a walk that stops on a stray chord, wherever its ending was thought to be.
+  claim result.score.beats.last()?.harmony == walk.piece.carol().beats.last()?.harmony
 
   Keepsake {
     piece: walk.piece,

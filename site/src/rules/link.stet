@@ -33,6 +33,7 @@ pub fn write(keepsake: Keepsake) -> Text {
 }
 
 pub fn read_whole(text: Str) -> Keepsake? {
+  claim if result is some(keepsake) { keepsake.ends_as_written() }
   claim never panics
   claim terminates
 
@@ -54,6 +55,8 @@ fn write_bends(bends: [Bend]) -> Text {
 
 // Reads one of the page's own carols.
 pub fn read(name: Str, code: Str) -> Keepsake? {
+  claim if result is some(keepsake) { keepsake.ends_as_written() }
+
   // Anyone can write a link.
   claim never panics
   claim terminates

@@ -27,6 +27,13 @@ pub fn Score.new(carol: Carol) -> Score {
   Score { key: carol.key, beats: carol.beats, sung: 0, ending: carol.ending() }
 }
 
+// All four singers have their written notes from the first beat of the carol's last note.
+pub spec fn Score.keeps_ending_of(self, carol: Carol) -> Bool {
+  @beats.size == carol.beats.size
+    and @ending == carol.ending()
+    and every beat in @ending..@beats.size { @beats[beat] == carol.beats[beat] }
+}
+
 pub fn Score.pitch(self, voice: Voice, beat: Int) -> Pitch { @beats[beat].harmony.pitch(voice) }
 
 // Whether some singer's ribbon is at a lantern's height as it passes.

@@ -52,6 +52,9 @@ pub type Walk {
   claim @score.sung == 0 or (@score.sung - 1) * @beat_ms <= @now_ms + @lag_ms + lookahead_ms
   // The tempo and the key are the carol's own.
   claim @beat_ms == @piece.carol().beat_ms and @score.key == @piece.carol().key
+  // However the wren moves, the ending is as it's written, and no bend is marked in it.
+  claim @score.keeps_ending_of(@piece.carol())
+  claim every mark in @marks { mark.bend.beat < @score.ending }
   // A link has two hex digits for a beat.
   claim 0 < @score.beats.size <= 256
   // The rest say which states a walk can be in, which the claims of its methods rely on.

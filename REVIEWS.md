@@ -25,3 +25,42 @@ One bug was found, in the editor. None was found in the music, the ending or the
 - **Odd text.** Other kinds of space, line breaks, a byte order mark, NUL, emoji, Hebrew, markup and slashes, in the editor, a link or the saved file's name. Also typing in mid-text, an input method, undo, 3,000 faulty notes, and links of 5,700 and 7,100 characters. No real host's limit on a link was tried.
 - **Saved work.** Two tabs on one draft, a stored draft that's cut short or has 0 or 9 lines, Edit on a page that Back restored after the draft had changed, and a double click on Edit. Also Back and Forward among walks, last screens and the editor.
 - **The saved sound** of the three carols and Wenceslas has the right length and doesn't clip. Nobody listened to it.
+
+## 2027-01-09, of cf3cd60
+
+This second review looked where the first didn't: real touches, keys and a real-time audio clock, in the built page in Chromium. Four bugs were found, all in the editor or the controls. None was found in the music. The code is as the first review saw it, so its bug and its questions still stand.
+
+### Bugs
+
+1. **After a line is removed, Undo and Redo write its text into another line.**
+   - Input: open "Write a carol". Add line 3, typing `C4:8` and "three", and line 4, typing `D4:8` and "four". Backspace over "three". Click line 3's Remove button once, and press Ctrl+Z.
+   - Right answer: the line with `D4:8` still has the words "four", whether or not the removed line comes back. Nobody typed "three" in it.
+   - What happened: its words became "fourthree". That's still one syllable, so it isn't a mistake that the editor would show. A second Ctrl+Z takes it out again.
+   - Without the backspacing, Ctrl+Z changes nothing, and Ctrl+Y then makes "fourthreethree", which is in the stored draft after a reload. The same happens if line 1 is the one removed. More presses spoil the tunes too, as in `F4:8E4:8E4:8`. With no line removed, both keys work.
+2. **On a touch screen, a tap on Spring or Drop is lost if it overlaps the next tap.**
+   - Input: at 390 by 800 with touch, start Silent Night. Put one thumb on Spring. About 70 ms later put the other on Hop, and then lift the first and the second. They overlap for about 20 ms, as they can in quick play with two thumbs.
+   - Right answer: the tenor is flicked up and the wren lands on the alto, as "How to play" says, and as happens if Hop is touched first.
+   - What happened: nothing was bent, and the wren stayed on the tenor. Drop and then Hop loses the drop. Spring and then Drop loses both. Spring also does nothing while a thumb rests on the scenery, and nor do Pause and Mute while Hop is held.
+3. **A notice from an earlier screen covers a walk's buttons, and takes their clicks.**
+   - Input: at 1280 by 800, open `?walk=silent_night-0420a5-end`. Click Copy link, a second later Next carol, and then where Spring is.
+   - Right answer: the wren springs. README.md says that a walk's buttons are wholly in view, and the carol has already begun.
+   - What happened: "Copied. Whoever opens the link…" hid Hop and Spring, and the wren didn't spring. The notice goes about 4 seconds into the walk if it's left alone, at 1920 by 1080 too. With the mouse resting on it, it was still there after 10.
+   - At 390 by 800 with touch, open `?walk=silent_night-04` and tap Silent Night two seconds later. The warning hid all three buttons for over 6 seconds, which is past the first lantern. With storage blocked, "Your changes couldn't be saved" followed from the editor, and still hid all three after 13. Each notice can be closed, but the walk goes on meanwhile.
+4. **M doesn't mute while a walk is paused.**
+   - Input: start Silent Night, pause with P, Escape or the button, press M, and click Walk on.
+   - Right answer: the walk goes on in silence. README.md says that M mutes, and excepts only the editor. The dialog has no mute button, so this is the only way to mute before going on.
+   - What happened: the button behind the dialog still said Mute, and the choir came back at full volume. M worked again once the dialog had closed.
+
+### For the owner to decide
+
+1. **Should the ribbons be readable in a light high-contrast theme?** With forced colors and a light scheme, the sky turns white and the ribbons stay pale. The bright edge of the note that's sounding is white on white.
+2. **Should Save sound be allowed to disturb the singing back?** README.md allows for stalls, but here the page makes its own. With the processor slowed four times and 256 notes at 250 ms, saving stalled frames for up to 370 ms, and notes were up to 260 ms too long or short. At full speed the worst was 70 ms.
+3. **Should an altered link to one of the three carols open?** `?walk=silent_night-0420a5-end` with its 5 changed to 3 opens as another carol, with no warning, and so does the cut `?carol=silent_night&bends=042`. A whole link with a sentence's full stop after it is called damaged.
+
+### What was tried
+
+- **Sound in real time,** measured at the output of a running audio context, with no sound card. An untouched Silent Night, a busy walk of 256 notes and the start of their singing back kept time to about 20 ms, and never passed 0.6 of full scale. Their saved sounds have the right length and don't clip. Muting before the first sound or between songs works, and a hidden tab falls silent. Nobody listened.
+- **Leaving and coming back.** Going to another page in mid-walk and returning, Back to a damaged link in mid-walk, and Forward while Edit's question is open. No walk or draft was lost.
+- **Double clicks that change the screen,** where the second lands on a line's Remove button or a move. They did no harm. Long presses on Spring work.
+- **Links** with a tracking parameter and a fragment, under a subfolder and `index.html`, and with eight lines of Chinese or emoji words, which took up to 7,000 characters.
+- **The last screen** of an eight-line carol at four sizes, and the editor with storage blocked, which warns and goes on working.

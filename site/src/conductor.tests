@@ -23,7 +23,7 @@ fn sounding_ribbon(tab: BrowserTab, carol: Sample, voice: Voice) -> Span {
 test "the notes that are heard are the ribbons that are drawn, in pitch, start and length" {
   set_time_limit(5m)
   carol = each(Sample.all)
-  is_written = carol is :wenceslas | :nowell
+  is_written = carol is :wenceslas | :nowell | :joy
   tab = open_tab(if is_written { carol.link() } else { "/" })
   var tape =
     Tape.start(tab, if is_written { "Walk this carol" } else { css(".song", showing: carol.title) })

@@ -15,12 +15,14 @@ pub table Sample | title: Str               | beat_ms: Int | beats: Int | longes
   three_kings    | "We Three Kings"         | 420          | 99         | 27
   wenceslas      | "Wenceslas"              | 400          | 32         | 16
   nowell         | "The First Nowell"       | 350          | 48         | 24
+  joy            | "Joy to the World"       | 250          | 54         | 30
 }
 
 // The address of the carol. The page's own have one bend for each singer, the last of them late.
 pub fn Sample.link(self) -> Text {
   match self {
     :wenceslas => "/?walk={samples.sent_link}"
+    :joy => "/?walk={samples.earlier_link}"
     :nowell => "/?walk={link.write(Keepsake.unbent(samples.piece_of(draft.example)))}"
     else => "/?carol={@name}&bends=0421a5331537"
   }

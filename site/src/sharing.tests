@@ -158,6 +158,7 @@ test "a link of the first form still opens, and its copy opens only if it's whol
   set_time_limit(5m)
   (name, rest, summary) = each(
     ("silent_night", "&bends=0420a5", "1 ribbon pressed down, and 1 flicked up."),
+    ("silent_night", "&bends=7b3", "0 ribbons pressed down, and 1 flicked up."),
     ("midwinter", "", "Not one ribbon was bent."),
     ("three_kings", "&bends=042&from=a_friend#top", "1 ribbon pressed down, and 0 flicked up."),
   )

@@ -30,6 +30,15 @@ pub const sent_link = [
   "GUgbW9vbiB0aGF0IG5pZ2h0LCB0aG91Z2ggdGhlIGZyb3N0IHdhcyBjcnUtZWwu-0420a5-end",
 ].join("")
 
+const packed_joy = [
+  "Sm95IHRvIHRoZSBXb3JsZP9jX21ham9y_zj_MjUw_0M1OjQgQjQ6MyBBNCBHNDo2IEY0OjIgRTQ6NCBENDo0IEM0Ojb__0",
+  "c0OjIgQTQ6NiBBNDoyIEI0OjYgQjQ6MiBDNTo2_w",
+].join("")
+
+// Joy to the World with nothing touched, as it was sent while its ending could be bent, and since.
+pub const earlier_link = "own_a6e14797_{packed_joy}-0420821101501b12122f1342-end"
+pub const later_link = "own_129a118f_{packed_joy}-0420821101501b12122f1-end"
+
 pub fn wordless(tunes: [Text], scale: Scale = :c_major, beat_ms: Int = 250) -> Draft {
   lines = tunes.map(tune => DraftLine { tune })
   Draft { title: "La", scale, bar_beats: "4", beat_ms: "{beat_ms}", lines }

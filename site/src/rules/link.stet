@@ -57,6 +57,9 @@ fn write_bends(bends: [Bend]) -> Text {
 pub fn read(name: Str, code: Str) -> Keepsake? {
   claim if result is some(keepsake) { keepsake.ends_as_written() }
 
+  // The harm to avoid is a link that opens without some bend that its sender made.
+  claim if result is some(keepsake) { keepsake.bends.size * 3 == code.size }
+
   // Anyone can write a link.
   claim never panics
   claim terminates

@@ -1,3 +1,5 @@
+import ./carol { Carol }
+import ./harmony { Harmony }
 import ./samples { Sketch, composed, leaps, piece_of, wenceslas }
 import ./walk { Move, Walk }
 
@@ -112,27 +114,82 @@ test "a link is refused if its sender heard other parts" {
   expect read_whole("own_{checksum(packed, score)}_{packed}--end") is none
 }
 
-// Such links were sent while the ending could be bent. Beat 0x7b is 123, and 0x84 is 132.
-test "an earlier link to one of the three carols opens, without its bends in the ending" {
-  opened = read("silent_night", each("7b3", "7b3842", "7b38428858f7")) else panic("it was refused")
-  expect opened.bends == [Bend { beat: 123, voice: :tenor, direction: :up }]
-  written = Score(Song.silent_night.carol())
-  expect opened.score.pitch(:tenor, 131) == written.pitch(:tenor, 131) + 1
-  expect opened.score.beats[132..] == written.beats[132..]
-  expect write(opened) == "silent_night-7b3-end"
-}
-
 test "bends in the ending still have to be in order, and inside the carol" {
   expect read("silent_night", each("885842", "8427b3", "902", "842902", "848")) is none
 }
 
 // The checksums are those that the page gave while the ending, beats 30 and 31, could be bent.
-test "an earlier link to a written carol opens only if its sender heard the written ending" {
-  (sum, code, opens) = each(
-    ("d8cf23c7", "0420a5", true),
-    ("be9b4591", "0420a5183", false),
-    ("f2201a33", "0420a51f3", false),
-    ("91ae02b5", "0420820c2102142182", false),
+test "an earlier link to a written carol opens, whatever was done to its ending" {
+  (sum, code) = each(
+    ("d8cf23c7", "0420a5"),
+    ("be9b4591", "0420a5183"),
+    ("f2201a33", "0420a51f3"),
+    ("91ae02b5", "0420820c2102142182"),
   )
-  expect (read_whole("own_{sum}_{pack(wenceslas)}-{code}-end") is not none) == opens
+  sent = "own_{sum}_{pack(wenceslas)}-{code}-end"
+  expect read_whole(sent).map(opened => write(opened)) == sent
+}
+
+// A slow model of a walk from when a bend lasted to the end of its line, even the last.
+data EarlierWalk { chords: List<Harmony>, bends: List<Bend> = [] }
+
+// Each wish is for a bend so many beats before the end, where the two kinds of link differ.
+fn walk_earlier(carol: Carol, wishes: [(u8, Voice, Direction)]) -> EarlierWalk {
+  var walk = EarlierWalk { chords: carol.beats.map(beat => beat.harmony) }
+  asked = wishes.map(((back, voice, direction)) => {
+    Bend { beat: carol.beats.size - 1 - Int(back) % min(carol.beats.size, 40), voice, direction }
+  })
+
+  for bend in asked.sorted_by(it => it.beat) {
+    for beat in bend.beat..carol.line_at(bend.beat).end {
+      wanted = walk.chords[beat].pitch(bend.voice) + bend.direction.steps
+      if bend.voice.can_sing(wanted) {
+        walk.chords[beat] =
+          walk.chords[beat].bent(bend.voice, wanted, carol.key, carol.beats[beat].tune)
+        if beat == bend.beat { walk.bends.push(bend) }
+      } else if beat == bend.beat {
+        break
+      }
+    }
+  }
+
+  walk
+}
+
+// The link sings and counts what its sender heard, and so does the one that Copy link gives.
+fn expect_as_sent(opened: Keepsake?, sent: EarlierWalk) {
+  first = opened else panic("the link was refused")
+  second = read_whole(write(first)) else panic("its copy was refused")
+  for keepsake in [first, second] {
+    expect keepsake.score.beats.map(beat => beat.harmony) == sent.chords
+    expect keepsake.bends == sent.bends
+  }
+}
+
+test "any earlier link to one of the three carols is as it was sent, if it shows its age" (
+  song: Song,
+  wishes: List<(u8, Voice, Direction)>,
+) {
+  set_time_limit(120s)
+  sent = walk_earlier(song.carol(), wishes)
+  code = write_bends(sent.bends)
+  expect_as_sent(read(song.name, code), sent)
+
+  opened = read_whole("{song.name}-{code}-end")
+  ending = song.carol().ending()
+  if sent.bends.any(bend => bend.beat >= ending) { return expect_as_sent(opened, sent) }
+  written = song.carol().beats[ending..].map(beat => beat.harmony)
+  expect_as_sent(opened, EarlierWalk { ..sent, chords: sent.chords[..ending] + written })
+}
+
+test "any earlier link to a written carol is as it was sent" (
+  sketch: Sketch,
+  wishes: List<(u8, Voice, Direction)>,
+) {
+  set_time_limit(120s)
+  written = composed(sketch.draft())
+  (sent, packed) = (walk_earlier(written.carol, wishes), pack(written.draft))
+  notes = sent.chords.flat_map(chord => Voice.all.map(voice => u8(chord.pitch(voice))))
+  sum = crc.crc32(crc.crc32(0, packed), notes).hex(8)
+  expect_as_sent(read_whole("own_{sum}_{packed}-{write_bends(sent.bends)}-end"), sent)
 }

@@ -15,13 +15,18 @@ fn most_bends(piece: Piece) -> Int {
   if piece is :song(_) { 300 } else { 900 }
 }
 
+// An earlier link was sent while an ending could be bent, and is still sung that way.
+type Age = earlier | current
+
 // This byte is never part of any text.
 const separator: u8 = 0xff
 
 // This is like "silent_night-0420a5-end". A link that has been cut short has lost its ending. In
-// place of a name, a written carol has "own_", a checksum, "_" and its draft.
+// place of a name, a written carol has "own_", a checksum, "_" and its draft. The copy of an
+// earlier link has "early_" before its name, if nothing else in it would show its age.
 pub fn write(keepsake: Keepsake) -> Text {
   name: Text = match keepsake.piece {
+    :song(song) if hides_its_age(keepsake) => "early_{song.name}"
     :song(song) => song.name
     :written(written) => {
       packed = pack(written.draft)
@@ -32,14 +37,38 @@ pub fn write(keepsake: Keepsake) -> Text {
   "{name}-{write_bends(keepsake.bends)}-end"
 }
 
+fn hides_its_age(keepsake: Keepsake) -> Bool {
+  // So a new walk's link is never marked as an earlier one.
+  claim if keepsake.ends_as_written() { not result }
+
+  carol = keepsake.piece.carol()
+  keepsake.score.beats[carol.ending()..] != carol.beats[carol.ending()..]
+    and age_shown_by(keepsake.bends, keepsake.piece) == :current
+}
+
+fn age_shown_by(bends: [Bend], piece: Piece) -> Age {
+  ending = piece.carol().ending()
+  if bends.any(bend => bend.beat >= ending) { :earlier } else { :current }
+}
+
 pub fn read_whole(text: Str) -> Keepsake? {
-  claim if result is some(keepsake) { keepsake.ends_as_written() }
+  // Only a mark, a checksum or a bend that starts in the ending makes a link an earlier one.
+  claim if result is some(keepsake) and not keepsake.ends_as_written() {
+    text.starts_with("early_")
+      or text.starts_with("own_")
+      or any bend in keepsake.bends { bend.beat >= keepsake.piece.carol().ending() }
+  }
+
   claim never panics
   claim terminates
 
   (name, some(rest)) = text.cut('-') else return none
   (code, some("end")) = rest.cut('-') else return none
-  if name.strip_prefix("own_") is some(own) { read_own(own, code) } else { read(name, code) }
+  if name.strip_prefix("own_") is some(own) { return read_own(own, code) }
+  if name.strip_prefix("early_") is some(song) { return read_earlier(song, code) }
+  piece = Piece.song(try Song.from_name(name))
+  bends = try read_bends(code, piece)
+  replay(piece, bends, age_shown_by(bends, piece))
 }
 
 // The harm to avoid is a friend who's sung some other carol, because part of the link was lost.
@@ -53,25 +82,27 @@ fn write_bends(bends: [Bend]) -> Text {
   bends.map(bend => "{bend.beat.hex(2)}{Int(bend.voice) * 2 + Int(bend.direction)}").join("")
 }
 
-// Reads one of the page's own carols.
-pub fn read(name: Str, code: Str) -> Keepsake? {
-  claim if result is some(keepsake) { keepsake.ends_as_written() }
-
-  // The harm to avoid is a link that opens without some bend that its sender made.
-  claim if result is some(keepsake) { keepsake.bends.size * 3 == code.size }
-
+// Reads an earlier link to one of the page's own carols.
+pub fn read_earlier(name: Str, code: Str) -> Keepsake? {
   // Anyone can write a link.
   claim never panics
   claim terminates
 
-  replay(:song(try Song.from_name(name)), code)
+  piece = Piece.song(try Song.from_name(name))
+  replay(piece, try read_bends(code, piece), :earlier)
 }
 
+// The checksum tells which ending the sender heard.
 fn read_own(name: Str, code: Str) -> Keepsake? {
   (expected, some(packed)) = name.cut('_') else return none
-  written = try composition.compose(try unpack(packed))
-  keepsake = try replay(:written(Frozen.of(written)), code)
-  if checksum(packed, keepsake.score) == expected { keepsake } else { none }
+  piece = Piece.written(Frozen.of(try composition.compose(try unpack(packed))))
+  bends = try read_bends(code, piece)
+  for age in [Age.current, Age.earlier] {
+    keepsake = replay(piece, bends, age) else continue
+    if checksum(packed, keepsake.score) == expected { return keepsake }
+  }
+
+  none
 }
 
 // The other three parts aren't in a link, and another version of the page might write them
@@ -108,22 +139,34 @@ fn unpack(packed: Str) -> Draft? {
   Draft { title, scale: try Scale.from_name(scale), bar_beats, beat_ms, lines }
 }
 
-// Gives none unless the bends are in order, and each can be made. Those in the ending are left out,
-// since links have been sent from when it could be bent.
-fn replay(piece: Piece, code: Str) -> Keepsake? {
-  if code.size % 3 != 0 or code.size > most_bends(piece) * 3 { return none }
+// Gives none unless every bend can be made, in order.
+fn replay(piece: Piece, bends: [Bend], age: Age) -> Keepsake? {
+  claim if result is some(keepsake) { keepsake.piece == piece and keepsake.bends == bends }
+  claim if result is some(keepsake) and age == :current { keepsake.ends_as_written() }
 
-  var score = Score(piece.carol()), bends = List<Bend>()
-  for digits in code.bytes.chunks(3) {
-    bend = try read_bend(digits)
+  var score = match age {
+    :earlier => Score.with_loose_ending(piece.carol())
+    :current => Score(piece.carol())
+  }
+
+  for bend in bends {
     score.sing_until(bend.beat)
-    if score.sung == bend.beat and score.ending <= bend.beat < score.beats.size { continue }
     if score.bend(bend.voice, bend.direction) != bend { return none }
-    bends.push(bend)
   }
 
   score.sing_until(score.beats.size)
   Keepsake { piece, score, bends, route: none }
+}
+
+fn read_bends(code: Str, piece: Piece) -> List<Bend>? {
+  // The harm to avoid is a link that opens without some bend that its sender made.
+  claim if result is some(bends) { bends.size * 3 == code.size }
+
+  if code.size % 3 != 0 or code.size > most_bends(piece) * 3 { return none }
+
+  var bends = List<Bend>()
+  for digits in code.bytes.chunks(3) { bends.push(try read_bend(digits)) }
+  bends
 }
 
 fn read_bend(digits: [u8]) -> Bend? {

@@ -33,14 +33,22 @@ test "a bend is written as its beat, voice and direction" {
   expect write_bends([Bend { beat: 26, voice: :alto, direction: :up }]) == "1a5"
 }
 
+// Reads a link to one of the three carols, which has to open in every form or in none.
+fn song_opens(name: Str, code: Str) -> Bool {
+  is_open = read_whole("{name}-{code}-end") is not none
+  expect (read_earlier(name, code) is not none) == is_open
+  expect (read_whole("early_{name}-{code}-end") is not none) == is_open
+  is_open
+}
+
 test "a link is refused if it's cut short, out of order, past the end or not a carol's" {
-  expect read("silent_night", "0421a5") is not none
-  expect read("silent_night", each("0421a", "1a5042", "ff2", "048", "0x2", "-12", "é2")) is none
-  expect read("jingle_bells", "") is none
+  expect song_opens("silent_night", "0421a5")
+  expect not song_opens("silent_night", each("0421a", "1a5042", "ff2", "048", "0x2", "-12", "é2"))
+  expect not song_opens("jingle_bells", "")
 }
 
 test "no text makes reading a link panic" (code: Text) {
-  _ = read("midwinter", code)
+  _ = read_earlier("midwinter", code)
   _ = read_whole(code)
 }
 
@@ -80,7 +88,11 @@ test "the longest written carol fits in a link, with as many bends as a wren can
 }
 
 fn wenceslas_link() -> Text {
-  write(replay(piece_of(wenceslas), "0420a5") else panic("the bends weren't made"))
+  bends = [
+    Bend { beat: 4, voice: :tenor, direction: :down },
+    Bend { beat: 10, voice: :alto, direction: :up },
+  ]
+  write(replay(piece_of(wenceslas), bends, :current) else panic("the bends weren't made"))
 }
 
 // If this fails, links that have been sent no longer open.
@@ -115,7 +127,7 @@ test "a link is refused if its sender heard other parts" {
 }
 
 test "bends in the ending still have to be in order, and inside the carol" {
-  expect read("silent_night", each("885842", "8427b3", "902", "842902", "848")) is none
+  expect not song_opens("silent_night", each("885842", "8427b3", "902", "842902", "848"))
 }
 
 // The checksums are those that the page gave while the ending, beats 30 and 31, could be bent.
@@ -133,8 +145,11 @@ test "an earlier link to a written carol opens, whatever was done to its ending"
 // A slow model of a walk from when a bend lasted to the end of its line, even the last.
 data EarlierWalk { chords: List<Harmony>, bends: List<Bend> = [] }
 
-// Each wish is for a bend so many beats before the end, where the two kinds of link differ.
-fn walk_earlier(carol: Carol, wishes: [(u8, Voice, Direction)]) -> EarlierWalk {
+// Each is for a bend so many beats before the end, where the two kinds of link differ. No wren has
+// time for more in one of the three carols.
+type Wishes = List<(u8, Voice, Direction)> where it.size <= 200
+
+fn walk_earlier(carol: Carol, wishes: Wishes) -> EarlierWalk {
   var walk = EarlierWalk { chords: carol.beats.map(beat => beat.harmony) }
   asked = wishes.map(((back, voice, direction)) => {
     Bend { beat: carol.beats.size - 1 - Int(back) % min(carol.beats.size, 40), voice, direction }
@@ -168,12 +183,12 @@ fn expect_as_sent(opened: Keepsake?, sent: EarlierWalk) {
 
 test "any earlier link to one of the three carols is as it was sent, if it shows its age" (
   song: Song,
-  wishes: List<(u8, Voice, Direction)>,
+  wishes: Wishes,
 ) {
   set_time_limit(120s)
   sent = walk_earlier(song.carol(), wishes)
   code = write_bends(sent.bends)
-  expect_as_sent(read(song.name, code), sent)
+  expect_as_sent(read_earlier(song.name, code), sent)
 
   opened = read_whole("{song.name}-{code}-end")
   ending = song.carol().ending()
@@ -182,10 +197,7 @@ test "any earlier link to one of the three carols is as it was sent, if it shows
   expect_as_sent(opened, EarlierWalk { ..sent, chords: sent.chords[..ending] + written })
 }
 
-test "any earlier link to a written carol is as it was sent" (
-  sketch: Sketch,
-  wishes: List<(u8, Voice, Direction)>,
-) {
+test "any earlier link to a written carol is as it was sent" (sketch: Sketch, wishes: Wishes) {
   set_time_limit(120s)
   written = composed(sketch.draft())
   (sent, packed) = (walk_earlier(written.carol, wishes), pack(written.draft))

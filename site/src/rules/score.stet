@@ -27,6 +27,12 @@ pub fn Score.new(carol: Carol) -> Score {
   Score { key: carol.key, beats: carol.beats, sung: 0, ending: carol.ending() }
 }
 
+// A score as they used to be, in which a bend can reach the very last beat. It's only for replaying
+// a link that was sent then.
+pub fn Score.with_loose_ending(carol: Carol) -> Score {
+  Score { ..Score(carol), ending: carol.beats.size }
+}
+
 // All four singers have their written notes from the first beat of the carol's last note.
 pub spec fn Score.keeps_ending_of(self, carol: Carol) -> Bool {
   @beats.size == carol.beats.size

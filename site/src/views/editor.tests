@@ -138,6 +138,58 @@ test "a line can be added, and any can be removed while there are more than two"
   expect shown_draft(tab).lines == [wenceslas.lines[1], DraftLine { tune: "G4:8" }]
 }
 
+const three = DraftLine { tune: "C4:8", words: "three" }
+const four = DraftLine { tune: "D4:8", words: "four" }
+
+// Types more lines under the example, in a browser that has a layout and an Undo.
+fn add_lines(lines: [DraftLine]) -> BrowserTab {
+  tab = open_tab("/")
+  tab.resize(1920, 1080)
+  tab.click("Write a carol")
+  for index, line in lines {
+    tab.click("Add a line")
+    tab.type("Line {index + 3} tune", line.tune)
+    tab.type("Line {index + 3} words", line.words)
+  }
+
+  expect not tab.overflows_horizontally(css(".editor"))
+  tab
+}
+
+test "a double click or tap on Remove removes one line, and two a second apart remove two" {
+  set_time_limit(120s)
+  tab = add_lines([three, four])
+  (how, pause) = each(("double click", 0s), ("tap", 100ms), ("tap", 1s), ("click", 1s))
+  if how == "double click" {
+    tab.double_click("Remove line 3")
+  } else {
+    for _ in 0..2 {
+      if how == "tap" { tab.tap("Remove line 3") } else { tab.click("Remove line 3") }
+      wait(pause)
+    }
+  }
+
+  expect shown_draft(tab).lines == if pause < 1s { example.lines + [four] } else { example.lines }
+}
+
+test "Undo and Redo don't put a removed line's words into the next" {
+  set_time_limit(120s)
+  tab = add_lines([three, four])
+  is_emptied = each(true, false)
+  if is_emptied {
+    tab.click("Line 3 words")
+    for _ in 0..5 { tab.press("backspace") }
+  }
+
+  tab.click("Remove line 3")
+  tab.press("ctrl+z")
+  if not is_emptied { tab.press("ctrl+y") }
+  expect shown_draft(tab).lines == example.lines + [four]
+  tab.reload()
+  tab.click("Write a carol")
+  expect shown_draft(tab).lines == example.lines + [four]
+}
+
 test "any edit stops the singing, and so does leaving the editor" {
   tab = open_draft(Draft { ..wenceslas, lines: wenceslas.lines + wenceslas.lines })
   tab.click("Sing it")

@@ -1,4 +1,5 @@
-import test_tabs { BrowserTab, becomes_true, css, open_tab, wait }
+import json
+import test_tabs { BoundingBox, BrowserTab, becomes_true, css, open_tab, wait }
 import ../audio/speakers { Speakers }
 import ../helpers { SilentSpeakers, open_draft, shown_draft, write_carol }
 import ../listening { Sample, Tape, sheet_notes }
@@ -188,6 +189,94 @@ test "Undo and Redo don't put a removed line's words into the next" {
   tab.reload()
   tab.click("Write a carol")
   expect shown_draft(tab).lines == example.lines + [four]
+}
+
+// Two of these are alike, so a field can't be told from the next line's by what it holds.
+const four_lines: List<DraftLine> = [
+  three,
+  DraftLine { tune: "E4:8" },
+  DraftLine { tune: "E4:8" },
+  four,
+]
+
+test "whichever line is removed, in whichever tab, Undo and Redo put its typing in no other" {
+  set_time_limit(10m)
+  tab = open_draft(Draft { ..example, lines: four_lines })
+  expect not tab.overflows_horizontally(css(".editor"))
+  gone = each(0..4)
+  tab.type("Line {gone + 1} tune", four_lines[gone].tune)
+  tab.type("Line {gone + 1} words", "x")
+  tab.press("backspace")
+
+  var left = four_lines
+  _ = left.remove(gone)
+  match each("here", "elsewhere", "elsewhere, and one added") {
+    "here" => tab.click("Remove line {gone + 1}")
+    place => {
+      if place != "elsewhere" { left.push(DraftLine { tune: "G4:8" }) }
+      tab.store(:local, "draft", json.encode(Draft { ..example, lines: left }))
+    }
+  }
+
+  expect becomes_true(1s, () => shown_draft(tab).lines == left)
+  kept = tab.stored(:local, "draft")
+  tab.click("Line 1 words")
+  for key in List.filled(3, "ctrl+z") + List.filled(3, "ctrl+y") {
+    tab.press(key)
+    expect tab.stored(:local, "draft") == kept
+  }
+
+  expect shown_draft(tab).lines == left
+}
+
+test "a double click or tap on any line's Remove leaves all the others, in any window" {
+  set_time_limit(10m)
+  (width, height) = each((1920, 1080), (390, 800))
+  (gone, is_tap) = (each(0..4), each(false, true))
+  tab = open_draft(Draft { ..example, lines: four_lines })
+  tab.resize(width, height)
+  tab.hover("Remove line {gone + 1}")
+  button = tab.bounding_box("Remove line {gone + 1}")
+  for _ in 0..2 {
+    press_at(tab, button, is_tap)
+    wait(150ms)
+  }
+
+  var left = four_lines
+  _ = left.remove(gone)
+  expect shown_draft(tab).lines == left
+}
+
+// Presses the middle of a box, whatever has come to be there.
+fn press_at(tab: BrowserTab, box: BoundingBox, is_tap: Bool) {
+  (x, y) = (box.x + box.width / 2.0, box.y + box.height / 2.0)
+  if is_tap {
+    tab.finger_down(css("main"), x, y)
+    tab.finger_up()
+  } else {
+    tab.point_at(css("main"), x, y)
+    tab.pointer_down()
+    tab.pointer_up()
+  }
+}
+
+test "Undo and Redo work on whatever was typed since a line was last removed" {
+  set_time_limit(5m)
+  tab = add_lines([three, four])
+  meanwhile = each("nothing", "a removal first", "a new line", "a title from another tab")
+  if meanwhile == "a removal first" { tab.click("Remove line 4") }
+  tab.click("Line 3 words")
+  tab.press("backspace")
+  if meanwhile == "a new line" { tab.click("Add a line") }
+  if meanwhile == "a title from another tab" {
+    tab.store(:local, "draft", json.encode(Draft { ..shown_draft(tab), title: "Other" }))
+    expect becomes_true(1s, () => tab.value("Title") == "Other")
+  }
+
+  tab.press("ctrl+z")
+  expect tab.value("Line 3 words") == "three"
+  tab.press("ctrl+y")
+  expect tab.value("Line 3 words") == "thre"
 }
 
 test "any edit stops the singing, and so does leaving the editor" {

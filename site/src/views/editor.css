@@ -3,6 +3,8 @@
   inset: 0;
   padding: 18px 24px 24px;
   overflow-y: auto;
+  /* The lines are all drawn afresh when one is removed, which would make the page jump. */
+  overflow-anchor: none;
   background: #070b22e0;
 }
 

@@ -114,6 +114,25 @@ view Settings(mistakes: [Mistake]) {
 view Lines(mistakes: [Mistake]) {
   live count = drafts.current.lines.size
 
+  // The lines that the fields were made for, with whatever has been typed in them since.
+  var typed = drafts.current.lines
+  var edition = 0
+
+  // Undo replays what was typed in a field, whichever line that has come to show. So if the lines
+  // change in any other way, here or in another tab, they get new fields. They get new buttons too,
+  // and Stet drops the second half of a double click or tap that lands on a new one.
+  task renew_fields {
+    restart on drafts.current.lines
+
+    if not drafts.current.lines.starts_with(@typed) { @edition += 1 }
+    @typed = drafts.current.lines
+  }
+
+  fn type_in(index: Int, make_change: pure fn(edit DraftLine)) {
+    drafts.revise(it => make_change(edit it.lines[index]))
+    @typed = drafts.current.lines
+  }
+
   fn add_line() {
     drafts.revise(it => it.lines.push(DraftLine {}))
     Window.focus(id_of(:tune(@count - 1)))
@@ -124,21 +143,21 @@ view Lines(mistakes: [Mistake]) {
     Window.focus("add-line")
   }
 
-  for index, line in drafts.current.lines key index {
+  for index, line in drafts.current.lines key (@edition, index) {
     <div class="line">
       <Entry
         field={:tune(index)}
         label="Line {index + 1} tune"
         text={line.tune}
         mistakes={mistakes}
-        on.typing={drafts.revise(it => it.lines[index].tune = copy value)}
+        on.typing={type_in(index, it => it.tune = copy value)}
       />
       <Entry
         field={:words(index)}
         label="Line {index + 1} words"
         text={line.words}
         mistakes={mistakes}
-        on.typing={drafts.revise(it => it.lines[index].words = copy value)}
+        on.typing={type_in(index, it => it.words = copy value)}
       />
       <button
         class="icon ghost small"

@@ -1,5 +1,5 @@
 import json
-import test_tabs { BoundingBox, BrowserTab, becomes_true, css, open_tab, wait }
+import test_tabs { BrowserTab, becomes_true, css, open_tab, wait }
 import ../audio/speakers { Speakers }
 import ../helpers { SilentSpeakers, open_draft, shown_draft, write_carol }
 import ../listening { Sample, Tape, sheet_notes }
@@ -237,27 +237,20 @@ test "a double click or tap on any line's Remove leaves all the others, in any w
   tab.resize(width, height)
   tab.hover("Remove line {gone + 1}")
   button = tab.bounding_box("Remove line {gone + 1}")
-  for _ in 0..2 {
-    press_at(tab, button, is_tap)
-    wait(150ms)
+  (x, y) = (button.x + button.width / 2.0, button.y + button.height / 2.0)
+  if is_tap {
+    for _ in 0..2 {
+      tab.finger_down(css("main"), x, y)
+      tab.finger_up()
+      wait(150ms)
+    }
+  } else {
+    tab.double_click("Remove line {gone + 1}")
   }
 
   var left = four_lines
   _ = left.remove(gone)
   expect shown_draft(tab).lines == left
-}
-
-// Presses the middle of a box, whatever has come to be there.
-fn press_at(tab: BrowserTab, box: BoundingBox, is_tap: Bool) {
-  (x, y) = (box.x + box.width / 2.0, box.y + box.height / 2.0)
-  if is_tap {
-    tab.finger_down(css("main"), x, y)
-    tab.finger_up()
-  } else {
-    tab.point_at(css("main"), x, y)
-    tab.pointer_down()
-    tab.pointer_up()
-  }
 }
 
 test "Undo and Redo work on whatever was typed since a line was last removed" {

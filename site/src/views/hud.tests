@@ -85,3 +85,38 @@ test "Enter still presses the Hop button after a click has" {
   tab.press_in("Hop", "enter")
   expect tab.texts(css(".flying")) == ["Hop to stay light"]
 }
+
+fn expect_wren_on(tab: BrowserTab, voice: Str) {
+  expect tab.is_visible(role(:img, "A wren on the {voice}'s ribbon"))
+}
+
+test "a tap isn't lost when the next overlaps it" {
+  set_time_limit(120s)
+  (first, second, voice, flicks) =
+    each(("Spring", "Hop", "alto", 1), ("Drop", "Hop", "bass", 0), ("Spring", "Drop", "tenor", 1))
+  tab = begin_on_touch_screen()
+  tab.resize(390, 800)
+  tab.finger_down(first, 20.0, 20.0)
+  wait(70ms)
+  tab.finger_down(second, 20.0, 20.0, finger: 2)
+  wait(20ms)
+  tab.finger_up()
+  tab.finger_up(finger: 2)
+  wait(800ms)
+  expect_wren_on(tab, voice)
+  expect tab.texts(css(".bend")) == List.filled(flicks, Text("↑ A"))
+}
+
+test "the wren hops on until both of its keys are let go" {
+  (first, second) = each(("d", "right"), ("right", "d"))
+  tab = begin_walk()
+  tab.key_down("right")
+  tab.key_down("d")
+  wait(500ms)
+  tab.key_up(first)
+  expect_no_bend_for(tab, 6000)
+  expect tab.texts(css(".flying")) == ["Hop to stay light"]
+  tab.key_up(second)
+  wait(2200ms)
+  expect tab.texts(css(".bend.tenor")) == ["↓ F"]
+}

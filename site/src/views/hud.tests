@@ -120,3 +120,124 @@ test "the wren hops on until both of its keys are let go" {
   wait(2200ms)
   expect tab.texts(css(".bend.tenor")) == ["↓ F"]
 }
+
+// What the buttons have done, once any leap is over.
+data Outcome {
+  voice: Text = "tenor",
+  flicks: Int = 0,
+  is_muted: Bool = false,
+  is_paused: Bool = false,
+}
+
+fn outcome(tab: BrowserTab) -> Outcome {
+  wait(800ms)
+  wren = tab.name_of(css(".scene"))
+  Outcome {
+    voice: wren.replace("A wren on the ", "").replace("'s ribbon", ""),
+    flicks: tab.count(css(".bend")),
+    is_muted: tab.is_visible("Unmute"),
+    is_paused: tab.is_visible("Walk on"),
+  }
+}
+
+table outcome_alone(button: Str) -> Outcome {
+  "Spring" => Outcome { voice: "alto", flicks: 1 }
+  "Drop"   => Outcome { voice: "bass" }
+  "Mute"   => Outcome { is_muted: true }
+  "Pause"  => Outcome { is_paused: true }
+  else     => Outcome {}
+}
+
+test "a tap on any of a walk's buttons acts once, whatever another finger is doing" {
+  set_time_limit(10m)
+  button = each("Drop", "Hop", "Spring", "Mute", "Pause")
+  other = each("nothing", "resting", "drifting", "holding Hop", "coming down")
+  tab = begin_on_touch_screen()
+  tab.resize(390, 800)
+  if other is "resting" | "drifting" { tab.finger_down(css("main"), 100.0, 500.0, finger: 2) }
+  if other == "drifting" { tab.finger_move(css("main"), 100.0, 440.0, finger: 2) }
+  if other == "holding Hop" { tab.finger_down("Hop", 40.0, 20.0, finger: 2) }
+  tab.finger_down(button, 20.0, 20.0)
+  if other == "coming down" { tab.finger_down(css("main"), 100.0, 500.0, finger: 2) }
+  wait(50ms)
+  if button == "Hop" { expect tab.texts(css(".flying")) == ["Hop"] }
+  tab.finger_up()
+  if other != "nothing" { tab.finger_up(finger: 2) }
+  expect outcome(tab) == outcome_alone(button)
+}
+
+test "two fingers on one button are two taps" {
+  tab = begin_on_touch_screen()
+  tab.finger_down("Spring", 20.0, 20.0)
+  tab.finger_down("Spring", 60.0, 20.0, finger: 2)
+  tab.finger_up()
+  tab.finger_up(finger: 2)
+  expect outcome(tab) == Outcome { voice: "soprano", flicks: 2 }
+}
+
+test "a finger that slides off a button, or is interrupted, doesn't press it" {
+  set_time_limit(120s)
+  tab = begin_on_touch_screen()
+  tab.finger_down(each("Spring", "Pause"), 20.0, 20.0)
+  if each(true, false) {
+    tab.finger_move(css("main"), 600.0, 300.0)
+    tab.finger_up()
+  } else {
+    tab.cancel_touch()
+  }
+
+  expect outcome(tab) == Outcome {}
+}
+
+test "the pause's buttons take one tap each, even if a thumb is still on Hop" {
+  set_time_limit(5m)
+  (button, shown) = each(("Walk on", ".hud"), ("Start over", ".hud"), ("All carols", ".welcome"))
+  tab = begin_on_touch_screen()
+
+  // Here they lie over the next screen's buttons.
+  tab.resize(320, 256)
+  is_holding = each(false, true)
+  if is_holding { tab.finger_down("Hop", 20.0, 30.0, finger: 2) }
+  for target in ["Pause", button] {
+    tab.finger_down(target, 20.0, 20.0)
+    tab.finger_up()
+    wait(600ms)
+  }
+
+  expect tab.count(css(shown)) == 1 and tab.count(css("dialog")) == 0
+  expect tab.count(css(".bend")) == 0
+}
+
+test "the wren hops while any key, finger or mouse holds Hop, whichever is let go last" {
+  set_time_limit(10m)
+  holders = ["right", "d", "mouse", "finger", "thumb"]
+  last = each(holders)
+  tab = begin_on_touch_screen()
+  for holder in holders { set_holding(tab, holder, true) }
+  for holder in holders {
+    if holder != last { set_holding(tab, holder, false) }
+  }
+
+  expect_no_bend_for(tab, 2500)
+  set_holding(tab, last, false)
+  wait(2200ms)
+  expect tab.texts(css(".bend.tenor")) == ["↓ F"]
+}
+
+fn set_holding(tab: BrowserTab, holder: Str, is_down: Bool) {
+  match holder {
+    "mouse" => {
+      tab.point_at("Hop", 20.0, 20.0)
+      if is_down { tab.pointer_down() } else { tab.pointer_up() }
+    }
+    "finger" | "thumb" => {
+      finger = if holder == "finger" { 1 } else { 2 }
+      if is_down {
+        tab.finger_down("Hop", 40.0 * F64(finger), 20.0, finger: finger)
+      } else {
+        tab.finger_up(finger: finger)
+      }
+    }
+    key => if is_down { tab.key_down(key) } else { tab.key_up(key) }
+  }
+}

@@ -14,6 +14,7 @@ import ./views/finale { Finale }
 import ./views/hud { Hud }
 import ./views/menus { PauseDialog, Welcome }
 import ./views/scene { Scene }
+import ./views/tap
 
 const config = site.Config { base: "./" }
 
@@ -32,7 +33,12 @@ claim never uses drafts.adopt except [game.edit_carol]
 task check_link { sharing.warn_if_damaged() }
 
 view Page() {
-  <main class="dark" on.keydown={press(event)} on.keyup={release(event)}>
+  <main
+    class="dark"
+    on.keydown={press(event)}
+    on.keyup={game.release_hop(:key(event.code))}
+    on.pointerdown={tap.notice_pointer(event)}
+  >
     <Scene/>
     match game.phase {
       :choosing => <Welcome/>
@@ -53,7 +59,7 @@ fn press(event: KeyEvent) {
   match command {
     :make(:hop) => {
       game.make(:hop)
-      game.hold_hop(:keyboard)
+      game.hold_hop(:key(event.code))
     }
     :make(move) => if not event.repeat { game.make(move) }
     :pause => if not event.repeat { game.pause() }
@@ -61,8 +67,4 @@ fn press(event: KeyEvent) {
   }
 
   event.prevent_default()
-}
-
-fn release(event: KeyEvent) {
-  if event.code is "ArrowRight" | "KeyD" { game.release_hop(:keyboard) }
 }

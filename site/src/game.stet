@@ -22,8 +22,8 @@ pub var phase = sharing.from_address().map(keepsake => Phase.finished(keepsake))
 pub var journey = Walk(:song(:silent_night))
 pub var stage = Stage.fitting(Window.size())
 
-// What can keep the wren hopping: its key, or a mouse or finger on its button.
-pub type Holder = keyboard | pointer(id: Int)
+// What can keep the wren hopping: one of its keys, or a mouse or finger on its button.
+pub type Holder = key(place: Text) | pointer(id: Int)
 
 pub var hop_holders = Set<Holder>()
 

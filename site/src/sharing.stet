@@ -8,7 +8,10 @@ import ./rules/link
 pub fn from_address() -> Keepsake? {
   // The first links had this form, and are still out there. A new one mustn't begin as they do,
   // since they open with any number of their bends.
-  if router.query("carol") is some(name) { return link.read_earlier(name, router.query("bends") else "") }
+  if router.query("carol") is some(name) {
+    return link.read_earlier(name, router.query("bends") else "")
+  }
+
   link.read_whole(try router.query("walk"))
 }
 

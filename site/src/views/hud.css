@@ -7,14 +7,15 @@
   justify-content: space-between;
   padding: 16px 24px 18px;
   user-select: none;
-  touch-action: manipulation;
+  /* A resting thumb that drifted would be taken for a scroll, which cancels every other finger. */
+  touch-action: pinch-zoom;
 }
 
 header { display: grid; grid-template-columns: 1fr minmax(0, auto) 1fr; gap: 4px 20px; align-items: start }
 h1 { max-width: 30vw; margin: 0; overflow: hidden; font-size: 20px; font-weight: 400; text-overflow: ellipsis; white-space: pre }
 .tally p { display: flex; gap: 6px; align-items: center; margin: 0; color: var(--flame); white-space: nowrap }
 .advice { margin: 6px 0 0; font-size: 17px; text-align: center; text-wrap: balance }
-.tools { display: flex; justify-content: end }
+.tools { display: flex; justify-content: end; touch-action: none }
 
 footer { display: flex; gap: 10px 24px; justify-content: space-between; align-items: center }
 .lyric { font-size: clamp(18px, 2vw, 30px); line-height: 1.2 }

@@ -4,6 +4,7 @@ import ../conductor
 import ../game
 import ../rules/advice
 import ../rules/walk { Move }
+import ./tap { TapButton }
 import ./words { Words }
 
 pub view Hud() {
@@ -26,9 +27,9 @@ pub view Hud() {
       <p class="advice" role="status">{advice.advise(game.journey)}</p>
       <div class="tools" on.keydown.space={event.stop_propagation()}>
         <MuteButton/>
-        <button class="icon ghost" aria-label="Pause" on.click={game.pause()}>
+        <TapButton class="icon ghost" aria-label="Pause" on.tap={game.pause()}>
           <Icon name={icons.pause}/>
-        </button>
+        </TapButton>
       </div>
     </header>
     <footer>
@@ -39,9 +40,7 @@ pub view Hud() {
         <MoveButton move={:drop} label="Drop" effect="to the voice below">
           <Icon name={icons.arrow_down}/>
         </MoveButton>
-        <MoveButton move={:hop} label="Hop" effect="to stay light">
-          <Icon name={icons.arrow_right}/>
-        </MoveButton>
+        <HopButton/>
         <MoveButton move={:spring} label="Spring" effect="and flick it up">
           <Icon name={icons.arrow_up}/>
         </MoveButton>
@@ -51,41 +50,52 @@ pub view Hud() {
 }
 
 pub view MuteButton() {
-  <button
+  <TapButton
     class="icon ghost"
     aria-label={if conductor.is_muted { "Unmute" } else { "Mute" }}
-    on.click={conductor.toggle_mute()}
+    on.tap={conductor.toggle_mute()}
   >
     <Icon name={if conductor.is_muted { icons.volume_x } else { icons.volume_2 }}/>
-  </button>
+  </TapButton>
 }
 
 view MoveButton(move: Move, label: Str, effect: Str, children: view()) {
-  // A move that's made as its button goes down isn't made again by the click that follows.
+  <TapButton
+    class="move"
+    class.flying={game.journey.flight?.move == move}
+    aria-label={label}
+    on.contextmenu.prevent={}
+    on.tap={game.make(move)}
+  >
+    <kbd>children()</kbd>
+    <span>{label}<small>{effect}</small></span>
+  </TapButton>
+}
+
+// This one can be held, so it hops as it goes down, and not again for the click that follows.
+view HopButton() {
   var is_made_on_press = false
 
-  // Hop can be held. A second finger gets no click, so meanwhile the others can't wait for one.
   fn press(event: PointerEvent) {
-    is_second_finger = event.touch and game.hop_holders.any(holder => holder != :keyboard)
-    @is_made_on_press = event.button == 0 and (move == :hop or is_second_finger)
+    @is_made_on_press = event.button == 0
     if not @is_made_on_press { return }
-    game.make(move)
-    if move == :hop { game.hold_hop(:pointer(event.id)) }
+    game.make(:hop)
+    game.hold_hop(:pointer(event.id))
   }
 
   // With a handler for its moves, the button hears a pointer that's let go somewhere else.
   <button
     class="move"
-    class.flying={game.journey.flight?.move == move}
-    aria-label={label}
+    class.flying={game.journey.flight?.move == :hop}
+    aria-label="Hop"
     on.pointerdown={press(event)}
     on.pointermove={}
     on.pointerup={game.release_hop(:pointer(event.id))}
     on.pointercancel={game.release_hop(:pointer(event.id))}
     on.contextmenu.prevent={}
-    on.click={if event.click_count == 0 or not @is_made_on_press { game.make(move) }}
+    on.click={if event.click_count == 0 or not @is_made_on_press { game.make(:hop) }}
   >
-    <kbd>children()</kbd>
-    <span>{label}<small>{effect}</small></span>
+    <kbd><Icon name={icons.arrow_right}/></kbd>
+    <span>"Hop"<small>"to stay light"</small></span>
   </button>
 }

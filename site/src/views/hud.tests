@@ -4,8 +4,9 @@ import ../helpers { SilentSpeakers, begin_walk }
 
 with test_tabs, Speakers = SilentSpeakers {}
 
-fn begin_on_touch_screen() -> BrowserTab {
+fn begin_on_touch_screen(width: Int = 1280, height: Int = 800) -> BrowserTab {
   tab = open_blank_tab()
+  tab.resize(width, height)
   tab.add_touch_screen()
   tab.visit("/")
   tab.set_frame_rate(20)
@@ -94,8 +95,7 @@ test "a tap isn't lost when the next overlaps it" {
   set_time_limit(120s)
   (first, second, voice, flicks) =
     each(("Spring", "Hop", "alto", 1), ("Drop", "Hop", "bass", 0), ("Spring", "Drop", "tenor", 1))
-  tab = begin_on_touch_screen()
-  tab.resize(390, 800)
+  tab = begin_on_touch_screen(width: 390)
   tab.finger_down(first, 20.0, 20.0)
   wait(70ms)
   tab.finger_down(second, 20.0, 20.0, finger: 2)
@@ -124,7 +124,7 @@ test "the wren hops on until both of its keys are let go" {
 // What the buttons have done, once any leap is over.
 data Outcome {
   voice: Text = "tenor",
-  flicks: Int = 0,
+  mark: Text = "",
   is_muted: Bool = false,
   is_paused: Bool = false,
 }
@@ -134,14 +134,14 @@ fn outcome(tab: BrowserTab) -> Outcome {
   wren = tab.name_of(css(".scene"))
   Outcome {
     voice: wren.replace("A wren on the ", "").replace("'s ribbon", ""),
-    flicks: tab.count(css(".bend")),
+    mark: tab.texts(css(".bend")).join(""),
     is_muted: tab.is_visible("Unmute"),
     is_paused: tab.is_visible("Walk on"),
   }
 }
 
 table outcome_alone(button: Str) -> Outcome {
-  "Spring" => Outcome { voice: "alto", flicks: 1 }
+  "Spring" => Outcome { voice: "alto", mark: "↑ A" }
   "Drop"   => Outcome { voice: "bass" }
   "Mute"   => Outcome { is_muted: true }
   "Pause"  => Outcome { is_paused: true }
@@ -152,8 +152,7 @@ test "a tap on any of a walk's buttons acts once, whatever another finger is doi
   set_time_limit(10m)
   button = each("Drop", "Hop", "Spring", "Mute", "Pause")
   other = each("nothing", "resting", "drifting", "holding Hop", "coming down")
-  tab = begin_on_touch_screen()
-  tab.resize(390, 800)
+  tab = begin_on_touch_screen(width: 390)
   if other is "resting" | "drifting" { tab.finger_down(css("main"), 100.0, 500.0, finger: 2) }
   if other == "drifting" { tab.finger_move(css("main"), 100.0, 440.0, finger: 2) }
   if other == "holding Hop" { tab.finger_down("Hop", 40.0, 20.0, finger: 2) }
@@ -172,7 +171,7 @@ test "two fingers on one button are two taps" {
   tab.finger_down("Spring", 60.0, 20.0, finger: 2)
   tab.finger_up()
   tab.finger_up(finger: 2)
-  expect outcome(tab) == Outcome { voice: "soprano", flicks: 2 }
+  expect outcome(tab) == Outcome { voice: "soprano", mark: "↑ E" }
 }
 
 test "a finger that slides off a button, or is interrupted, doesn't press it" {
@@ -192,10 +191,10 @@ test "a finger that slides off a button, or is interrupted, doesn't press it" {
 test "the pause's buttons take one tap each, even if a thumb is still on Hop" {
   set_time_limit(5m)
   (button, shown) = each(("Walk on", ".hud"), ("Start over", ".hud"), ("All carols", ".welcome"))
-  tab = begin_on_touch_screen()
 
   // Here they lie over the next screen's buttons.
-  tab.resize(320, 256)
+  tab = begin_on_touch_screen(width: 320, height: 256)
+  wait(600ms)
   is_holding = each(false, true)
   if is_holding { tab.finger_down("Hop", 20.0, 30.0, finger: 2) }
   for target in ["Pause", button] {

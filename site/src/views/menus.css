@@ -18,7 +18,7 @@ h1 {
   text-shadow: 0 0 30px #8fc4ff80;
 }
 h2 { font: 24px / 1.2 var(--font-heading) }
-footer button:not(.primary) { border: 1px solid #9db4f050; background: #0b1232 }
+footer .other { border: 1px solid #9db4f050; background: #0b1232 }
 header p { max-width: 34em; margin: 10px auto 20px; color: var(--mist); font-size: 18px; line-height: 1.4; text-wrap: balance }
 
 .how { display: grid; gap: 8px 26px; margin: 0; padding: 0; color: var(--mist); list-style: none; text-align: start }

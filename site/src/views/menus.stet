@@ -4,6 +4,7 @@ import widgets/dialog
 import ../game
 import ../records
 import ../rules/songbook { Song }
+import ./tap { TapButton }
 
 pub view Welcome() {
   <div class="welcome">
@@ -62,9 +63,9 @@ pub view PauseDialog() {
     <h2>"The singers are catching their breath"</h2>
     <HowToPlay/>
     <footer>
-      <button on.click={game.leave()}>"All carols"</button>
-      <button on.click={game.begin(game.journey.piece)}>"Start over"</button>
-      <button class="primary" autofocus on.click={game.resume()}>"Walk on"</button>
+      <TapButton class="other" on.tap={game.leave()}>"All carols"</TapButton>
+      <TapButton class="other" on.tap={game.begin(game.journey.piece)}>"Start over"</TapButton>
+      <TapButton class="primary" autofocus on.tap={game.resume()}>"Walk on"</TapButton>
     </footer>
   </dialog.Dialog>
 }

@@ -1,4 +1,4 @@
-import test_tabs { BrowserTab, becomes_true, css, open_blank_tab, role, wait }
+import test_tabs { BrowserTab, becomes_true, css, open_blank_tab, open_tab, role, wait }
 import ../audio/speakers { Speakers }
 import ../helpers { SilentSpeakers, begin_walk }
 
@@ -239,4 +239,47 @@ fn set_holding(tab: BrowserTab, holder: Str, is_down: Bool) {
     }
     key => if is_down { tab.key_down(key) } else { tab.key_up(key) }
   }
+}
+
+const walk_buttons: List<Text> = ["Drop", "Hop", "Spring", "Mute", "Pause"]
+
+// Pointing at a button fails if anything else is there.
+fn expect_uncovered(tab: BrowserTab, buttons: [Text]) {
+  notices = tab.bounding_boxes(css(".toasts, #notices"))
+  for button in buttons {
+    box = tab.bounding_box(button)
+    expect not notices.any(notice => notice.overlaps(box))
+    tab.point_at(button, box.width / 2.0, box.height / 2.0)
+  }
+}
+
+test "a notice from the screen before doesn't cover a walk's buttons" {
+  set_time_limit(5m)
+  (width, height) = each((1280, 800), (390, 800), (320, 256))
+  (address, notice, start) = each(
+    (
+      "/?walk=silent_night-0420a5-end",
+      "Copied. Whoever opens the link can hear your carol.",
+      "Next carol",
+    ),
+    ("/?walk=silent_night-04", "That link is damaged, so its carol can't be sung.", ""),
+    ("/", "Your changes couldn't be saved on this device.", "Walk this carol"),
+  )
+  tab = open_tab(address)
+  tab.resize(width, height)
+  tab.set_frame_rate(10)
+  if start == "Next carol" { tab.click("Copy link") }
+  if start == "Walk this carol" {
+    tab.set_storage_full(true)
+    tab.click("Write a carol")
+    tab.type("Title", "Mine")
+  }
+
+  wait(1s)
+  expect tab.is_visible(notice)
+  tab.press_in(if start.is_empty() { css(".song.first") } else { start }, "enter")
+  wait(500ms)
+  expect_uncovered(tab, walk_buttons)
+  tab.click("Spring")
+  expect_wren_on(tab, "alto")
 }

@@ -283,3 +283,40 @@ test "a notice from the screen before doesn't cover a walk's buttons" {
   tab.click("Spring")
   expect_wren_on(tab, "alto")
 }
+
+test "in any window, no pile of notices covers the buttons of a walk or its pause" {
+  set_time_limit(10m)
+  tab = open_tab("/?walk=silent_night-0420a5-end")
+  tab.set_frame_rate(4)
+  tab.set_storage_full(true)
+  for button in ["All carols", "Write a carol", "Add a line"] { tab.press_in(button, "enter") }
+  tab.press_in("All carols", "enter")
+  tab.back()
+  for button in ["Copy link", "Copy link", "Copy link", "Next carol"] {
+    tab.press_in(button, "enter")
+  }
+
+  is_paused = each(false, true)
+  if is_paused { tab.press("p") }
+
+  // These are on both sides of each size at which the layout changes.
+  for width in [320, 559, 560, 759, 760, 1920] {
+    for height in [256, 499, 500, 1080] {
+      tab.resize(width, height)
+      if is_paused { tab.focus("Walk on") }
+      notices = tab.bounding_boxes(css(".toasts, #notices"))
+      for button in tab.bounding_boxes(
+        css(if is_paused { "dialog footer button" } else { ".hud button" })
+      ) {
+        expect not notices.any(notice => notice.overlaps(button))
+      }
+    }
+  }
+
+  expect tab.count(css(".toast")) == 3 and tab.count(css("#notices p")) == 1
+  tab.resize(320, 256)
+  expect_uncovered(
+    tab,
+    if is_paused { ["All carols", "Start over", "Walk on"] } else { walk_buttons },
+  )
+}

@@ -25,3 +25,29 @@ main:focus-visible { outline: none }
 
 kbd { border: 1px solid #9db4f050; border-radius: 7px; background: #1a2552 }
 dialog { background: #111a40; color: var(--snow) }
+
+/* During a walk, notices keep to the top of the sky, clear of its buttons and of the pause's. Stet
+   draws #notices after <main> or in an open dialog, and gives .toasts its place and height inline. */
+.walking :is(.toasts, #notices), .walking ~ #notices {
+  --sky: 96px;
+  --toasts-inset: var(--sky) 1rem auto auto;
+  top: var(--sky);
+  bottom: auto;
+  max-height: calc(50dvh - var(--sky)) !important;
+  overflow: auto;
+  /* A thumb that scrolled one would cancel the other fingers. */
+  touch-action: none;
+
+  @media (width < 760px) { --sky: 118px }
+  @media (height < 500px) { --sky: 52px }
+
+  /* Here they'd hide the wren, so they go over the count of lanterns. */
+  @media (width < 560px) and (height < 500px) {
+    --toasts-inset: 4px auto auto 4px;
+    inset: 4px auto auto 4px;
+    width: calc(100vw - 108px);
+    max-height: 72px !important;
+
+    &, * { font-size: 12px; line-height: 1.15 }
+  }
+}

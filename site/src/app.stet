@@ -35,6 +35,7 @@ task check_link { sharing.warn_if_damaged() }
 view Page() {
   <main
     class="dark"
+    class.walking={game.phase is :walking | :paused}
     on.keydown={press(event)}
     on.keyup={game.release_hop(:key(event.code))}
     on.pointerdown={tap.notice_pointer(event)}

@@ -286,7 +286,11 @@ test "a notice from the screen before doesn't cover a walk's buttons" {
 
 test "in any window, no pile of notices covers the buttons of a walk or its pause" {
   set_time_limit(10m)
-  tab = open_tab("/?walk=silent_night-0420a5-end")
+  tab = open_blank_tab()
+
+  // A touch screen has larger buttons.
+  if each(false, true) { tab.add_touch_screen() }
+  tab.visit("/?walk=silent_night-0420a5-end")
   tab.set_frame_rate(4)
   tab.set_storage_full(true)
   for button in ["All carols", "Write a carol", "Add a line"] { tab.press_in(button, "enter") }

@@ -184,6 +184,17 @@ test "a pause holds everything still, however it began" {
   expect tab.is_visible(role(:img, "A wren on the tenor's ribbon"))
 }
 
+test "M mutes and unmutes a paused walk, and leaves it paused" {
+  tab = begin_walk()
+  wait(500ms)
+  tab.press("p")
+  presses = each(1, 2)
+  for _ in 0..presses { tab.press("m") }
+  tab.click("Walk on")
+  expect Speakers.mix.calls.last()?.args.is_muted == (presses == 1)
+  expect tab.is_visible(if presses == 1 { "Unmute" } else { "Mute" })
+}
+
 test "holding Escape doesn't end the pause that it began" {
   tab = begin_walk()
   tab.key_down("escape")

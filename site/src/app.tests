@@ -195,6 +195,30 @@ test "M mutes and unmutes a paused walk, and leaves it paused" {
   expect tab.is_visible(if presses == 1 { "Unmute" } else { "Mute" })
 }
 
+test "wherever there's a Mute button outside the editor, each press of M does its job and no other" {
+  set_time_limit(120s)
+  tab = open_draft(wordy())
+  tab.visit("/?walk={samples.sent_link}")
+  tab.set_frame_rate(4)
+  (buttons, dialogs) = each<(List<Text>, Int)>(
+    ([], 0),
+    (["Sing it"], 0),
+    (["Sing it", "Edit"], 1),
+    (["Walk this carol"], 0),
+    (["Walk this carol", "Pause"], 1),
+    (["Walk this carol", "Pause", "Walk on"], 0),
+  )
+  for button in buttons { tab.click(button) }
+  for is_muted in [true, false] {
+    tab.press("ctrl+m")
+    tab.key_down("m")
+    tab.key_repeat("m")
+    tab.key_up("m")
+    expect Speakers.mix.calls.last()?.args.is_muted == is_muted
+    expect tab.is_visible("Unmute") == is_muted and tab.count(role(:dialog)) == dialogs
+  }
+}
+
 test "holding Escape doesn't end the pause that it began" {
   tab = begin_walk()
   tab.key_down("escape")

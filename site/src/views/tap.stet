@@ -25,9 +25,8 @@ pub view TapButton(on.tap, children: view(), ...button) {
   }
 
   fn lift(event: PointerEvent) {
-    is_inside =
-      -reach <= event.x <= event.width + reach and -reach <= event.y <= event.height + reach
-    if @fingers.swap_remove(event.id) and @is_crowded and is_inside {
+    if not @fingers.swap_remove(event.id) or not @is_crowded { return }
+    if -reach <= event.x <= event.width + reach and -reach <= event.y <= event.height + reach {
       @is_answered = true
       on.tap()
     }

@@ -116,16 +116,22 @@ view Lines(mistakes: [Mistake]) {
 
   // The lines that the fields were made for, with whatever has been typed in them since.
   var typed = drafts.current.lines
-  var edition = 0
+  var editions = Map<Int, Int>()
 
-  // Undo replays what was typed in a field, whichever line that has come to show. So if the lines
-  // change in any other way, here or in another tab, they get new fields. They get new buttons too,
-  // and Stet drops the second half of a double click or tap that lands on a new one.
+  // Undo replays what was typed in a field, whichever line that has come to show. So a line that
+  // changes in any other way, here or in another tab, gets new fields, and they all do if any may
+  // have moved. Stet drops the second half of a double click or tap that lands on a new button.
   task renew_fields {
     restart on drafts.current.lines
 
-    if not drafts.current.lines.starts_with(@typed) { @edition += 1 }
-    @typed = drafts.current.lines
+    lines = drafts.current.lines
+    is_changed = List.filled_by(@typed.size, index => lines.get(index) != @typed[index])
+    may_have_moved = lines.size < @typed.size or is_changed.count(it => it) > 1
+    for index in 0..@typed.size {
+      if may_have_moved or is_changed[index] { @editions.get_or_insert(index, 0) += 1 }
+    }
+
+    @typed = lines
   }
 
   fn type_in(index: Int, make_change: pure fn(edit DraftLine)) {
@@ -143,7 +149,7 @@ view Lines(mistakes: [Mistake]) {
     Window.focus("add-line")
   }
 
-  for index, line in drafts.current.lines key (@edition, index) {
+  for index, line in drafts.current.lines key (index, @editions.get(index)) {
     <div class="line">
       <Entry
         field={:tune(index)}

@@ -256,14 +256,16 @@ test "a double click or tap on any line's Remove leaves all the others, in any w
 test "Undo and Redo work on whatever was typed since a line was last removed" {
   set_time_limit(5m)
   tab = add_lines([three, four])
-  meanwhile = each("nothing", "a removal first", "a new line", "a title from another tab")
+  meanwhile = each("nothing", "a removal first", "a new line", "typing in another tab")
   if meanwhile == "a removal first" { tab.click("Remove line 4") }
   tab.click("Line 3 words")
   tab.press("backspace")
   if meanwhile == "a new line" { tab.click("Add a line") }
-  if meanwhile == "a title from another tab" {
-    tab.store(:local, "draft", json.encode(Draft { ..shown_draft(tab), title: "Other" }))
-    expect becomes_true(1s, () => tab.value("Title") == "Other")
+  if meanwhile == "typing in another tab" {
+    var theirs = Draft { ..shown_draft(tab), title: "Other" }
+    theirs.lines[0].words = ""
+    tab.store(:local, "draft", json.encode(theirs))
+    expect becomes_true(1s, () => shown_draft(tab) == theirs) and tab.is_focused("Line 3 words")
   }
 
   tab.press("ctrl+z")

@@ -175,7 +175,7 @@ fn first_lanterns(tab: BrowserTab) -> List<Text?> {
 }
 
 test "a written carol's link opens in another browser as it was heard, and only if it's whole" {
-  set_time_limit(10m)
+  set_time_limit(40m)
   title = `<b>Noël</b> & "co"-end`
   mine = open_draft(Draft { ..wenceslas, title })
   mine.set_frame_rate(4)

@@ -219,6 +219,32 @@ test "wherever there's a Mute button outside the editor, each press of M does it
   }
 }
 
+test "M does nothing on the first screen" {
+  tab = open_tab("/")
+  tab.press("m")
+  tab.click(css(".song", showing: "Silent Night"))
+  expect Speakers.mix.calls.last()?.args.is_muted == false and tab.is_visible("Mute")
+}
+
+test "a key that's pressed with Ctrl, Alt or Meta isn't the game's, but one with Shift is" {
+  tab = begin_walk()
+  for modifier in ["ctrl", "alt", "meta"] {
+    tab.press("{modifier}+up")
+    tab.press("{modifier}+m")
+    expect tab.is_visible(role(:img, "A wren on the tenor's ribbon")) and tab.is_visible("Mute")
+  }
+
+  tab.press("shift+w")
+  expect tab.is_visible(role(:img, "A wren on the alto's ribbon"))
+}
+
+test "Space springs even while one of a walk's buttons has the focus" {
+  tab = begin_walk()
+  tab.press_in(each("Drop", "Mute"), "space")
+  wait(500ms)
+  expect tab.is_visible(role(:img, "A wren on the alto's ribbon")) and tab.is_visible("Mute")
+}
+
 test "holding Escape doesn't end the pause that it began" {
   tab = begin_walk()
   tab.key_down("escape")

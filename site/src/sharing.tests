@@ -202,3 +202,38 @@ test "a written carol's link opens in another browser as it was heard, and only 
   theirs.click("Pause")
   expect_only_whole(theirs, address, "?walk", summary)
 }
+
+test "a link's copy is marked as earlier only if nothing else in it shows that" {
+  (opened, copied) = each(
+    ("/?carol=silent_night&bends=7b3", "/?walk=early_silent_night-7b3-end"),
+    ("/?walk=early_silent_night-042-end", "/?walk=silent_night-042-end"),
+    ("/?walk=early_silent_night-7b3884-end", "/?walk=silent_night-7b3884-end"),
+  )
+  expect copy_address(open_tab(opened)) == copied
+}
+
+test "a link that's marked as earlier twice is damaged" {
+  tab = open_tab("/?walk=early_early_silent_night-7b3-end")
+  expect tab.is_visible("That link is damaged, so its carol can't be sung.")
+}
+
+test "a link to one of the three carols can have 300 bends, and no more" {
+  set_time_limit(120s)
+  code = "042043".repeat(150)
+  tab = open_tab("/?walk=silent_night-{code}-end")
+  expect tab.texts(css("hgroup p")) == ["150 ribbons pressed down, and 150 flicked up."]
+  tab.visit("/?walk=silent_night-{code}042-end")
+  expect tab.is_visible("That link is damaged, so its carol can't be sung.")
+}
+
+test "an address that has both forms of link is read by the first form alone" {
+  tab = open_tab("/?walk=midwinter--end&carol=three_kings")
+  expect tab.texts(css("h1")) == ["We Three Kings, as the wren left it"]
+  tab.visit("/?walk=midwinter--end&carol=jingle_bells")
+  expect tab.is_visible("That link is damaged, so its carol can't be sung.")
+}
+
+test "a link's bends may have capitals, and its copy has small letters" {
+  expect copy_address(open_tab("/?walk=silent_night-0420A5-end"))
+    == "/?walk=silent_night-0420a5-end"
+}

@@ -139,6 +139,27 @@ test "a line can be added, and any can be removed while there are more than two"
   expect shown_draft(tab).lines == [wenceslas.lines[1], DraftLine { tune: "G4:8" }]
 }
 
+test "a stored draft of nine lines is shown whole, and can be walked once one is removed" {
+  set_time_limit(120s)
+  typed = wordless(List.filled(9, "C4:8"))
+  tab = open_draft(typed)
+  expect shown_draft(tab) == typed and is_refused(tab) and tab.is_disabled("Add a line")
+  expect tab.texts(css(".mistakes p")) == ["A carol needs 2 to 8 lines."]
+  tab.click("Remove line 9")
+  expect not is_refused(tab)
+  tab.click("Walk this carol")
+  expect tab.texts(css("h1")) == [typed.title]
+}
+
+test "a stored draft of one line can't lose it, and is put right by adding another" {
+  tab = open_draft(wordless(["C4:8"]))
+  expect is_refused(tab) and tab.is_disabled("Remove line 1")
+  expect tab.texts(css(".mistakes p")) == ["A carol needs 2 to 8 lines."]
+  tab.click("Add a line")
+  tab.type("Line 2 tune", "C4:8")
+  expect not is_refused(tab)
+}
+
 const three = DraftLine { tune: "C4:8", words: "three" }
 const four = DraftLine { tune: "D4:8", words: "four" }
 

@@ -87,6 +87,14 @@ test "Enter still presses the Hop button after a click has" {
   expect tab.texts(css(".flying")) == ["Hop to stay light"]
 }
 
+test "the right mouse button doesn't work Hop" {
+  tab = begin_walk()
+  tab.right_click("Hop")
+  expect tab.count(css(".flying")) == 0
+  wait(2s)
+  expect tab.texts(css(".bend.tenor")) == ["↓ F"]
+}
+
 fn expect_wren_on(tab: BrowserTab, voice: Str) {
   expect tab.is_visible(role(:img, "A wren on the {voice}'s ribbon"))
 }
@@ -186,6 +194,18 @@ test "a finger that slides off a button, or is interrupted, doesn't press it" {
   }
 
   expect outcome(tab) == Outcome {}
+}
+
+test "beside a resting thumb, a finger can lift 10 pixels outside a button, but not 30" {
+  set_time_limit(120s)
+  (above, voice) = each((10.0, "alto"), (30.0, "tenor"))
+  tab = begin_on_touch_screen(width: 390)
+  tab.finger_down(css("main"), 100.0, 500.0, finger: 2)
+  tab.finger_down("Spring", 20.0, 20.0)
+  tab.finger_move("Spring", 20.0, -above)
+  tab.finger_up()
+  wait(500ms)
+  expect_wren_on(tab, voice)
 }
 
 test "the pause's buttons take one tap each, even if a thumb is still on Hop" {

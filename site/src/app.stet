@@ -1,14 +1,13 @@
 // A wren walks on the frozen breath of four singers, and bends their carol as it goes.
-import browser
 import router
 import site
 import widgets/dialog
 import widgets/toasts
 import ./audio/speakers { Speakers, WebSpeakers }
 import ./conductor
+import ./controls
 import ./drafts
 import ./game
-import ./rules/keys
 import ./sharing
 import ./views/editor { Editor }
 import ./views/finale { Finale }
@@ -37,9 +36,9 @@ view Page() {
   <main
     class="dark"
     class.walking={game.phase is :walking | :paused}
-    on.mount={window.on_keydown(key => mute_by_key(key), capture: true)}
-    on.keydown={press(event)}
-    on.keyup={game.release_hop(:key(event.code))}
+    on.mount={controls.catch_mute_key()}
+    on.keydown={controls.press_key(event)}
+    on.keyup={controls.release_key(event)}
     on.pointerdown={tap.notice_pointer(event)}
   >
     <Scene/>
@@ -53,34 +52,4 @@ view Page() {
     <dialog.ConfirmDialog/>
     <toasts.ToastList/>
   </main>
-}
-
-fn press(event: KeyEvent) {
-  if game.phase != :walking or event.ctrl or event.meta or event.alt { return }
-  command = keys.command_for(event.key, event.code) else return
-  match command {
-    :make(:hop) => {
-      game.make(:hop)
-      game.hold_hop(:key(event.code))
-    }
-    :make(move) => if not event.repeat { game.make(move) }
-    :pause => if not event.repeat { game.pause() }
-    :mute => return
-  }
-
-  event.prevent_default()
-}
-
-// A key that's pressed in a dialog never reaches the page's handler, so the window listens for M.
-fn mute_by_key(event: KeyboardEvent) {
-  if game.phase is :choosing | :writing or event.ctrl_key or event.meta_key or event.alt_key {
-    return
-  }
-
-  if keys.command_for(event.key, event.code) is not some(:mute) { return }
-  if not event.repeat { conductor.toggle_mute() }
-  event.prevent_default()
-
-  // With nothing focused, Stet would send the key on to <main>, and it would be heard here again.
-  event.stop_propagation()
 }

@@ -2,6 +2,7 @@
 import router
 import ./audio/speakers { Speakers }
 import ./conductor
+import ./controls
 import ./drafts
 import ./encore
 import ./records
@@ -22,11 +23,6 @@ pub var phase = sharing.from_address().map(keepsake => Phase.finished(keepsake))
 pub var journey = Walk(:song(:silent_night))
 pub var stage = Stage.fitting(Window.size())
 
-// What can keep the wren hopping: one of its keys, or a mouse or finger on its button.
-pub type Holder = key(place: Text) | pointer(id: Int)
-
-pub var hop_holders = Set<Holder>()
-
 // How many beats have been heard, with the fraction of this one.
 pub live position = F64(max(@journey.now_ms, 0)) / F64(@journey.beat_ms)
 
@@ -44,13 +40,12 @@ pub fn begin(piece: Piece) {
   sharing.leave_carol()
   conductor.wake()
   @journey = Walk(piece, conductor.delay_ms())
-  @hop_holders = Set()
+  controls.let_go_of_hop()
   @phase = :walking
 }
 
 pub fn pause() {
-  // A key that's let go during the pause may never be reported.
-  @hop_holders = Set()
+  controls.let_go_of_hop()
   if @phase != :walking { return }
   conductor.hush()
   @phase = :paused
@@ -90,10 +85,6 @@ pub fn make(move: Move) {
   if @phase == :walking { @journey.make(move) }
 }
 
-pub fn hold_hop(holder: Holder) { @hop_holders.add(holder) }
-
-pub fn release_hop(holder: Holder) { _ = @hop_holders.swap_remove(holder) }
-
 task walk_on {
   run while @phase == :walking
 
@@ -113,7 +104,7 @@ fn finish() {
 
 fn advance(time_ms: Int) {
   already_lit = @journey.lightings.size
-  if not @hop_holders.is_empty() { @journey.make(:hop) }
+  if controls.is_hop_held { @journey.make(:hop) }
   @journey.run_until(time_ms, conductor.delay_ms())
   conductor.feature(@journey.voice)
 

@@ -1,6 +1,7 @@
 // What's shown over the picture during a walk.
 import icons { Icon }
 import ../conductor
+import ../controls
 import ../game
 import ../rules/advice
 import ../rules/walk { Move }
@@ -14,7 +15,7 @@ pub view Hud() {
   live heard = if game.journey.now_ms < 0 { -1 } else { game.journey.beat() }
   live line = @carol.line_at(@heard)
 
-  // A click mustn't move the focus to a button, or Space would press that in place of springing.
+  // A click doesn't move the focus to a button, where Enter would press it again.
   <div class="hud" on.mousedown.prevent={}>
     <header>
       <div class="tally">
@@ -25,7 +26,7 @@ pub view Hud() {
         </p>
       </div>
       <p class="advice" role="status">{advice.advise(game.journey)}</p>
-      <div class="tools" on.keydown.space={event.stop_propagation()}>
+      <div class="tools">
         <MuteButton/>
         <TapButton class="icon ghost" aria-label="Pause" on.tap={game.pause()}>
           <Icon name={icons.pause}/>
@@ -36,7 +37,7 @@ pub view Hud() {
       <div class="lyric" class.long={@line.syllables.sum(it => it.spelling().char_count()) > 80}>
         <Words line={@line} beat={@heard}/>
       </div>
-      <div class="moves" on.keydown.space={event.stop_propagation()}>
+      <div class="moves">
         <MoveButton move={:drop} label="Drop" effect="to the voice below">
           <Icon name={icons.arrow_down}/>
         </MoveButton>
@@ -59,43 +60,33 @@ pub view MuteButton() {
   </TapButton>
 }
 
-view MoveButton(move: Move, label: Str, effect: Str, children: view()) {
+view MoveButton(move: Move, label: Str, effect: Str, on.hold: Int, children: view(), ...TapButton) {
   <TapButton
+    ...
     class="move"
     class.flying={game.journey.flight?.move == move}
     aria-label={label}
+    can_be_held={move == :hop}
     on.contextmenu.prevent={}
     on.tap={game.make(move)}
+    on.hold={on.hold(value)}
   >
     <kbd>children()</kbd>
     <span>{label}<small>{effect}</small></span>
   </TapButton>
 }
 
-// This one can be held, so it hops as it goes down, and not again for the click that follows.
 view HopButton() {
-  var is_made_on_press = false
-
-  fn press(event: PointerEvent) {
-    @is_made_on_press = event.button == 0
-    if not @is_made_on_press { return }
-    game.make(:hop)
-    game.hold_hop(:pointer(event.id))
-  }
-
   // With a handler for its moves, the button hears a pointer that's let go somewhere else.
-  <button
-    class="move"
-    class.flying={game.journey.flight?.move == :hop}
-    aria-label="Hop"
-    on.pointerdown={press(event)}
+  <MoveButton
+    move={:hop}
+    label="Hop"
+    effect="to stay light"
+    on.hold={controls.hold_hop_button(value)}
     on.pointermove={}
-    on.pointerup={game.release_hop(:pointer(event.id))}
-    on.pointercancel={game.release_hop(:pointer(event.id))}
-    on.contextmenu.prevent={}
-    on.click={if event.click_count == 0 or not @is_made_on_press { game.make(:hop) }}
+    on.pointerup={controls.release_hop_button(event.id)}
+    on.pointercancel={controls.release_hop_button(event.id)}
   >
-    <kbd><Icon name={icons.arrow_right}/></kbd>
-    <span>"Hop"<small>"to stay light"</small></span>
-  </button>
+    <Icon name={icons.arrow_right}/>
+  </MoveButton>
 }

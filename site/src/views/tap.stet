@@ -13,15 +13,16 @@ pub fn notice_pointer(event: PointerEvent) {
   @is_crowded = browser.event_of(event.handle)?.as<browser.PointerEvent>()?.is_primary == false
 }
 
-pub view TapButton(on.tap, children: view(), ...button) {
+// If it can be held, a press is reported at once, with its pointer's id, and isn't a tap as well.
+pub view TapButton(can_be_held: Bool = false, on.tap, on.hold: Int, children: view(), ...button) {
   var fingers = Set<Int>()
 
-  // If some browser does send the click, it mustn't count again.
+  // Whether the latest press has been acted on, so that a click which follows mustn't count again.
   var is_answered = false
 
   fn press(event: PointerEvent) {
-    @is_answered = false
-    if event.touch { @fingers.add(event.id) }
+    @is_answered = can_be_held and event.button == 0
+    if @is_answered { on.hold(event.id) } else if event.touch { @fingers.add(event.id) }
   }
 
   fn lift(event: PointerEvent) {

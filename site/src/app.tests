@@ -1,6 +1,7 @@
 import test_tabs { BoundingBox, BrowserTab, css, open_tab, role, wait }
 import ./helpers {
-  SilentSpeakers, begin_walk, open_draft, drawn_chord, drawn_pitch, number_of, place_of,
+  SilentSpeakers, beat_width, begin_walk, drawn_chord, drawn_pitch, expect_wren_on, number_of,
+  open_draft, place_of, song_button, wren_x,
 }
 import ./rules/keepsake { Keepsake }
 import ./rules/link
@@ -13,15 +14,15 @@ test "nothing moves until the walk begins" {
   tab = open_tab("/")
   tab.press("up")
   wait(3s)
-  expect place_of(tab, ".carol") == (345.0, 0.0) and place_of(tab, ".wren") == (345.0, 418.0)
+  expect place_of(tab, ".carol") == (wren_x, 0.0) and place_of(tab, ".wren") == (wren_x, 418.0)
 }
 
 test "the first chord is drawn as C major, with the wren on the tenor's ribbon" {
   tab = begin_walk()
   wait(600ms)
   expect drawn_chord(tab) == [7.0, 11.0, 16.0, 18.0]
-  expect number_of(tab, ".soprano .sounding .edge", "width") == 153.0
-  expect place_of(tab, ".wren") == (345.0, 418.0)
+  expect number_of(tab, ".soprano .sounding .edge", "width") == 3.0 * beat_width
+  expect place_of(tab, ".wren") == (wren_x, 418.0)
 }
 
 test "lingering presses the tenor from G to F, and the others move to fit" {
@@ -42,7 +43,7 @@ test "a spring flicks the ribbon up once, however long its key is held" {
   tab.key_repeat(key)
   wait(400ms)
   expect drawn_pitch(tab, "tenor") == 12.0
-    and tab.is_visible(role(:img, "A wren on the alto's ribbon"))
+  expect_wren_on(tab, "alto")
   expect place_of(tab, ".wren").1 == place_of(tab, ".alto .sounding").1
 }
 
@@ -55,7 +56,8 @@ test "a drop goes down one ribbon, however long its key is held, and bends nothi
   wait(300ms)
   tab.key_repeat(key)
   wait(300ms)
-  expect drawn_chord(tab) == chord and tab.is_visible(role(:img, "A wren on the tenor's ribbon"))
+  expect drawn_chord(tab) == chord
+  expect_wren_on(tab, "tenor")
 }
 
 test "holding the hop key keeps the ribbon from sinking, until it's let go" {
@@ -80,7 +82,7 @@ test "the ribbon that's being sung is always whole, and under the wren" {
 
     for voice in ["bass", "tenor", "alto", "soprano"] {
       left = place_of(tab, ".carol").0 + place_of(tab, ".{voice} .sounding").0
-      expect left <= 345.0 <= left + number_of(tab, ".{voice} .sounding .edge", "width")
+      expect left <= wren_x <= left + number_of(tab, ".{voice} .sounding .edge", "width")
       expect number_of(tab, ".{voice} .sounding", "opacity") == 1.0
     }
   }
@@ -92,38 +94,37 @@ test "the path is drawn to the edge of the window, and melts behind the wren" {
   wait(2421ms)
   ribbons = List.filled_by(tab.count(css(".soprano .ribbon")), index => {
     ribbon = ".soprano .ribbon:nth-of-type({index + 1})"
-    (
-      place_of(tab, ribbon),
-      number_of(tab, "{ribbon} .edge", "width"),
-      number_of(tab, ribbon, "opacity"),
-    )
+    (x, y) = place_of(tab, ribbon)
+    width = number_of(tab, "{ribbon} .edge", "width")
+    (x / beat_width, width / beat_width, y, number_of(tab, ribbon, "opacity"))
   })
 
-  // The tune is G, A, G, E twice over and then a D, and 2.3 seconds of it have been sung.
+  // The tune is G, A, G, E twice over and then a D, and 2.3 seconds of it have been sung. Each
+  // ribbon has its first beat, its length in beats, its height and its opacity.
   expect ribbons == [
-    ((0.0, 271.0), 153.0, 0.5),
-    ((153.0, 250.0), 51.0, 0.69),
-    ((204.0, 271.0), 102.0, 1.0),
-    ((306.0, 313.0), 306.0, 1.0),
-    ((612.0, 271.0), 153.0, 1.0),
-    ((765.0, 250.0), 51.0, 1.0),
-    ((816.0, 271.0), 102.0, 1.0),
-    ((918.0, 313.0), 306.0, 1.0),
-    ((1224.0, 187.0), 204.0, 1.0),
+    (0.0, 3.0, 271.0, 0.5),
+    (3.0, 1.0, 250.0, 0.69),
+    (4.0, 2.0, 271.0, 1.0),
+    (6.0, 6.0, 313.0, 1.0),
+    (12.0, 3.0, 271.0, 1.0),
+    (15.0, 1.0, 250.0, 1.0),
+    (16.0, 2.0, 271.0, 1.0),
+    (18.0, 6.0, 313.0, 1.0),
+    (24.0, 4.0, 187.0, 1.0),
   ]
 }
 
 test "a lantern hangs at its own height, and lights when the wren is brought to it" {
   tab = begin_walk()
   wait(500ms)
-  expect place_of(tab, ".lantern:not(.reached)") == (433.5, 439.0)
+  expect place_of(tab, ".lantern:not(.reached)") == (8.5 * beat_width, 439.0)
   expect tab.texts(css(".signpost")) == ["tenor ↓1"]
   wait(1500ms)
   expect tab.count(css(".signpost")) == 0
   expect tab.texts(css(".bend")) == ["↓ F"] and tab.count(css(".lit")) == 0
   tab.press("right")
   wait(1600ms)
-  expect place_of(tab, ".lit") == (433.5, 439.0) and tab.count(css(".awake")) == 1
+  expect place_of(tab, ".lit") == (8.5 * beat_width, 439.0) and tab.count(css(".awake")) == 1
 }
 
 test "a lantern stays dark if the wren passes it on another ribbon" {
@@ -155,11 +156,11 @@ test "the buttons steer the wren, and Space still springs after one is clicked" 
   tab = begin_walk()
   tab.click("Drop")
   wait(500ms)
-  expect tab.is_visible(role(:img, "A wren on the bass's ribbon"))
+  expect_wren_on(tab, "bass")
   tab.press("space")
   wait(500ms)
   tab.click("Spring")
-  expect tab.is_visible(role(:img, "A wren on the alto's ribbon"))
+  expect_wren_on(tab, "alto")
 }
 
 test "a pause holds everything still, however it began" {
@@ -180,8 +181,8 @@ test "a pause holds everything still, however it began" {
   expect place_of(tab, ".carol") == paused_at
   tab.click("Walk on")
   wait(1s)
-  expect (paused_at.0 - place_of(tab, ".carol").0).is_near(127.5, 7.0)
-  expect tab.is_visible(role(:img, "A wren on the tenor's ribbon"))
+  expect (paused_at.0 - place_of(tab, ".carol").0).is_near(2.5 * beat_width, 7.0)
+  expect_wren_on(tab, "tenor")
 }
 
 test "M mutes and unmutes a paused walk, and leaves it paused" {
@@ -222,7 +223,7 @@ test "wherever there's a Mute button outside the editor, each press of M does it
 test "M does nothing on the first screen" {
   tab = open_tab("/")
   tab.press("m")
-  tab.click(css(".song", showing: "Silent Night"))
+  tab.click(song_button("Silent Night"))
   expect Speakers.mix.calls.last()?.args.is_muted == false and tab.is_visible("Mute")
 }
 
@@ -231,18 +232,20 @@ test "a key that's pressed with Ctrl, Alt or Meta isn't the game's, but one with
   for modifier in ["ctrl", "alt", "meta"] {
     tab.press("{modifier}+up")
     tab.press("{modifier}+m")
-    expect tab.is_visible(role(:img, "A wren on the tenor's ribbon")) and tab.is_visible("Mute")
+    expect_wren_on(tab, "tenor")
+    expect tab.is_visible("Mute")
   }
 
   tab.press("shift+w")
-  expect tab.is_visible(role(:img, "A wren on the alto's ribbon"))
+  expect_wren_on(tab, "alto")
 }
 
 test "Space springs even while one of a walk's buttons has the focus" {
   tab = begin_walk()
   tab.press_in(each("Drop", "Mute"), "space")
   wait(500ms)
-  expect tab.is_visible(role(:img, "A wren on the alto's ribbon")) and tab.is_visible("Mute")
+  expect_wren_on(tab, "alto")
+  expect tab.is_visible("Mute")
 }
 
 test "holding Escape doesn't end the pause that it began" {
@@ -287,14 +290,14 @@ test "starting over forgets every bend, and the keys still work" {
   wait(600ms)
   expect drawn_chord(tab) == [7.0, 11.0, 16.0, 18.0] and tab.count(css(".missed")) == 0
   tab.press("space")
-  expect tab.is_visible(role(:img, "A wren on the alto's ribbon"))
+  expect_wren_on(tab, "alto")
 }
 
 test "another carol can be chosen from the pause" {
   tab = begin_walk()
   tab.click("Pause")
   tab.click("All carols")
-  tab.click(css(".song", showing: "Midwinter"))
+  tab.click(song_button("Midwinter"))
   expect tab.texts(css(".words")) == ["In the bleak midwinter, frosty wind made moan,"]
   expect tab.texts(css(".tally p")) == ["0 of 10 lanterns"]
 }
@@ -307,7 +310,7 @@ test "every screen's buttons fit in the window, and the bars keep clear of the r
   expect_buttons_inside(tab, width, height)
   tab.click("All carols")
   expect_buttons_inside(tab, width, height)
-  tab.click(css(".song", showing: "Kings"))
+  tab.click(song_button("Kings"))
   expect_buttons_inside(tab, width, height)
 
   for bar in [".advice", ".words", ".moves"] {
@@ -317,10 +320,7 @@ test "every screen's buttons fit in the window, and the bars keep clear of the r
 }
 
 fn expect_buttons_inside(tab: BrowserTab, width: Int, height: Int) {
-  for box in tab.bounding_boxes(css("button")) {
-    expect box.x >= 0.0 and box.x + box.width <= F64(width)
-    expect box.y >= 0.0 and box.y + box.height <= F64(height)
-  }
+  for box in tab.bounding_boxes(css("button")) { expect is_inside(box, width, height) }
 }
 
 fn is_inside(box: BoundingBox, width: Int, height: Int) -> Bool {
@@ -342,7 +342,7 @@ test "at 320 by 256 a walk's buttons are in view, and the next carol can be reac
   set_time_limit(120s)
   tab = open_tab("/")
   tab.resize(320, 256)
-  kings = css(".song", showing: "We Three Kings")
+  kings = song_button("We Three Kings")
   scroll_to(tab, kings, ".welcome", 320, 256)
   tab.click(kings)
   for button in ["Drop", "Hop", "Spring", "Pause", "Mute"] {
@@ -362,10 +362,10 @@ test "in any window from 320 by 256 up, every button is in view, or outside a wa
   (screen, scroller) =
     each(("last", ".finale"), ("first", ".welcome"), ("walk", ""), ("pause", "dialog"))
   if screen != "last" { tab.click("All carols") }
-  if screen is "walk" | "pause" { tab.click(css(".song", showing: "Kings")) }
+  if screen is "walk" | "pause" { tab.click(song_button("Kings")) }
   if screen == "pause" { tab.click("Pause") }
   buttons: List<Text> = match screen {
-    "first" => ["Silent Night", "Midwinter", "Kings"].map(title => css(".song", showing: title))
+    "first" => ["Silent Night", "Midwinter", "Kings"].map(title => song_button(title))
       + [Text("Write a carol")]
     "pause" => ["All carols", "Start over", "Walk on"]
     else => [
@@ -392,7 +392,7 @@ test "in any window from 320 by 256 up, every button is in view, or outside a wa
 test "in a small window, neither the advice nor the words can cover the wren at any height" {
   set_time_limit(120s)
   tab = open_tab("/")
-  tab.click(css(".song", showing: "Kings"))
+  tab.click(song_button("Kings"))
   for (width, height) in [(320, 256), (400, 300), (559, 256), (320, 499)] {
     tab.resize(width, height)
     wren = tab.bounding_box(css(".wren"))

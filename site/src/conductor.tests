@@ -1,5 +1,8 @@
 import test_tabs { BrowserTab, css, open_tab, wait }
-import ./helpers { SilentSpeakers, begin_walk, drawn_chord, number_of, place_of }
+import ./helpers {
+  SilentSpeakers, beat_width, beats_passed, begin_walk, drawn_chord, drawn_pitch, number_of,
+  place_of, song_button,
+}
 import ./listening { Sample, Span, Tape, frame_ms, nearest, sheet_notes }
 
 with test_tabs, Speakers = SilentSpeakers {}
@@ -11,12 +14,12 @@ fn sung_hertz(from: Int) -> List<Int> {
 }
 
 fn sounding_ribbon(tab: BrowserTab, carol: Sample, voice: Voice) -> Span {
-  (x, y) = place_of(tab, ".{voice.name} .sounding")
+  x = place_of(tab, ".{voice.name} .sounding").0
   width = number_of(tab, ".{voice.name} .sounding .edge", "width")
   Span {
-    hertz: carol.hertz(3.0 + (586.0 - y) / 21.0),
-    start_ms: nearest(x / 51.0 * F64(carol.beat_ms)),
-    end_ms: nearest((x + width) / 51.0 * F64(carol.beat_ms)),
+    hertz: carol.hertz(drawn_pitch(tab, voice.name)),
+    start_ms: nearest(x / beat_width * F64(carol.beat_ms)),
+    end_ms: nearest((x + width) / beat_width * F64(carol.beat_ms)),
   }
 }
 
@@ -25,8 +28,7 @@ test "the notes that are heard are the ribbons that are drawn, in pitch, start a
   carol = each(Sample.all)
   is_written = carol is :wenceslas | :nowell | :joy
   tab = open_tab(if is_written { carol.link() } else { "/" })
-  var tape =
-    Tape.start(tab, if is_written { "Walk this carol" } else { css(".song", showing: carol.title) })
+  var tape = Tape.start(tab, if is_written { "Walk this carol" } else { song_button(carol.title) })
   var drawn = List.filled(4, Map<Int, Span>()), frame = 0
   loop {
     tape.play_frame()
@@ -40,8 +42,7 @@ test "the notes that are heard are the ribbons that are drawn, in pitch, start a
 
     // A ribbon's length is settled by the last frame of its last beat.
     if now_ms < 0 or now_ms % carol.beat_ms < carol.beat_ms - frame_ms { continue }
-    passed = 345.0 - place_of(tab, ".carol").0
-    expect passed.is_near(51.0 * F64(now_ms) / F64(carol.beat_ms), 0.1)
+    expect beats_passed(tab).is_near(F64(now_ms) / F64(carol.beat_ms), 0.1 / beat_width)
     for voice in Voice.all {
       ribbon = sounding_ribbon(tab, carol, voice)
       expect ribbon.start_ms <= now_ms < ribbon.end_ms
@@ -78,9 +79,7 @@ test "a pause silences the choir, and all four come back in on the notes that ar
 test "after a pause at any part of a beat, the choir is on the notes that are drawn" {
   set_time_limit(120s)
   carol = each(Sample.midwinter, Sample.three_kings)
-  tab = open_tab("/")
-  tab.set_frame_rate(20)
-  tab.click(css(".song", showing: carol.title))
+  tab = begin_walk(title: carol.title)
 
   // The pauses are 550 ms apart, so some come when the next beat has already been sent.
   for _ in 0..16 {
@@ -103,9 +102,7 @@ test "a lantern rings once, two octaves above its ribbon" {
 }
 
 test "following the advice on the screen rings each lantern in its carol's own key" {
-  tab = open_tab("/")
-  tab.set_frame_rate(10)
-  tab.click(css(".song", showing: "Midwinter"))
+  tab = begin_walk(title: "Midwinter", frame_rate: 10)
   for _ in 0..30 {
     wait(400ms)
     move = tab.texts(css(".advice"))[0].cut(' ').0

@@ -1,7 +1,10 @@
 // What's shown when the speakers are slow. A tape has each note as it leaves the page.
-import test_tabs { BrowserTab, css, open_tab, role }
+import test_tabs { BrowserTab, css, open_tab }
 import ./audio/speakers { Speakers }
-import ./helpers { SilentSpeakers, drawn_chord, number_of, place_of }
+import ./helpers {
+  SilentSpeakers, beats_passed, drawn_chord, expect_wren_on, is_on_last_screen, number_of, place_of,
+  song_button,
+}
 import ./listening { Sample, Span, Tape, nearest, sheet_notes }
 import ./rules/pitch { Voice }
 
@@ -11,16 +14,13 @@ type Screen = walk | singing_back
 
 fn start(screen: Screen, carol: Sample) -> (BrowserTab, Tape) {
   tab = open_tab(if screen == :walk { "/" } else { carol.link() })
-  (
-    tab,
-    Tape.start(tab, if screen == :walk { css(".song", showing: carol.title) } else { "Sing it" }),
-  )
+  (tab, Tape.start(tab, if screen == :walk { song_button(carol.title) } else { "Sing it" }))
 }
 
 // The moment of the carol that the wren is at, to within a millisecond.
 fn shown_ms(tab: BrowserTab, screen: Screen, carol: Sample) -> Int {
   beats = if screen == :walk {
-    (345.0 - place_of(tab, ".carol").0) / 51.0
+    beats_passed(tab)
   } else if tab.count(css(".playhead")) == 1 {
     place_of(tab, ".playhead").0 * F64(carol.longest_line) / 400.0
   } else {
@@ -46,7 +46,7 @@ test "the words and the singers' lips wait for the sound too" {
   set_time_limit(120s)
   Speakers.delay_ms = each(0, 250, 500)
   var (tab, tape) = start(each(Screen.all), :silent_night)
-  words = if tab.count(css(".finale")) == 1 { ".current .sung" } else { ".sung" }
+  words = if is_on_last_screen(tab) { ".current .sung" } else { ".sung" }
   for _ in 0..24 {
     tape.play_frame()
 
@@ -156,7 +156,7 @@ test "a spring is made at once, and bends the first beat that isn't on its way t
   var (tab, tape) = start(:walk, :silent_night)
   while shown_ms(tab, :walk, :silent_night) < 970 { tape.play_frame() }
   tab.press("up")
-  expect tab.is_visible(role(:img, "A wren on the alto's ribbon"))
+  expect_wren_on(tab, "alto")
 
   // Beat 3 is written as C4, which is 14, and beat 4 as G3, which is 11.
   for index, beat in [3, 4] {

@@ -1,6 +1,9 @@
-import test_tabs { BoundingBox, BrowserTab, becomes_true, css, open_tab, wait }
+import test_tabs { BoundingBox, BrowserTab, css, open_tab, wait }
 import ./audio/speakers { Speakers }
-import ./helpers { SilentSpeakers, number_of, place_of }
+import ./helpers {
+  SilentSpeakers, begin_walk, is_on_last_screen, number_of, place_of, song_button, summary_in,
+  wait_for_last_screen, walk_song,
+}
 import ./listening { Sample, Tape, sheet_notes }
 import ./rules/pitch { Voice }
 
@@ -10,12 +13,11 @@ with test_tabs, Speakers = SilentSpeakers {}
 fn finish_walk() -> BrowserTab { walk_in(open_tab("/")) }
 
 fn walk_in(tab: BrowserTab) -> BrowserTab {
-  tab.set_frame_rate(4)
-  tab.click(css(".song", showing: "Silent Night"))
+  walk_song(tab, "Silent Night", frame_rate: 4)
   wait(1300ms)
   tab.press("up")
   tab.key_down("right")
-  expect becomes_true(60s, () => tab.count(css(".finale")) == 1)
+  wait_for_last_screen(tab)
   tab
 }
 
@@ -33,8 +35,7 @@ test "the page sings back the very notes that the journey made, and then stops" 
 
 test "the last screen shows the bent carol and what the walk did" {
   tab = finish_walk()
-  expect tab.texts(css("hgroup p"))
-    == ["2 of 9 lanterns lit. 0 ribbons pressed down, and 1 flicked up."]
+  expect summary_in(tab) == "2 of 9 lanterns lit. 0 ribbons pressed down, and 1 flicked up."
   expect tab.count(css(".spark.lit")) == 2 and tab.count(css(".awake")) == 2
   expect tab.texts(css(".words")).size == 6
 
@@ -119,11 +120,9 @@ fn click_at(tab: BrowserTab, x: F64, y: F64) {
 
 test "a click on Drop that comes just too late doesn't start the next carol" {
   set_time_limit(120s)
-  tab = open_tab("/")
-  tab.set_frame_rate(4)
-  tab.click(css(".song", showing: "Kings"))
+  tab = begin_walk(title: "Kings", frame_rate: 4)
   button = tab.bounding_box("Drop")
-  expect becomes_true(60s, () => tab.count(css(".finale")) == 1)
+  wait_for_last_screen(tab)
   wait(300ms)
   click_at(tab, button.x + button.width / 2.0, button.y + button.height / 2.0)
   expect tab.texts(css("h1")) == ["We Three Kings, as the wren left it"]
@@ -137,16 +136,14 @@ test "a click on Drop that comes just too late doesn't start the next carol" {
 test "in any window, a player who's still making moves as the walk ends has it sung back" {
   set_time_limit(5m)
   windows = [(1280, 800), (360, 640), (844, 390), (780, 1024), (320, 256)]
-  tab = open_tab("/")
-  tab.set_frame_rate(4)
-  tab.click(css(".song", showing: "Kings"))
+  tab = begin_walk(title: "Kings", frame_rate: 4)
   var buttons = List<List<BoundingBox>>()
   for (width, height) in windows {
     tab.resize(width, height)
     buttons.push(tab.bounding_boxes(css(".move")))
   }
 
-  expect becomes_true(60s, () => tab.count(css(".finale")) == 1)
+  wait_for_last_screen(tab)
   (address, notes) = (tab.address(), Speakers.sing.calls.size)
 
   // Someone who's keeping the wren light may leave nearly four beats between their clicks.
@@ -172,7 +169,7 @@ test "whenever the choir is singing, M mutes it, and a held M mutes it once" {
   set_time_limit(120s)
   tab = open_tab(each("/", "/?carol=three_kings"))
   tab.set_frame_rate(4)
-  tab.click(if tab.address() == "/" { css(".song", showing: "Kings") } else { "Sing it" })
+  tab.click(if tab.address() == "/" { song_button("Kings") } else { "Sing it" })
 
   // This goes on through the end of a walk, and into its singing back.
   for _ in 0..5 {
@@ -185,7 +182,7 @@ test "whenever the choir is singing, M mutes it, and a held M mutes it once" {
     }
   }
 
-  expect tab.count(css(".finale")) == 1
+  expect is_on_last_screen(tab)
 }
 
 test "the next carol starts afresh, without the last one being sung over it" {
@@ -203,7 +200,7 @@ test "the finished carol outlasts a reload, and is forgotten by the next walk" {
   tab = finish_walk()
   expect tab.address() == "/?walk=silent_night-043-end"
   tab.reload()
-  expect tab.texts(css("hgroup p")) == ["0 ribbons pressed down, and 1 flicked up."]
+  expect summary_in(tab) == "0 ribbons pressed down, and 1 flicked up."
   tab.click("Walk this carol")
 
   // A page that's unloading can't reach a test's fake speakers. speakers.tests reloads in mid-song.
@@ -219,7 +216,7 @@ test "Back brings a finished carol back after the next one has begun" {
   tab.click("Next carol")
   tab.back()
   expect tab.address() == "/?walk=silent_night-043-end"
-  expect tab.texts(css("hgroup p")) == ["0 ribbons pressed down, and 1 flicked up."]
+  expect summary_in(tab) == "0 ribbons pressed down, and 1 flicked up."
 }
 
 test "the first screen remembers each carol's best walk, and not its latest" {

@@ -1,7 +1,10 @@
 // How a carol ends, wherever it's drawn or sung.
-import test_tabs { BrowserTab, css, open_tab, role }
+import test_tabs { BrowserTab, css, open_tab }
 import ./audio/speakers { Speakers }
-import ./helpers { SilentSpeakers, drawn_chord, place_of, shown_draft }
+import ./helpers {
+  SilentSpeakers, beat_width, damage_warning, drawn_chord, expect_wren_on, is_on_last_screen,
+  open_copy, place_of, shown_draft, song_button, summary_in,
+}
 import ./listening { Sample, Span, Tape, sheet_notes }
 import ./rules/pitch { Voice }
 import ./rules/samples
@@ -36,9 +39,7 @@ fn expect_same_everywhere(tab: BrowserTab, carol: Sample, walked: Tape) {
   play_until(edit encore, carol.beats * carol.beat_ms + 100)
   expect sung(encore) == sung(walked)
 
-  tab.click("Copy link")
-  query = tab.copied()?.cut('?').1 else panic("no link was copied")
-  theirs = open_tab("/?{query}", browser: "friend")
+  theirs = open_copy(tab)
   expect drawn(theirs, carol) == sung(walked)
   var gift = Tape.start(theirs, "Sing it", after: encore)
   play_until(edit gift, carol.beats * carol.beat_ms + 100)
@@ -46,7 +47,7 @@ fn expect_same_everywhere(tab: BrowserTab, carol: Sample, walked: Tape) {
 }
 
 fn hop_through_silent_night(tab: BrowserTab, until_ms: Int) -> Tape {
-  var tape = Tape.start(tab, css(".song", showing: "Silent Night"))
+  var tape = Tape.start(tab, song_button("Silent Night"))
   tab.key_down("right")
   play_until(edit tape, until_ms + Speakers.delay_ms)
   tape
@@ -76,11 +77,10 @@ test "a spring in the last line bends it up to the ending, which is drawn and su
 
   // The last lantern is at G3, on beat 142.
   play_until(edit tape, 57_000)
-  expect place_of(tab, ".lit") == (142.5 * 51.0, 418.0)
+  expect place_of(tab, ".lit") == (142.5 * beat_width, 418.0)
   expect tab.texts(css(".advice")) == ["No lanterns are left ahead."]
   play_until(edit tape, 57_700)
-  expect tab.texts(css("hgroup p"))
-    == ["1 of 9 lanterns lit. 0 ribbons pressed down, and 1 flicked up."]
+  expect summary_in(tab) == "1 of 9 lanterns lit. 0 ribbons pressed down, and 1 flicked up."
   expect_ending(sung(tape), :silent_night, 132, silent_night_chord)
   if first_bent == 123 { expect_same_everywhere(tab, :silent_night, tape) }
   expect bent_beats(tape.notes(:tenor)) == List.filled_by(132 - first_bent, at => first_bent + at)
@@ -94,13 +94,13 @@ test "a spring or a linger that's too late bends nothing, and shows no mark" {
   var tape = hop_through_silent_night(tab, at_ms)
   if is_spring { tab.press("up") } else { tab.key_up("right") }
   (voice, lit) = if is_spring { ("alto", 1) } else { ("tenor", 0) }
-  while tab.count(css(".finale")) == 0 {
+  while not is_on_last_screen(tab) {
     expect tab.count(css(".bend")) == 0
-    expect tab.is_visible(role(:img, "A wren on the {voice}'s ribbon"))
+    expect_wren_on(tab, voice)
     tape.play_frame()
   }
 
-  expect tab.texts(css("hgroup p")) == ["{lit} of 9 lanterns lit. Not one ribbon was bent."]
+  expect summary_in(tab) == "{lit} of 9 lanterns lit. Not one ribbon was bent."
   expect sung(tape) == drawn(open_tab("/?carol=silent_night"), :silent_night)
 }
 
@@ -114,10 +114,9 @@ test "left alone, each of the three carols comes home" {
     (Sample.three_kings, 16, 93, [98, 147, 247, 392]),
   )
   tab = open_tab("/")
-  var tape = Tape.start(tab, css(".song", showing: carol.title))
+  var tape = Tape.start(tab, song_button(carol.title))
   play_until(edit tape, carol.beats * carol.beat_ms + 100)
-  expect tab.texts(css("hgroup p"))[0]
-    .ends_with(" lit. {pressed} ribbons pressed down, and 0 flicked up.")
+  expect summary_in(tab).ends_with(" lit. {pressed} ribbons pressed down, and 0 flicked up.")
   expect_ending(sung(tape), carol, ending, chord)
   expect drawn(tab, carol) == sung(tape)
 }
@@ -132,8 +131,7 @@ test "left alone, the editor's example ends as the editor drew it" {
   expect_ending(drawn(tab, :nowell), :nowell, 44, chord)
   var tape = Tape.start(tab, "Walk this carol")
   play_until(edit tape, 48 * 350 + 100)
-  expect tab.texts(css("hgroup p"))
-    == ["1 of 4 lanterns lit. 8 ribbons pressed down, and 0 flicked up."]
+  expect summary_in(tab) == "1 of 4 lanterns lit. 8 ribbons pressed down, and 0 flicked up."
   expect_ending(sung(tape), :nowell, 44, chord)
   expect_same_everywhere(tab, :nowell, tape)
 }
@@ -143,18 +141,12 @@ fn chords(parts: [List<Span>], carol: Sample, from: Int, to: Int) -> List<List<I
   List.filled_by(to - from, at => parts.filter_map(notes => hertz_on(notes, carol, from + at)))
 }
 
-// Opens what Copy link gives, in another browser.
-fn open_copy(tab: BrowserTab) -> BrowserTab {
-  tab.click("Copy link")
-  open_tab("/?{tab.copied()?.cut('?').1 else panic("no link was copied")}", browser: "friend")
-}
-
 test "an earlier link to a written carol is drawn and counted as it was sent, and so is its copy" {
   set_time_limit(120s)
   mine = open_tab(Sample.joy.link())
   for tab in [mine, open_copy(mine)] {
     expect tab.texts(css("h1")) == ["Joy to the World, as the wren left it"]
-    expect tab.texts(css("hgroup p")) == ["6 ribbons pressed down, and 2 flicked up."]
+    expect summary_in(tab) == "6 ribbons pressed down, and 2 flicked up."
 
     // These are E3, G3, C4 and C5, and then D3, F3, D4 and D5.
     parts = drawn(tab, :joy)
@@ -166,7 +158,7 @@ test "an earlier link to a written carol is drawn and counted as it was sent, an
   expect shown_draft(mine).lines.map(line => line.tune)
     == ["C5:4 B4:3 A4 G4:6 F4:2 E4:4 D4:4 C4:6", "G4:2 A4:6 A4:2 B4:6 B4:2 C5:6"]
   mine.visit(Sample.joy.link().replace("342-end", "343-end"))
-  expect mine.is_visible("That link is damaged, so its carol can't be sung.")
+  expect mine.is_visible(damage_warning)
 }
 
 test "a walk that's begun from an earlier link has the written ending, and so has its own link" {
@@ -182,7 +174,7 @@ test "a walk that's begun from an earlier link has the written ending, and so ha
 
 test "a written carol's link from since then keeps the written ending" {
   tab = open_tab("/?walk={samples.later_link}")
-  expect tab.texts(css("hgroup p")) == ["5 ribbons pressed down, and 2 flicked up."]
+  expect summary_in(tab) == "5 ribbons pressed down, and 2 flicked up."
   expect_ending(drawn(tab, :joy), :joy, 48, [131, 196, 330, 523])
 }
 
@@ -201,7 +193,7 @@ test "a link to Silent Night has a bent ending if it has the first form or a ben
   )
   mine = open_tab("/?{query}")
   for tab in [mine, open_copy(mine)] {
-    expect tab.texts(css("hgroup p")) == [summary]
+    expect summary_in(tab) == summary
     parts = drawn(tab, :silent_night)
     expect chords(parts, :silent_night, 132, 136).all(chord => chord == first)
     expect chords(parts, :silent_night, 136, 144).all(chord => chord == last)
@@ -210,7 +202,7 @@ test "a link to Silent Night has a bent ending if it has the first form or a ben
 
 test "an earlier link to Silent Night counts its bend in the ending" {
   tab = open_tab("/?walk=silent_night-0810a30b31311432213313814014715317518c1-end")
-  expect tab.texts(css("hgroup p")) == ["0 ribbons pressed down, and 13 flicked up."]
+  expect summary_in(tab) == "0 ribbons pressed down, and 13 flicked up."
 
   // These are D3, F3, A3 and D4.
   expect_ending(drawn(tab, :silent_night), :silent_night, 143, [147, 175, 220, 294])

@@ -1,18 +1,58 @@
-// Ways to read the picture back. In a test's window a beat is 51 pixels wide, a step is 21 high,
-// and the lowest pitch is at 586.
+// Steps that the page's tests share, and ways to read the picture back.
 import json
-import test_tabs { BrowserTab, css, open_blank_tab, open_tab }
+import test_tabs { BrowserTab, becomes_true, css, open_blank_tab, open_tab, role }
 import ./audio/speakers { Speakers }
 import ./rules/cue { Cue }
 import ./rules/draft { Draft, DraftLine, Scale }
 import ./rules/pitch { Voice }
 
-pub fn begin_walk() -> BrowserTab {
+// Where things are in a test's window, in pixels. These are worked out by hand, to check the page.
+pub const wren_x = 345.0
+pub const beat_width = 51.0
+const lowest_pitch_y = 586.0
+const step_height = 21.0
+
+// A carol's button on the first screen. Part of its title will do.
+pub fn song_button(title: Str) -> Text { css(".song", showing: title) }
+
+pub fn begin_walk(title: Str = "Silent Night", frame_rate: Int = 20) -> BrowserTab {
   tab = open_tab("/")
-  tab.set_frame_rate(20)
-  tab.click(css(".song", showing: "Silent Night"))
+  walk_song(tab, title, frame_rate: frame_rate)
   tab
 }
+
+// Begins a walk from the first screen. A long one is much quicker with few frames.
+pub fn walk_song(tab: BrowserTab, title: Str, frame_rate: Int = 20) {
+  tab.set_frame_rate(frame_rate)
+  tab.click(song_button(title))
+}
+
+pub fn expect_wren_on(tab: BrowserTab, voice: Str) {
+  expect tab.is_visible(role(:img, "A wren on the {voice}'s ribbon"))
+}
+
+pub fn is_on_last_screen(tab: BrowserTab) -> Bool { tab.count(css(".finale")) == 1 }
+
+pub fn wait_for_last_screen(tab: BrowserTab, at_most: Duration = 60s) {
+  expect becomes_true(at_most, () => is_on_last_screen(tab))
+}
+
+// What the last screen says of the walk.
+pub fn summary_in(tab: BrowserTab) -> Text {
+  [summary] = tab.texts(css("hgroup p")) else panic("there isn't just one summary")
+  summary
+}
+
+// The link that Copy link gives, without its site.
+pub fn copy_address(tab: BrowserTab) -> Text {
+  tab.click("Copy link")
+  "/?{tab.copied()?.cut('?').1 else panic("no link was copied")}"
+}
+
+// Opens what Copy link gives, in another browser.
+pub fn open_copy(tab: BrowserTab) -> BrowserTab { open_tab(copy_address(tab), browser: "friend") }
+
+pub const damage_warning = "That link is damaged, so its carol can't be sung."
 
 // Opens the editor from the first screen, and types a whole draft into it.
 pub fn write_carol(tab: BrowserTab, typed: Draft) {
@@ -63,9 +103,12 @@ pub fn number_of(tab: BrowserTab, selector: Str, attribute: Str) -> F64 {
   tab.attribute(css(selector), attribute)?.to_float() else panic("{selector} has no {attribute}")
 }
 
+// How many beats have gone by the wren, with the fraction of this one.
+pub fn beats_passed(tab: BrowserTab) -> F64 { (wren_x - place_of(tab, ".carol").0) / beat_width }
+
 // The pitch that a singer's sounding ribbon is drawn at.
 pub fn drawn_pitch(tab: BrowserTab, voice: Str) -> F64 {
-  3.0 + (586.0 - place_of(tab, ".{voice} .sounding").1) / 21.0
+  3.0 + (lowest_pitch_y - place_of(tab, ".{voice} .sounding").1) / step_height
 }
 
 pub fn drawn_chord(tab: BrowserTab) -> List<F64> {

@@ -1,6 +1,9 @@
-import test_tabs { BrowserTab, becomes_true, css, open_tab, role, wait }
+import test_tabs { BrowserTab, css, open_tab, wait }
 import ./audio/speakers { Speakers }
-import ./helpers { SilentSpeakers, open_draft, place_of }
+import ./helpers {
+  SilentSpeakers, copy_address, damage_warning, expect_wren_on, is_on_last_screen, open_draft,
+  place_of, summary_in, wait_for_last_screen, walk_song,
+}
 import ./listening { Sample, sheet_notes }
 import ./rules/draft { Draft }
 import ./rules/pitch { Voice }
@@ -38,7 +41,7 @@ test "the link can be copied" {
 
 test "a damaged link says so, and leaves the carols to choose from" {
   tab = open_tab("/?carol=midwinter&bends=04")
-  expect tab.is_visible("That link is damaged, so its carol can't be sung.")
+  expect tab.is_visible(damage_warning)
   expect tab.count(css(".song")) == 3
 }
 
@@ -59,10 +62,10 @@ test "whichever button is pressed on the last screen, the carol is still there o
     )
   )
   wait(500ms)
-  if tab.count(css(".finale")) == 0 { tab.back() }
+  if not is_on_last_screen(tab) { tab.back() }
   expect tab.address() == address
   expect tab.texts(css("h1")) == ["We Three Kings, as the wren left it"]
-  expect tab.texts(css("hgroup p")) == ["1 ribbon pressed down, and 0 flicked up."]
+  expect summary_in(tab) == "1 ribbon pressed down, and 0 flicked up."
 }
 
 test "Back silences a walk, and Forward finds it paused where it was" {
@@ -80,7 +83,7 @@ test "Back silences a walk, and Forward finds it paused where it was" {
   expect place_of(tab, ".carol") == left_at
   tab.click("Walk on")
   tab.press("up")
-  expect tab.is_visible(role(:img, "A wren on the soprano's ribbon"))
+  expect_wren_on(tab, "soprano")
 }
 
 test "Forward ends the singing of the carol that it leaves" {
@@ -106,19 +109,12 @@ test "M mutes a carol that's being sung back" {
 
 // Walks Silent Night to its end, hopping or else touching nothing, and copies its link.
 fn copy_a_walk(tab: BrowserTab, is_hopping: Bool) -> Text {
-  tab.set_frame_rate(4)
-  tab.click(css(".song", showing: "Silent Night"))
+  walk_song(tab, "Silent Night", frame_rate: 4)
   if is_hopping { tab.key_down("right") }
-  expect becomes_true(60s, () => tab.count(css(".finale")) == 1)
+  wait_for_last_screen(tab)
   wait(2s)
   tab.click("Stop")
   copy_address(tab)
-}
-
-// The link that Copy link gives, without its site.
-fn copy_address(tab: BrowserTab) -> Text {
-  tab.click("Copy link")
-  "/?{tab.copied()?.cut('?').1 else panic("no link was copied")}"
 }
 
 test "a link that has lost its last bend isn't offered as the carol that was sent" {
@@ -133,15 +129,13 @@ test "a link that has lost its last bend isn't offered as the carol that was sen
 fn expect_only_whole(tab: BrowserTab, address: Str, name: Str, summary: Str) {
   for size in "/?".size..address.size {
     tab.visit(address.first_bytes(size))
-    expect tab.count(css(".song")) == 3 and tab.count(css(".finale")) == 0
-    if address.first_bytes(size).contains(name) {
-      expect tab.is_visible("That link is damaged, so its carol can't be sung.")
-    }
+    expect tab.count(css(".song")) == 3 and not is_on_last_screen(tab)
+    if address.first_bytes(size).contains(name) { expect tab.is_visible(damage_warning) }
   }
 
   tab.visit(address)
-  expect tab.texts(css("hgroup p")) == [summary]
-  expect not tab.is_visible("That link is damaged, so its carol can't be sung.")
+  expect summary_in(tab) == summary
+  expect not tab.is_visible(damage_warning)
 }
 
 test "a walk's link, from the address bar or Copy link, opens only if it's whole" {
@@ -163,7 +157,7 @@ test "a link of the first form still opens, and its copy opens only if it's whol
     ("three_kings", "&bends=042&from=a_friend#top", "1 ribbon pressed down, and 0 flicked up."),
   )
   tab = open_tab("/?carol={name}{rest}")
-  expect tab.texts(css("hgroup p")) == [summary]
+  expect summary_in(tab) == summary
   expect_only_whole(tab, copy_address(tab), name, summary)
 }
 
@@ -191,7 +185,7 @@ test "a written carol's link opens in another browser as it was heard, and only 
   expect theirs.texts(css("h1")) == ["{title}, as the wren left it"]
     and theirs.count(css("h1 b")) == 0
   summary = "4 ribbons pressed down, and 1 flicked up."
-  expect mine.texts(css("hgroup p"))[0].ends_with(summary)
+  expect summary_in(mine).ends_with(summary)
   expect theirs.texts(css(".words")) == mine.texts(css(".words"))
   for voice in Voice.all {
     expect sheet_notes(theirs, Sample.wenceslas, voice)
@@ -214,23 +208,23 @@ test "a link's copy is marked as earlier only if nothing else in it shows that" 
 
 test "a link that's marked as earlier twice is damaged" {
   tab = open_tab("/?walk=early_early_silent_night-7b3-end")
-  expect tab.is_visible("That link is damaged, so its carol can't be sung.")
+  expect tab.is_visible(damage_warning)
 }
 
 test "a link to one of the three carols can have 300 bends, and no more" {
   set_time_limit(120s)
   code = "042043".repeat(150)
   tab = open_tab("/?walk=silent_night-{code}-end")
-  expect tab.texts(css("hgroup p")) == ["150 ribbons pressed down, and 150 flicked up."]
+  expect summary_in(tab) == "150 ribbons pressed down, and 150 flicked up."
   tab.visit("/?walk=silent_night-{code}042-end")
-  expect tab.is_visible("That link is damaged, so its carol can't be sung.")
+  expect tab.is_visible(damage_warning)
 }
 
 test "an address that has both forms of link is read by the first form alone" {
   tab = open_tab("/?walk=midwinter--end&carol=three_kings")
   expect tab.texts(css("h1")) == ["We Three Kings, as the wren left it"]
   tab.visit("/?walk=midwinter--end&carol=jingle_bells")
-  expect tab.is_visible("That link is damaged, so its carol can't be sung.")
+  expect tab.is_visible(damage_warning)
 }
 
 test "a link's bends may have capitals, and its copy has small letters" {

@@ -1,6 +1,6 @@
 import math { tau }
-import test_tabs { BrowserTab, TestFile, becomes_true, css, open_tab, wait }
-import ../helpers { SilentSpeakers }
+import test_tabs { BrowserTab, TestFile, open_tab, wait }
+import ../helpers { SilentSpeakers, song_button, summary_in, wait_for_last_screen }
 import ../listening { Sample, sheet_notes }
 import ../rules/pitch { Voice }
 import ./speakers { Speakers }
@@ -108,14 +108,14 @@ test "a walk that bent its last line is saved with those bends, and the written 
     tab.click("Write a carol")
     tab.click("Walk this carol")
   } else {
-    tab.click(css(".song", showing: carol.title))
+    tab.click(song_button(carol.title))
     tab.key_down("right")
     wait(49s)
     tab.press("up")
   }
 
-  expect becomes_true(20s, () => tab.count(css(".finale")) == 1)
-  expect tab.texts(css("hgroup p"))[0].ends_with(summary)
+  wait_for_last_screen(tab, at_most: 20s)
+  expect summary_in(tab).ends_with(summary)
   if carol == :silent_night { expect tab.address() == "/?walk=silent_night-7b3-end" }
   wait(2s)
   tab.click("Stop")

@@ -1,7 +1,7 @@
 import json
 import test_tabs { BrowserTab, becomes_true, css, open_tab, wait }
 import ../audio/speakers { Speakers }
-import ../helpers { SilentSpeakers, open_draft, shown_draft, write_carol }
+import ../helpers { SilentSpeakers, open_draft, shown_draft, summary_in, write_carol }
 import ../listening { Sample, Tape, sheet_notes }
 import ../rules/draft { Draft, example }
 import ../rules/pitch { Voice }
@@ -54,7 +54,7 @@ test "the editor, and a walk that only hops, sing the tune that was typed and th
 
   // These are G2, D3, B3 and G4.
   expect drawn.map(notes => notes[notes.size - 1].hertz) == [98, 147, 247, 392]
-  if button == "Walk this carol" { expect tab.texts(css("hgroup p"))[0].starts_with("1 of 4 ") }
+  if button == "Walk this carol" { expect summary_in(tab).starts_with("1 of 4 ") }
 }
 
 test "acting on the advice every 350 ms lights every lantern, with slow speakers too" {
@@ -69,7 +69,7 @@ test "acting on the advice every 350 ms lights every lantern, with slow speakers
     wait(350ms)
   }
 
-  expect tab.texts(css("hgroup p"))[0].starts_with("All 4 lanterns lit!")
+  expect summary_in(tab).starts_with("All 4 lanterns lit!")
 }
 
 test "a faulty note is quoted beside its tune, and stays as it was typed" {

@@ -1,6 +1,6 @@
-import test_tabs { BrowserTab, becomes_true, css, open_blank_tab, open_tab, role, wait }
+import test_tabs { BrowserTab, becomes_true, css, open_blank_tab, open_tab, wait }
 import ../audio/speakers { Speakers }
-import ../helpers { SilentSpeakers, begin_walk }
+import ../helpers { SilentSpeakers, begin_walk, damage_warning, expect_wren_on, walk_song }
 
 with test_tabs, Speakers = SilentSpeakers {}
 
@@ -9,8 +9,7 @@ fn begin_on_touch_screen(width: Int = 1280, height: Int = 800) -> BrowserTab {
   tab.resize(width, height)
   tab.add_touch_screen()
   tab.visit("/")
-  tab.set_frame_rate(20)
-  tab.click(css(".song", showing: "Silent Night"))
+  walk_song(tab, "Silent Night")
   tab
 }
 
@@ -75,7 +74,7 @@ test "a second finger springs once while the first holds Hop" {
   tab.finger_down("Spring", 20.0, 20.0, finger: 2)
   tab.finger_up(finger: 2)
   wait(1500ms)
-  expect tab.is_visible(role(:img, "A wren on the alto's ribbon"))
+  expect_wren_on(tab, "alto")
   expect_no_bend_for(tab, 2000)
 }
 
@@ -93,10 +92,6 @@ test "the right mouse button doesn't work Hop" {
   expect tab.count(css(".flying")) == 0
   wait(2s)
   expect tab.texts(css(".bend.tenor")) == ["↓ F"]
-}
-
-fn expect_wren_on(tab: BrowserTab, voice: Str) {
-  expect tab.is_visible(role(:img, "A wren on the {voice}'s ribbon"))
 }
 
 test "a tap isn't lost when the next overlaps it" {
@@ -282,7 +277,7 @@ test "a notice from the screen before doesn't cover a walk's buttons" {
       "Copied. Whoever opens the link can hear your carol.",
       "Next carol",
     ),
-    ("/?walk=silent_night-04", "That link is damaged, so its carol can't be sung.", ""),
+    ("/?walk=silent_night-04", damage_warning, ""),
     ("/", "Your changes couldn't be saved on this device.", "Walk this carol"),
   )
   tab = open_tab(address)

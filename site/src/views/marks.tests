@@ -1,6 +1,6 @@
 import test_tabs { BrowserTab, css, open_tab }
 import ../audio/speakers { Speakers }
-import ../helpers { SilentSpeakers, open_draft, place_of }
+import ../helpers { SilentSpeakers, beat_width, open_draft, place_of, song_button }
 import ../rules/samples { wordless }
 
 with test_tabs, Speakers = SilentSpeakers {}
@@ -10,7 +10,7 @@ fn dotted_marks(tab: BrowserTab) -> List<(Text, F64)> {
   labels = tab.texts(css(".breath-mark"))
   List.filled_by(
     labels.size,
-    index => (labels[index], place_of(tab, ".breath-mark:nth-of-type({index + 1})").0 / 51.0),
+    index => (labels[index], place_of(tab, ".breath-mark:nth-of-type({index + 1})").0 / beat_width),
   )
 }
 
@@ -24,7 +24,7 @@ test "in each carol, a mark shows where the last note begins, after those of the
   (title, lines, line_beats, ending) =
     each(("Silent Night", 6, 24, 132.0), ("Midwinter", 4, 32, 120.0), ("Kings", 4, 24, 93.0))
   tab = open_tab("/")
-  tab.click(css(".song", showing: title))
+  tab.click(song_button(title))
   starts = List.filled_by(lines - 1, index => (Text("new line"), F64((index + 1) * line_beats)))
   expect dotted_marks(tab) == starts + [(Text("last note"), ending)]
 }

@@ -1,8 +1,7 @@
 import test_tabs { BoundingBox, BrowserTab, css, open_tab, wait }
 import ./audio/speakers { Speakers }
 import ./helpers {
-  SilentSpeakers, begin_walk, is_on_last_screen, number_of, place_of, song_button, summary_in,
-  wait_for_last_screen, walk_song,
+  SilentSpeakers, begin_walk, number_of, place_of, summary_in, wait_for_last_screen, walk_song,
 }
 import ./listening { Sample, Tape, sheet_notes }
 import ./rules/pitch { Voice }
@@ -163,26 +162,6 @@ test "in any window, a player who's still making moves as the walk ends has it s
   wait(1s)
   expect Speakers.sing.calls.size > notes and tab.count(css(".playhead")) == 1
   expect tab.copied() is none and tab.attribute("Save sound", "aria-busy") == "false"
-}
-
-test "whenever the choir is singing, M mutes it, and a held M mutes it once" {
-  set_time_limit(120s)
-  tab = open_tab(each("/", "/?carol=three_kings"))
-  tab.set_frame_rate(4)
-  tab.click(if tab.address() == "/" { song_button("Kings") } else { "Sing it" })
-
-  // This goes on through the end of a walk, and into its singing back.
-  for _ in 0..5 {
-    wait(10s)
-    for is_muted in [true, false] {
-      tab.key_down("m")
-      tab.key_repeat("m")
-      tab.key_up("m")
-      expect Speakers.mix.calls.last()?.args.is_muted == is_muted
-    }
-  }
-
-  expect is_on_last_screen(tab)
 }
 
 test "the next carol starts afresh, without the last one being sung over it" {

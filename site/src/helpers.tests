@@ -27,6 +27,15 @@ pub fn walk_song(tab: BrowserTab, title: Str, frame_rate: Int = 20) {
   tab.click(song_button(title))
 }
 
+pub fn begin_on_touch_screen(width: Int = 1280, height: Int = 800) -> BrowserTab {
+  tab = open_blank_tab()
+  tab.resize(width, height)
+  tab.add_touch_screen()
+  tab.visit("/")
+  walk_song(tab, "Silent Night")
+  tab
+}
+
 pub fn expect_wren_on(tab: BrowserTab, voice: Str) {
   expect tab.is_visible(role(:img, "A wren on the {voice}'s ribbon"))
 }

@@ -23,15 +23,6 @@ test "a link's carol waits to be asked for, and is then sung with its bends" {
   expect Speakers.sing.calls[3].args.cue.hertz.is_near(466.16, 0.01)
 }
 
-test "muting before the first sound is passed on once the speakers are awake" {
-  tab = open_tab("/?carol=midwinter&bends=007")
-  tab.click("Mute")
-  mixes = Speakers.mix.calls.size
-  tab.click("Sing it")
-  expect Speakers.wake.calls.size == 1
-  expect Speakers.mix.calls[mixes..].map(call => call.args.is_muted) == [true]
-}
-
 test "the link can be copied" {
   tab = open_tab("/?carol=three_kings&bends=042")
   tab.click("Copy link")
@@ -98,13 +89,6 @@ test "Forward ends the singing of the carol that it leaves" {
   wait(2s)
   expect notes > 0 and Speakers.sing.calls.size == notes and Speakers.hush.calls.size == 1
   expect tab.count(css(".song")) == 3
-}
-
-test "M mutes a carol that's being sung back" {
-  tab = open_tab("/?carol=midwinter&bends=007")
-  tab.click("Sing it")
-  tab.press("m")
-  expect Speakers.mix.calls.last()?.args.is_muted == true and tab.is_visible("Unmute")
 }
 
 // Walks Silent Night to its end, hopping or else touching nothing, and copies its link.

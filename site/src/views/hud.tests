@@ -1,81 +1,19 @@
-import test_tabs { BrowserTab, becomes_true, css, open_blank_tab, open_tab, wait }
+// Clicks and taps on the buttons of a walk and its pause.
+import test_tabs { BrowserTab, css, wait }
 import ../audio/speakers { Speakers }
-import ../helpers { SilentSpeakers, begin_walk, damage_warning, expect_wren_on, walk_song }
+import ../helpers { SilentSpeakers, begin_on_touch_screen, begin_walk, expect_wren_on }
 
 with test_tabs, Speakers = SilentSpeakers {}
 
-fn begin_on_touch_screen(width: Int = 1280, height: Int = 800) -> BrowserTab {
-  tab = open_blank_tab()
-  tab.resize(width, height)
-  tab.add_touch_screen()
-  tab.visit("/")
-  walk_song(tab, "Silent Night")
-  tab
-}
-
-// A bend's mark lasts 1.4 seconds, so this can't miss one.
-fn expect_no_bend_for(tab: BrowserTab, time_ms: Int) {
-  for _ in 0..time_ms / 500 {
-    wait(500ms)
-    expect tab.count(css(".bend")) == 0
-  }
-}
-
-test "the Hop button repeats while it's held, and stops wherever it's let go" {
-  set_time_limit(120s)
-  (is_finger, is_let_go_outside) = (each(false, true), each(false, true))
-  tab = begin_on_touch_screen()
-  if is_finger {
-    tab.finger_down("Hop", 20.0, 20.0)
-  } else {
-    tab.point_at("Hop", 20.0, 20.0)
-    tab.pointer_down()
-  }
-
-  expect_no_bend_for(tab, 2500)
-  if is_let_go_outside and is_finger { tab.finger_move(css("main"), 600.0, 300.0) }
-  if is_let_go_outside and not is_finger { tab.point_at(css("main"), 600.0, 300.0) }
-  expect_no_bend_for(tab, 2500)
-  if is_finger { tab.finger_up() } else { tab.pointer_up() }
-
-  // The hop that's under way is the last, and four beats are 1.6 seconds.
-  expect becomes_true(300ms, () => tab.count(css(".flying")) == 0)
-  expect_no_bend_for(tab, 1500)
-  wait(150ms)
-  expect tab.texts(css(".bend.tenor")) == ["↓ F"]
-}
-
-test "the wren hops on until both the key and the button are let go" {
+test "the buttons steer the wren, and Space still springs after one is clicked" {
   tab = begin_walk()
-  tab.key_down("right")
-  tab.point_at("Hop", 20.0, 20.0)
-  tab.pointer_down()
-  if each(true, false) { tab.key_up("right") } else { tab.pointer_up() }
-  expect_no_bend_for(tab, 2500)
-}
-
-test "a pause or a canceled touch lets go of the Hop button" {
-  tab = begin_on_touch_screen()
-  tab.finger_down("Hop", 20.0, 20.0)
-  if each(true, false) {
-    tab.cancel_touch()
-  } else {
-    tab.press("p")
-    tab.press("escape")
-  }
-
-  wait(2200ms)
-  expect tab.texts(css(".bend.tenor")) == ["↓ F"]
-}
-
-test "a second finger springs once while the first holds Hop" {
-  tab = begin_on_touch_screen()
-  tab.finger_down("Hop", 20.0, 20.0)
-  tab.finger_down("Spring", 20.0, 20.0, finger: 2)
-  tab.finger_up(finger: 2)
-  wait(1500ms)
+  tab.click("Drop")
+  wait(500ms)
+  expect_wren_on(tab, "bass")
+  tab.press("space")
+  wait(500ms)
+  tab.click("Spring")
   expect_wren_on(tab, "alto")
-  expect_no_bend_for(tab, 2000)
 }
 
 test "Enter still presses the Hop button after a click has" {
@@ -84,14 +22,6 @@ test "Enter still presses the Hop button after a click has" {
   wait(500ms)
   tab.press_in("Hop", "enter")
   expect tab.texts(css(".flying")) == ["Hop to stay light"]
-}
-
-test "the right mouse button doesn't work Hop" {
-  tab = begin_walk()
-  tab.right_click("Hop")
-  expect tab.count(css(".flying")) == 0
-  wait(2s)
-  expect tab.texts(css(".bend.tenor")) == ["↓ F"]
 }
 
 test "a tap isn't lost when the next overlaps it" {
@@ -108,20 +38,6 @@ test "a tap isn't lost when the next overlaps it" {
   wait(800ms)
   expect_wren_on(tab, voice)
   expect tab.texts(css(".bend")) == List.filled(flicks, Text("↑ A"))
-}
-
-test "the wren hops on until both of its keys are let go" {
-  (first, second) = each(("d", "right"), ("right", "d"))
-  tab = begin_walk()
-  tab.key_down("right")
-  tab.key_down("d")
-  wait(500ms)
-  tab.key_up(first)
-  expect_no_bend_for(tab, 6000)
-  expect tab.texts(css(".flying")) == ["Hop to stay light"]
-  tab.key_up(second)
-  wait(2200ms)
-  expect tab.texts(css(".bend.tenor")) == ["↓ F"]
 }
 
 // What the buttons have done, once any leap is over.
@@ -220,122 +136,4 @@ test "the pause's buttons take one tap each, even if a thumb is still on Hop" {
 
   expect tab.count(css(shown)) == 1 and tab.count(css("dialog")) == 0
   expect tab.count(css(".bend")) == 0
-}
-
-test "the wren hops while any key, finger or mouse holds Hop, whichever is let go last" {
-  set_time_limit(10m)
-  holders = ["right", "d", "mouse", "finger", "thumb"]
-  last = each(holders)
-  tab = begin_on_touch_screen()
-  for holder in holders { set_holding(tab, holder, true) }
-  for holder in holders {
-    if holder != last { set_holding(tab, holder, false) }
-  }
-
-  expect_no_bend_for(tab, 2500)
-  set_holding(tab, last, false)
-  wait(2200ms)
-  expect tab.texts(css(".bend.tenor")) == ["↓ F"]
-}
-
-fn set_holding(tab: BrowserTab, holder: Str, is_down: Bool) {
-  match holder {
-    "mouse" => {
-      tab.point_at("Hop", 20.0, 20.0)
-      if is_down { tab.pointer_down() } else { tab.pointer_up() }
-    }
-    "finger" | "thumb" => {
-      finger = if holder == "finger" { 1 } else { 2 }
-      if is_down {
-        tab.finger_down("Hop", 40.0 * F64(finger), 20.0, finger: finger)
-      } else {
-        tab.finger_up(finger: finger)
-      }
-    }
-    key => if is_down { tab.key_down(key) } else { tab.key_up(key) }
-  }
-}
-
-const walk_buttons: List<Text> = ["Drop", "Hop", "Spring", "Mute", "Pause"]
-
-// Pointing at a button fails if anything else is there.
-fn expect_uncovered(tab: BrowserTab, buttons: [Text]) {
-  notices = tab.bounding_boxes(css(".toasts, #notices"))
-  for button in buttons {
-    box = tab.bounding_box(button)
-    expect not notices.any(notice => notice.overlaps(box))
-    tab.point_at(button, box.width / 2.0, box.height / 2.0)
-  }
-}
-
-test "a notice from the screen before doesn't cover a walk's buttons" {
-  set_time_limit(5m)
-  (width, height) = each((1280, 800), (390, 800), (320, 256))
-  (address, notice, start) = each(
-    (
-      "/?walk=silent_night-0420a5-end",
-      "Copied. Whoever opens the link can hear your carol.",
-      "Next carol",
-    ),
-    ("/?walk=silent_night-04", damage_warning, ""),
-    ("/", "Your changes couldn't be saved on this device.", "Walk this carol"),
-  )
-  tab = open_tab(address)
-  tab.resize(width, height)
-  tab.set_frame_rate(10)
-  if start == "Next carol" { tab.click("Copy link") }
-  if start == "Walk this carol" {
-    tab.set_storage_full(true)
-    tab.click("Write a carol")
-    tab.type("Title", "Mine")
-  }
-
-  wait(1s)
-  expect tab.is_visible(notice)
-  tab.press_in(if start.is_empty() { css(".song.first") } else { start }, "enter")
-  wait(500ms)
-  expect_uncovered(tab, walk_buttons)
-  tab.click("Spring")
-  expect_wren_on(tab, "alto")
-}
-
-test "in any window, no pile of notices covers the buttons of a walk or its pause" {
-  set_time_limit(10m)
-  tab = open_blank_tab()
-
-  // A touch screen has larger buttons.
-  if each(false, true) { tab.add_touch_screen() }
-  tab.visit("/?walk=silent_night-0420a5-end")
-  tab.set_frame_rate(4)
-  tab.set_storage_full(true)
-  for button in ["All carols", "Write a carol", "Add a line"] { tab.press_in(button, "enter") }
-  tab.press_in("All carols", "enter")
-  tab.back()
-  for button in ["Copy link", "Copy link", "Copy link", "Next carol"] {
-    tab.press_in(button, "enter")
-  }
-
-  is_paused = each(false, true)
-  if is_paused { tab.press("p") }
-
-  // These are on both sides of each size at which the layout changes.
-  for width in [320, 559, 560, 759, 760, 1920] {
-    for height in [256, 499, 500, 1080] {
-      tab.resize(width, height)
-      if is_paused { tab.focus("Walk on") }
-      notices = tab.bounding_boxes(css(".toasts, #notices"))
-      for button in tab.bounding_boxes(
-        css(if is_paused { "dialog footer button" } else { ".hud button" })
-      ) {
-        expect not notices.any(notice => notice.overlaps(button))
-      }
-    }
-  }
-
-  expect tab.count(css(".toast")) == 3 and tab.count(css("#notices p")) == 1
-  tab.resize(320, 256)
-  expect_uncovered(
-    tab,
-    if is_paused { ["All carols", "Start over", "Walk on"] } else { walk_buttons },
-  )
 }

@@ -5,7 +5,7 @@ import ./helpers {
   SilentSpeakers, beats_passed, drawn_chord, expect_wren_on, is_on_last_screen, number_of, place_of,
   song_button,
 }
-import ./listening { Sample, Span, Tape, nearest, sheet_notes }
+import ./listening { Sample, Span, Tape, nearest, sheet_notes, sheet_parts }
 import ./rules/pitch { Voice }
 
 with test_tabs, Speakers = SilentSpeakers {}
@@ -134,7 +134,7 @@ test "through bends, a pause and the singing back, each note leaves in time to b
     frame += 1
   }
 
-  drawn = Voice.all.map(voice => sheet_notes(tab, :three_kings, voice))
+  drawn = sheet_parts(tab, :three_kings)
   for voice in Voice.all {
     expect tape.notes(voice) == split_at(drawn[Int(voice)], paused_ms)
   }

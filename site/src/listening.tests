@@ -1,7 +1,7 @@
 // Ways to compare what's heard with what's drawn. None of them uses the page's own sums or tables.
 import test_tabs { BrowserTab, css, wait }
 import ./audio/speakers { Speakers }
-import ./helpers { number_of }
+import ./helpers { number_of, open_copy }
 import ./rules/draft
 import ./rules/keepsake { Keepsake }
 import ./rules/link
@@ -21,8 +21,8 @@ pub table Sample | title: Str               | beat_ms: Int | beats: Int | longes
 // The address of the carol. The page's own have one bend for each singer, the last of them late.
 pub fn Sample.link(self) -> Text {
   match self {
-    :wenceslas => "/?walk={samples.sent_link}"
-    :joy => "/?walk={samples.earlier_link}"
+    :wenceslas => "/?walk={samples.wenceslas_link}"
+    :joy => "/?walk={samples.earlier_joy_link}"
     :nowell => "/?walk={link.write(Keepsake.unbent(samples.piece_of(draft.example)))}"
     else => "/?carol={@name}&bends=0421a5331537"
   }
@@ -71,6 +71,10 @@ pub fn Tape.play_frame(edit self) {
   @read_calls()
 }
 
+pub fn Tape.play_until(edit self, sound_ms: Int) {
+  while @is_blank() or @now_ms() < sound_ms { @play_frame() }
+}
+
 // Pauses the walk for a second, which the tape leaves out.
 pub fn Tape.pause(edit self, tab: BrowserTab) {
   tab.click("Pause")
@@ -92,6 +96,9 @@ pub fn Tape.now_ms(self) -> Int {
 
 // The notes that a singer has sung to their ends.
 pub fn Tape.notes(self, voice: Voice) -> List<Span> { @ended.get(voice) else [] }
+
+// The same for all four singers, from the bass up.
+pub fn Tape.parts(self) -> List<List<Span>> { Voice.all.map(voice => @notes(voice)) }
 
 fn Tape.read_calls(edit self) {
   for call in Speakers.sing.calls[@notes_read..] {
@@ -133,4 +140,34 @@ pub fn sheet_notes(tab: BrowserTab, carol: Sample, voice: Voice) -> List<Span> {
   }
 
   notes
+}
+
+pub fn sheet_parts(tab: BrowserTab, carol: Sample) -> List<List<Span>> {
+  Voice.all.map(voice => sheet_notes(tab, carol, voice))
+}
+
+pub fn hertz_on(notes: [Span], carol: Sample, beat: Int) -> Int? {
+  notes.first_where(note => note.start_ms <= beat * carol.beat_ms < note.end_ms)?.hertz
+}
+
+// Each singer's last note is in `chord`, and lasts all through the ending.
+pub fn expect_ending(parts: [List<Span>], carol: Sample, ending: Int, chord: [Int]) {
+  last = parts.filter_map(notes => notes.last())
+  expect last.map(note => note.hertz) == chord
+  expect last.all(note => note.start_ms <= ending * carol.beat_ms)
+  expect last.all(note => note.end_ms == carol.beats * carol.beat_ms)
+}
+
+// The last screen, its singing back and its link in another browser all have the walk's notes.
+pub fn expect_same_everywhere(tab: BrowserTab, carol: Sample, walked: Tape) {
+  expect sheet_parts(tab, carol) == walked.parts()
+  var encore = walked.rest()
+  encore.play_until(carol.beats * carol.beat_ms + 100)
+  expect encore.parts() == walked.parts()
+
+  theirs = open_copy(tab)
+  expect sheet_parts(theirs, carol) == walked.parts()
+  var gift = Tape.start(theirs, "Sing it", after: encore)
+  gift.play_until(carol.beats * carol.beat_ms + 100)
+  expect gift.parts() == walked.parts()
 }

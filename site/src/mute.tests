@@ -9,7 +9,7 @@ with test_tabs, Speakers = SilentSpeakers {}
 test "wherever there's a Mute button outside the editor, each press of M does its job and no other" {
   set_time_limit(120s)
   tab = open_draft(wordy())
-  tab.visit("/?walk={samples.sent_link}")
+  tab.visit("/?walk={samples.wenceslas_link}")
   tab.set_frame_rate(4)
   (buttons, dialogs) = each<(List<Text>, Int)>(
     ([], 0),

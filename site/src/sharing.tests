@@ -23,7 +23,7 @@ test "a link's carol waits to be asked for, and is then sung with its bends" {
   expect Speakers.sing.calls[3].args.cue.hertz.is_near(466.16, 0.01)
 }
 
-test "the link can be copied" {
+test "Copy link gives the carol's link, and says so" {
   tab = open_tab("/?carol=three_kings&bends=042")
   tab.click("Copy link")
   expect tab.copied()?.ends_with("/?walk=three_kings-042-end") == true
@@ -179,20 +179,6 @@ test "a written carol's link opens in another browser as it was heard, and only 
   expect first_lanterns(theirs) == lanterns and theirs.texts(css("h1")) == [title]
   theirs.click("Pause")
   expect_only_whole(theirs, address, "?walk", summary)
-}
-
-test "a link's copy is marked as earlier only if nothing else in it shows that" {
-  (opened, copied) = each(
-    ("/?carol=silent_night&bends=7b3", "/?walk=early_silent_night-7b3-end"),
-    ("/?walk=early_silent_night-042-end", "/?walk=silent_night-042-end"),
-    ("/?walk=early_silent_night-7b3884-end", "/?walk=silent_night-7b3884-end"),
-  )
-  expect copy_address(open_tab(opened)) == copied
-}
-
-test "a link that's marked as earlier twice is damaged" {
-  tab = open_tab("/?walk=early_early_silent_night-7b3-end")
-  expect tab.is_visible(damage_warning)
 }
 
 test "a link to one of the three carols can have 300 bends, and no more" {

@@ -17,7 +17,7 @@ test "the real synthesizer takes notes, a bell, a pause, muting and a reload" wi
 
 test "nothing that's clicked or pressed at random breaks the page" with test_tabs {
   set_time_limit(120s)
-  tab = open_tab(each("/", "/?carol=midwinter&bends=042", "/?walk={samples.sent_link}"))
+  tab = open_tab(each("/", "/?carol=midwinter&bends=042", "/?walk={samples.wenceslas_link}"))
   tab.set_frame_rate(4)
   tab.run_random_steps(25)
 }

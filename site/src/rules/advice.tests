@@ -35,7 +35,7 @@ test "a walk that lights every lantern ends on the written chord, with nothing m
   expect advise(walk) == "No lanterns are left ahead."
 }
 
-test "doing nothing lights few of them" {
+test "a wren that's left alone lights two lanterns at most" {
   var walk = Walk(:song(each(Song.silent_night, Song.midwinter, Song.three_kings)))
   walk.run_until(100_000)
   expect walk.lightings.size <= 2

@@ -48,7 +48,7 @@ test "in any carol, one walk lights every lantern and ends on the written chord"
   expect_perfect_walk(sketch.draft(), 250, move_ms: 50)
 }
 
-test "that's so of the shortest and quickest lines too" (
+test "one walk lights every lantern of the shortest and quickest lines" (
   seed: u32,
   scale: Scale,
   late_ms: Lateness,
@@ -58,7 +58,7 @@ test "that's so of the shortest and quickest lines too" (
   for delay_ms in [0, 130, 250] { expect_perfect_walk(typed, delay_ms, late_ms: -late_ms) }
 }
 
-test "that's so of tunes at the ends of the soprano's range, in every key" {
+test "one walk lights every lantern of a tune at the ends of the soprano's range, in every key" {
   set_time_limit(120s)
   (scale, delay_ms) = (each(Scale.all), each(0, 250))
   expect_perfect_walk(leaps(scale), delay_ms)

@@ -87,7 +87,7 @@ test "the longest written carol fits in a link, with as many bends as a wren can
   expect walk.marks.size > 300 and reads_back(walk)
 }
 
-fn wenceslas_link() -> Text {
+fn write_wenceslas() -> Text {
   bends = [
     Bend { beat: 4, voice: :tenor, direction: :down },
     Bend { beat: 10, voice: :alto, direction: :up },
@@ -96,11 +96,11 @@ fn wenceslas_link() -> Text {
 }
 
 // If this fails, links that have been sent no longer open.
-test "a written carol's link stays as it is" { expect wenceslas_link() == samples.sent_link }
+test "a written carol's link stays as it is" { expect write_wenceslas() == samples.wenceslas_link }
 
 test "a written carol's link doesn't open with any character lost or changed" {
   set_time_limit(120s)
-  whole = wenceslas_link()
+  whole = write_wenceslas()
   for at in 0..whole.size {
     expect read_whole(whole[..at]) is none
     expect read_whole("{whole[..at]}{whole[at + 1..]}") is none
@@ -126,7 +126,7 @@ test "a link is refused if its sender heard other parts" {
   expect read_whole("own_{checksum(packed, score)}_{packed}--end") is none
 }
 
-test "bends in the ending still have to be in order, and inside the carol" {
+test "an earlier link's bends in the ending have to be in order, and inside the carol" {
   expect not song_opens("silent_night", each("885842", "8427b3", "902", "842902", "848"))
 }
 

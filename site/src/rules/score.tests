@@ -32,7 +32,7 @@ test "a singer at the end of their range won't go further" {
   expect spans(score, :soprano, 0, 12) == [(14, 0, 3), (15, 3, 4), (14, 4, 6), (14, 6, 12)]
 }
 
-test "nothing can be bent once it has all been sung" {
+test "nothing can be bent once the whole carol has been sung" {
   var score = silent_night()
   score.sing_until(1000)
   expect score.bend(:bass, :up) is none

@@ -214,7 +214,11 @@ test "however the wren moves, each of the three carols ends as it's written" (
   expect_written_ending(:song(song), [12, 8, 6][Int(song)], moves, delay_ms)
 }
 
-test "so does any written carol" (sketch: Sketch, moves: List<(Move, u8)>, delay_ms: Delay) {
+test "however the wren moves, any written carol ends as it's written" (
+  sketch: Sketch,
+  moves: List<(Move, u8)>,
+  delay_ms: Delay,
+) {
   set_time_limit(120s)
   (_, beats) = sketch.notes().last()?.last() else panic("the tune is empty")
   expect_written_ending(piece_of(sketch.draft()), beats, moves, delay_ms)

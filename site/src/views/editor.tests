@@ -2,9 +2,8 @@ import json
 import test_tabs { BrowserTab, becomes_true, css, open_tab, wait }
 import ../audio/speakers { Speakers }
 import ../helpers { SilentSpeakers, open_draft, shown_draft, summary_in, write_carol }
-import ../listening { Sample, Tape, sheet_notes }
+import ../listening { Tape, sheet_parts }
 import ../rules/draft { Draft, example }
-import ../rules/pitch { Voice }
 import ../rules/samples { leaps, wenceslas, wordless }
 
 with test_tabs, Speakers = SilentSpeakers {}
@@ -41,12 +40,12 @@ test "the editor, and a walk that only hops, sing the tune that was typed and th
   tab = open_tab("/")
   write_carol(tab, wenceslas)
   expect tab.texts(css(".words"))[0] == "Good King Wenceslas looked out, on the feast of Stephen,"
-  drawn = Voice.all.map(voice => sheet_notes(tab, Sample.wenceslas, voice))
+  drawn = sheet_parts(tab, :wenceslas)
   button = each("Sing it", "Walk this carol")
   var tape = Tape.start(tab, button)
   tab.key_down("right")
   for _ in 0..130 { tape.play_frame() }
-  expect Voice.all.map(voice => tape.notes(voice)) == drawn
+  expect tape.parts() == drawn
 
   tune = tape.notes(:soprano)
   expect tune.size == 26 and tune[0].hertz == 392 and tune[25].end_ms == 12_800
@@ -86,7 +85,7 @@ test "a faulty note is quoted beside its tune, and stays as it was typed" {
   expect not is_refused(tab)
 }
 
-test "each other mistake is beside its own field, and outlasts a reload" {
+test "a mistake in the title, a number or the words is beside its field, and outlasts a reload" {
   (field, text, message) = each(
     ("Title", "x".repeat(41), "A title needs 1 to 40 characters."),
     ("Beats in a bar", Text("1x"), "Give a whole number from 2 to 12."),

@@ -14,7 +14,7 @@ pub data Keepsake { piece: Piece, score: Score, bends: List<Bend>, route: Route?
 
 // Its ending has the written notes, and none of the bends that it counts.
 pub spec fn Keepsake.ends_as_written(self) -> Bool {
-  @score.keeps_ending_of(@piece.carol()) and every bend in @bends { bend.beat < @score.ending }
+  @score.keeps_ending_of(@piece.carol()) and every bend in @bends { bend.beat < @score.bend_limit }
 }
 
 pub fn Keepsake.of(walk: Walk) -> Keepsake {

@@ -6,7 +6,7 @@ import ./walk { Move, Walk }
 fn reads_back(take walk: Walk) -> Bool {
   walk.run_until(300_000)
   made = Keepsake.of(walk)
-  read_whole(write(made)) == Keepsake { ..made, route: none }
+  read_walk(write(made)) == Keepsake { ..made, route: none }
 }
 
 test "a link gives back the carol that any walk made" (song: Song, moves: List<(Move, u8)>) {
@@ -35,9 +35,9 @@ test "a bend is written as its beat, voice and direction" {
 
 // Reads a link to one of the three carols, which has to open in every form or in none.
 fn song_opens(name: Str, code: Str) -> Bool {
-  is_open = read_whole("{name}-{code}-end") is not none
-  expect (read_earlier(name, code) is not none) == is_open
-  expect (read_whole("early_{name}-{code}-end") is not none) == is_open
+  is_open = read_walk("{name}-{code}-end") is not none
+  expect (read_first_form(name, code) is not none) == is_open
+  expect (read_walk("early_{name}-{code}-end") is not none) == is_open
   is_open
 }
 
@@ -48,8 +48,8 @@ test "a link is refused if it's cut short, out of order, past the end or not a c
 }
 
 test "no text makes reading a link panic" (code: Text) {
-  _ = read_earlier("midwinter", code)
-  _ = read_whole(code)
+  _ = read_first_form("midwinter", code)
+  _ = read_walk(code)
 }
 
 test "a link gives back any written carol, with its title, its words and its bends" (
@@ -102,20 +102,19 @@ test "a written carol's link doesn't open with any character lost or changed" {
   set_time_limit(120s)
   whole = write_wenceslas()
   for at in 0..whole.size {
-    expect read_whole(whole[..at]) is none
-    expect read_whole("{whole[..at]}{whole[at + 1..]}") is none
-    expect read_whole("{whole[..at]}{if whole[at] == '3' { 2 } else { 3 }}{whole[at + 1..]}")
-      is none
+    expect read_walk(whole[..at]) is none
+    expect read_walk("{whole[..at]}{whole[at + 1..]}") is none
+    expect read_walk("{whole[..at]}{if whole[at] == '3' { 2 } else { 3 }}{whole[at + 1..]}") is none
   }
 
-  expect read_whole(whole.replace("-0420a5-", "-042-")) is none
+  expect read_walk(whole.replace("-0420a5-", "-042-")) is none
 }
 
 test "a link whose carol breaks a limit is refused, even with the right checksum" {
   score = Score(composed(wenceslas).carol)
   for (title, beat_ms, opens) in [("W", "250", true), ("", "250", false), ("W", "249", false)] {
     packed = pack(Draft { ..wenceslas, title, beat_ms })
-    expect (read_whole("own_{checksum(packed, score)}_{packed}--end") is not none) == opens
+    expect (read_walk("own_{checksum(packed, score)}_{packed}--end") is not none) == opens
   }
 }
 
@@ -123,7 +122,7 @@ test "a link is refused if its sender heard other parts" {
   var score = Score(composed(wenceslas).carol)
   _ = score.bend(:alto, :up)
   packed = pack(wenceslas)
-  expect read_whole("own_{checksum(packed, score)}_{packed}--end") is none
+  expect read_walk("own_{checksum(packed, score)}_{packed}--end") is none
 }
 
 test "an earlier link's bends in the ending have to be in order, and inside the carol" {
@@ -139,7 +138,7 @@ test "an earlier link to a written carol opens, whatever was done to its ending"
     ("91ae02b5", "0420820c2102142182"),
   )
   sent = "own_{sum}_{pack(wenceslas)}-{code}-end"
-  expect read_whole(sent).map(opened => write(opened)) == sent
+  expect read_walk(sent).map(opened => write(opened)) == sent
 }
 
 // A slow model of a walk from when a bend lasted to the end of its line, even the last.
@@ -174,7 +173,7 @@ fn walk_earlier(carol: Carol, wishes: Wishes) -> EarlierWalk {
 // The link sings and counts what its sender heard, and so does the one that Copy link gives.
 fn expect_as_sent(opened: Keepsake?, sent: EarlierWalk) {
   first = opened else panic("the link was refused")
-  second = read_whole(write(first)) else panic("its copy was refused")
+  second = read_walk(write(first)) else panic("its copy was refused")
   for keepsake in [first, second] {
     expect keepsake.score.beats.map(beat => beat.harmony) == sent.chords
     expect keepsake.bends == sent.bends
@@ -188,9 +187,9 @@ test "any earlier link to one of the three carols is as it was sent, if it shows
   set_time_limit(120s)
   sent = walk_earlier(song.carol(), wishes)
   code = write_bends(sent.bends)
-  expect_as_sent(read_earlier(song.name, code), sent)
+  expect_as_sent(read_first_form(song.name, code), sent)
 
-  opened = read_whole("{song.name}-{code}-end")
+  opened = read_walk("{song.name}-{code}-end")
   ending = song.carol().ending()
   if sent.bends.any(bend => bend.beat >= ending) { return expect_as_sent(opened, sent) }
   written = song.carol().beats[ending..].map(beat => beat.harmony)
@@ -203,5 +202,5 @@ test "any earlier link to a written carol is as it was sent" (sketch: Sketch, wi
   (sent, packed) = (walk_earlier(written.carol, wishes), pack(written.draft))
   notes = sent.chords.flat_map(chord => Voice.all.map(voice => u8(chord.pitch(voice))))
   sum = crc.crc32(crc.crc32(0, packed), notes).hex(8)
-  expect_as_sent(read_whole("own_{sum}_{packed}-{write_bends(sent.bends)}-end"), sent)
+  expect_as_sent(read_walk("own_{sum}_{packed}-{write_bends(sent.bends)}-end"), sent)
 }

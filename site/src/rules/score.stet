@@ -18,26 +18,25 @@ pub type Score {
   pub readonly key: Key,
   pub readonly beats: List<Beat>,
   pub readonly sung: Int,
-  // No bend reaches this beat, or any after it.
-  pub readonly ending: Int,
+  // No bend reaches this beat, or any after it. It's the carol's ending, except in an earlier link.
+  pub readonly bend_limit: Int,
 }
-  claim 0 <= @sung <= @beats.size and 0 <= @ending <= @beats.size
+  claim 0 <= @sung <= @beats.size and 0 <= @bend_limit <= @beats.size
 
 pub fn Score.new(carol: Carol) -> Score {
-  Score { key: carol.key, beats: carol.beats, sung: 0, ending: carol.ending() }
+  Score { key: carol.key, beats: carol.beats, sung: 0, bend_limit: carol.ending() }
 }
 
-// A score as they used to be, in which a bend can reach the very last beat. It's only for replaying
-// a link that was sent then.
+// A score in which a bend can reach the very last beat. It's only for replaying an earlier link.
 pub fn Score.with_loose_ending(carol: Carol) -> Score {
-  Score { ..Score(carol), ending: carol.beats.size }
+  Score { ..Score(carol), bend_limit: carol.beats.size }
 }
 
 // All four singers have their written notes from the first beat of the carol's last note.
 pub spec fn Score.keeps_ending_of(self, carol: Carol) -> Bool {
   @beats.size == carol.beats.size
-    and @ending == carol.ending()
-    and every beat in @ending..@beats.size { @beats[beat] == carol.beats[beat] }
+    and @bend_limit == carol.ending()
+    and every beat in @bend_limit..@beats.size { @beats[beat] == carol.beats[beat] }
 }
 
 pub fn Score.pitch(self, voice: Voice, beat: Int) -> Pitch { @beats[beat].harmony.pitch(voice) }
@@ -56,7 +55,7 @@ pub fn Score.sing_until(edit self, end: Int) {
 }
 
 // Moves `voice` by one step, from the first beat that isn't sung to the end of that line, or to the
-// ending. It gives none, and changes nothing, if that first beat is in the ending or the singer
+// limit. It gives none, and changes nothing, if that first beat has reached the limit or the singer
 // can't reach its note.
 pub fn Score.bend(edit self, voice: Voice, direction: Direction) -> Bend? {
   claim result
@@ -67,7 +66,7 @@ pub fn Score.bend(edit self, voice: Voice, direction: Direction) -> Bend? {
     }
 
   claim @key == old @key and @sung == old @sung and @beats.size == old @beats.size
-  claim @ending == old @ending
+  claim @bend_limit == old @bend_limit
   claim @is_bent_from(old self, voice, direction)
 
   // The harm to avoid is a note that's drawn one way after it has been heard another.
@@ -75,9 +74,11 @@ pub fn Score.bend(edit self, voice: Voice, direction: Direction) -> Bend? {
   claim never panics
   claim terminates
 
-  if @sung >= @ending or not voice.can_sing(@pitch(voice, @sung) + direction.steps) { return none }
+  if @sung >= @bend_limit or not voice.can_sing(@pitch(voice, @sung) + direction.steps) {
+    return none
+  }
 
-  for beat in @sung..min(@line_end(@sung), @ending) {
+  for beat in @sung..min(@line_end(@sung), @bend_limit) {
     @beats[beat] = bent(@beats[beat], voice, direction, @key)
   }
 
@@ -85,16 +86,16 @@ pub fn Score.bend(edit self, voice: Voice, direction: Direction) -> Bend? {
 }
 
 pub spec fn Score.can_bend(self, voice: Voice, direction: Direction) -> Bool {
-  @sung < @ending and voice.can_sing(@pitch(voice, @sung) + direction.steps)
+  @sung < @bend_limit and voice.can_sing(@pitch(voice, @sung) + direction.steps)
 }
 
-// The rest of the line that `earlier` had got to is bent, if it could be, apart from the ending.
+// The rest of the line that `earlier` had got to is bent, if it could be, up to the limit.
 // Nothing else is.
 pub spec fn Score.is_bent_from(self, earlier: Score, voice: Voice, direction: Direction) -> Bool {
   @beats.size == earlier.beats.size and every beat in 0..@beats.size {
     if earlier.can_bend(voice, direction)
         and earlier.sung <= beat < earlier.line_end(earlier.sung)
-        and beat < earlier.ending {
+        and beat < earlier.bend_limit {
       is_bent(earlier.beats[beat], @beats[beat], voice, direction, earlier.key)
     } else {
       @beats[beat] == earlier.beats[beat]

@@ -54,7 +54,7 @@ pub type Walk {
   claim @beat_ms == @piece.carol().beat_ms and @score.key == @piece.carol().key
   // However the wren moves, the ending is as it's written, and no bend is marked in it.
   claim @score.keeps_ending_of(@piece.carol())
-  claim every mark in @marks { mark.bend.beat < @score.ending }
+  claim every mark in @marks { mark.bend.beat < @score.bend_limit }
   // A link has two hex digits for a beat.
   claim 0 < @score.beats.size <= 256
   // The rest say which states a walk can be in, which the claims of its methods rely on.

@@ -47,7 +47,7 @@ pub view Signpost() {
 // A bend lasts until the next of these.
 pub view BreathMarks() {
   live lines = game.journey.piece.carol().lines
-  live ending = game.journey.score.ending
+  live ending = game.journey.piece.carol().ending()
   live room = (@ending - game.journey.piece.carol().line_at(@ending).start) * game.stage.beat_width
 
   for line in @lines[1..] key line.start {

@@ -1,5 +1,4 @@
 // Writes three parts under a player's tune.
-import ./carol { unevenness }
 import ./draft { Scale }
 import ./harmony { Harmony, fits, penalty }
 import ./notation { TunePitch }
@@ -221,7 +220,7 @@ fn chord_cost(chord: Harmony, scale: Scale) -> Int {
   rarity((chord.root + 7 - scale.home) % 7)
     + 2 * chord.roughness()
     + penalty(count_of(chord, 2) > 1, 4)
-    + unevenness(chord) / 2
+    + chord.unevenness() / 2
 }
 
 // Of the ways that a root can move, up a fourth is the strongest, and down a step the weakest.

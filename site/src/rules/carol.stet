@@ -1,6 +1,7 @@
-// A carol as it's written, and how four parts are arranged from its tune and chords.
+// A carol as it's written. The page's own are made in songbook.stet, and a player's in
+// composition.stet.
 import ./harmony { Harmony }
-import ./pitch { Key, Letter, Pitch, Voice }
+import ./pitch { Key, Pitch }
 
 pub type Vowel = a | e | i | o | u
 
@@ -21,7 +22,7 @@ pub spec fn held(pitch: Int, beats: Int) -> [(Int, Bool)] {
 pub data Syllable { text: Text, start: Int, end: Int }
 pub data Line { start: Int, end: Int, syllables: List<Syllable> }
 
-// How a syllable reads in its line. In the notation, a hyphen joins it to the next, and a tilde
+// How a syllable reads in its line. In its text, a hyphen joins it to the next, and a tilde
 // stands for the last syllable carried on to a new note.
 pub fn Syllable.spelling(self) -> Text {
   if @text == "~" { return "" }
@@ -39,20 +40,6 @@ pub data Carol {
   beats: List<Beat> = [],
   lines: List<Line> = [],
   lanterns: List<Lantern> = [],
-}
-
-// One line of a carol. The first four fields each have one word for each syllable. A note of the
-// tune is written "G4:3", with its length in beats.
-pub data Notation { words: Text, vowels: Text, tune: Text, chords: Text, lanterns: List<Hook> }
-
-// Hangs a lantern `steps` above the written note of `voice`, on a beat that's counted in its line.
-pub data Hook { beat: Int, voice: Voice, steps: Int }
-
-// Carols are arranged when the page is built, so a slip in the notation fails the build.
-pub fn arrange(key: Key, beat_ms: BeatLength, bar_beats: Int, lines: [Notation]) -> Carol {
-  var carol = Carol { key, beat_ms, bar_beats }
-  for line in lines { carol.add_line(line) }
-  carol
 }
 
 pub fn Carol.duration_ms(self) -> Int { @beats.size * @beat_ms }
@@ -73,21 +60,6 @@ pub spec fn Carol.has_whole_lines(self) -> Bool {
 // The line that's sung on a beat. Before the carol that's the first, and after it the last.
 pub fn Carol.line_at(self, beat: Int) -> read Line {
   @lines[@lines.find_last_where(line => line.start <= beat) else 0]
-}
-
-fn Carol.add_line(edit self, notation: Notation) {
-  (vowels, tune) = (notation.vowels.words().list(), notation.tune.words().list())
-  chords = notation.chords.words().list()
-  var line = Line { start: @beats.size, end: @beats.size, syllables: [] }
-  for index, text in notation.words.words() {
-    (note, length) = read_note(tune[index]) else panic("{tune[index]} isn't a note")
-    root = pitch.parse_letter(chords[index][0]) else panic("{chords[index]} isn't a chord")
-    vowel = Vowel.from_name(vowels[index]) else panic("{vowels[index]} isn't a vowel")
-    @add_syllable(edit line, text, vowel, harmonize(note, root, @beats.last()?.harmony), length)
-  }
-
-  for hook in notation.lanterns { @hang(line.start + hook.beat, hook) }
-  @lines.push(line)
 }
 
 // Adds `length` beats to the carol, and to `line`, which is the one that it has got to.
@@ -122,33 +94,4 @@ pub fn Carol.add_syllable(
 fn Carol.onset_at(self, beats_into_line: Int) -> Onset {
   if beats_into_line == 0 { return :line }
   if beats_into_line % @bar_beats == 0 { :bar } else { :syllable }
-}
-
-fn Carol.hang(edit self, beat: Int, hook: Hook) {
-  @lanterns.push(Lantern { beat, pitch: @beats[beat].harmony.pitch(hook.voice) + hook.steps })
-}
-
-fn read_note(text: Str) -> (Pitch, Int)? {
-  (name, some(length)) = text.cut(':') else return none
-  (try pitch.parse_pitch(name), try length.to_int())
-}
-
-// Finds a full, open chord under a note of the tune, which is easy to reach from the last one.
-fn harmonize(note: Pitch, root: Letter, previous: Harmony?) -> Harmony {
-  harmony.voicings(root)
-      .filter(choice => choice.soprano == note)
-      .min_by(choice => 6 * choice.roughness() + unevenness(choice) + leap(previous, choice))
-    else panic("the tune's note isn't in its chord")
-}
-
-// A chord is easiest to hear and to walk on when its voices are well spaced over a bass near C3.
-pub fn unevenness(choice: Harmony) -> Int {
-  (choice.soprano - choice.alto - 3).abs()
-    + (choice.alto - choice.tenor - 4).abs()
-    + (choice.tenor - choice.bass - 4).abs()
-    + (choice.bass - 7).abs()
-}
-
-fn leap(previous: Harmony?, choice: Harmony) -> Int {
-  previous.map(it => harmony.distance(it, choice)) else 0
 }

@@ -138,6 +138,14 @@ pub fn Harmony.roughness(self) -> Int {
     + penalty(@bass < 7 and @tenor - @bass < 4, 3)
 }
 
+// A chord is easiest to hear and to walk on when its voices are well spaced over a bass near C3.
+pub fn Harmony.unevenness(self) -> Int {
+  (@soprano - @alto - 3).abs()
+    + (@alto - @tenor - 4).abs()
+    + (@tenor - @bass - 4).abs()
+    + (@bass - 7).abs()
+}
+
 pub fn penalty(applies: Bool, cost: u8) -> Int {
   if applies { cost } else { 0 }
 }

@@ -1,4 +1,4 @@
-// Reads the notes and the words that a player types.
+// Reads the notes of any carol's tune, and the words that a player types.
 import unicode
 import ./carol { Vowel }
 import ./pitch { Key, Pitch, Voice }
@@ -18,23 +18,12 @@ pub table Fault | complaint: Str {
 
 // Reads a note such as "G4", "F#4" or "Bb4:3".
 pub fn read_note(text: Str, key: Key) -> TuneNote fails Fault {
-  (name, length) = text.cut(':')
-  (letter, sign, octave) = read_name(name) else fail Fault.not_a_note
-  step = TunePitch.of((octave - 2) * 7 + letter) else fail Fault.out_of_range
-  if sign != 0 and sign != key.accidental(letter) { fail Fault.not_in_key }
+  (spelling, length) = text.cut(':')
+  name = pitch.parse_name(spelling) else fail Fault.not_a_note
+  sung = name.pitch() else fail Fault.out_of_range
+  step = TunePitch.of(sung) else fail Fault.out_of_range
+  if name.sign != 0 and name.sign != key.accidental(name.letter) { fail Fault.not_in_key }
   TuneNote { pitch: step, beats: read_length(length else "1") else fail Fault.bad_length }
-}
-
-// The letter, the semitones that its sign raises it by, and the octave.
-fn read_name(name: Str) -> (pitch.Letter, Int, Int)? {
-  (letter, sign, octave) = match name.bytes {
-    [first, last] => (first, 0, last)
-    [first, '#', last] => (first, 1, last)
-    [first, 'b', last] => (first, -1, last)
-    else => return none
-  }
-
-  (try pitch.parse_letter(letter), sign, Int(try octave.to_digit(10)))
 }
 
 fn read_length(digits: Str) -> NoteLength? {

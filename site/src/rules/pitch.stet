@@ -82,8 +82,20 @@ pub fn Key.spell(self, pitch: Pitch) -> Text {
 
 pub fn parse_letter(name: u8) -> Letter? { Letter.of(try letter_names.bytes.find(name)) }
 
-// Reads a name such as "G4". Sharps and flats are left to the key.
-pub fn parse_pitch(name: Str) -> Pitch? {
-  [letter, octave] = name.bytes else return none
-  Pitch.of((Int(try octave.to_digit(10)) - 2) * 7 + try parse_letter(letter))
+// `sign` is the semitones that a sharp or a flat raises the letter by.
+pub data PitchName { letter: Letter, sign: Int, octave: Int } where 0 <= octave <= 9
+
+// Reads a name such as "G4", "F#4" or "Bb4".
+pub fn parse_name(text: Str) -> PitchName? {
+  (letter, sign, octave) = match text.bytes {
+    [first, last] => (first, 0, last)
+    [first, '#', last] => (first, 1, last)
+    [first, 'b', last] => (first, -1, last)
+    else => return none
+  }
+
+  PitchName { letter: try parse_letter(letter), sign, octave: Int(try octave.to_digit(10)) }
 }
+
+// Gives none if the choir can't sing it. Sharps and flats are left to the key.
+pub fn PitchName.pitch(self) -> Pitch? { Pitch.of((@octave - 2) * 7 + @letter) }

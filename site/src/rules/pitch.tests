@@ -20,9 +20,11 @@ test "every pitch of every key has its own semitone, and each semitone its frequ
   }
 }
 
+fn pitch_named(text: Str) -> Pitch? { (try parse_name(text)).pitch() }
+
 test "only the names of pitches that the choir can sing are read" {
-  expect parse_pitch("C4") == 14 and parse_pitch("F2") == 3 and parse_pitch("A5") == 26
-  expect parse_pitch(each("E2", "B5", "H4", "C", "C44", "")) is none
+  expect pitch_named("C4") == 14 and pitch_named("F2") == 3 and pitch_named("A5") == 26
+  expect pitch_named(each("E2", "B5", "H4", "C", "C44", "")) is none
 }
 
 test "a pitch is spelled with its key's sharp or flat" {
@@ -39,6 +41,6 @@ test "each singer has their own range, and can sing both ends of it" {
   )
 
   (some(low), some(high)) =
-    (parse_pitch(low_name), parse_pitch(high_name)) else panic("not a pitch")
+    (pitch_named(low_name), pitch_named(high_name)) else panic("not a pitch")
   for pitch in 0..30 { expect voice.can_sing(pitch) == (low <= pitch <= high) }
 }

@@ -120,7 +120,7 @@ fn slide(note: Note, walk: Walk, stage: Stage) -> Int {
 
   // A neighbor may be sliding toward this ribbon, so each has less than half of the room between.
   room = (steps_to_neighbor(note, walk.score) * stage.step_height - 1) / 2
-  gap = stage.y(walk.unbent.pitch(note.voice, note.start)) - stage.y(note.pitch)
+  gap = stage.y(walk.previous_score.pitch(note.voice, note.start)) - stage.y(note.pitch)
   ease(i32(gap.clamp(-room, room)), settled_at - walk.now_ms, settled_at - mark.at_ms)
 }
 

@@ -65,7 +65,7 @@ test "each carol's last lantern is on a written ribbon" {
     (Song.three_kings, 96, Voice.soprano, "G4"),
   )
   height = song.carol().beats[beat].harmony.pitch(voice)
-  expect pitch.parse_pitch(name) == height
+  expect pitch.parse_name(name)?.pitch() == height
   expect song.carol().lanterns.last() == carol.Lantern { beat, pitch: height }
 }
 

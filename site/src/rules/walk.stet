@@ -38,7 +38,7 @@ pub type Walk {
   pub readonly marks: List<Mark> = [],
   pub readonly lightings: List<Lighting> = [],
   // The score as it was before the latest bend.
-  pub readonly unbent: Score,
+  pub readonly previous_score: Score,
   // The ribbon that the wren was on as it came up to each beat.
   pub readonly trail: List<Voice> = [],
   // A move that's asked for in the air is made on landing.
@@ -59,7 +59,7 @@ pub type Walk {
   claim 0 < @score.beats.size <= 256
   // The rest say which states a walk can be in, which the claims of its methods rely on.
   claim -lookahead_ms - 1 <= @now_ms + @lag_ms and @now_ms <= @score.beats.size * @beat_ms
-  claim @trail.size <= @score.beats.size and @unbent.beats.size == @score.beats.size
+  claim @trail.size <= @score.beats.size and @previous_score.beats.size == @score.beats.size
   claim @now_ms + lookahead_ms < @trail.size * @beat_ms or @trail.size == @score.beats.size
   claim @trail.size == 0 or (@trail.size - 1) * @beat_ms <= @now_ms + lookahead_ms
   claim if @flight is some(flight) { flight.start_ms <= @now_ms }
@@ -79,7 +79,7 @@ pub fn Walk.new(piece: Piece, delay_ms: Delay = 0) -> Walk {
     score,
     now_ms: -lookahead_ms - 1 - delay_ms,
     lag_ms: delay_ms,
-    unbent: score,
+    previous_score: score,
   }
 }
 
@@ -329,7 +329,7 @@ fn Walk.linger(edit self) {
 fn Walk.bend(edit self, direction: Direction) {
   before = @score
   bend = @score.bend(@voice, direction) else return
-  @unbent = before
+  @previous_score = before
   @marks.push(Mark { bend, at_ms: @now_ms })
 }
 

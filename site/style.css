@@ -23,6 +23,9 @@ main:focus-visible { outline: none }
 .alto { --voice: #86f0cf }
 .soprano { --voice: #ffb5d6 }
 
+/* A plain button. Where the scenery should show through it, a screen gives it a thinner fill. */
+.outlined:where(:not(.primary)) { border: 1px solid #9db4f050; background: var(--outlined-fill, #0b1232) }
+
 kbd { border: 1px solid #9db4f050; border-radius: 7px; background: #1a2552 }
 dialog { background: #111a40; color: var(--snow) }
 

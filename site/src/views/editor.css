@@ -32,7 +32,7 @@ textarea { min-height: 0; max-height: 60vh; resize: none }
 
 .preview { --sheet-columns: 2; position: sticky; top: 0; display: flex; flex-direction: column; gap: 12px; max-height: calc(100dvh - 100px); text-align: center }
 footer { display: flex; flex-wrap: wrap; gap: 8px; justify-content: center }
-footer button:not(.primary), #add-line { border: 1px solid #9db4f050; background: #0b1232 }
+footer :global(button:enabled) { --outlined-fill: #0b1232d8 }
 .waiting { margin: 0; padding: 40px 16px; border: 1px dashed #9db4f050; border-radius: 14px; color: var(--mist) }
 
 @media (width < 900px) or (height < 500px) {

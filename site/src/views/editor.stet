@@ -7,8 +7,7 @@ import ../rules/composition
 import ../rules/draft { DraftLine, Scale }
 import ../rules/keepsake { Keepsake }
 import ../rules/manuscript { Field, Mistake, fewest_lines, most_lines }
-import ./finale { SingButton }
-import ./hud { MuteButton }
+import ./buttons { AllCarolsButton, MuteButton, SingButton }
 import ./sheet { Sheet }
 
 pub view Editor() {
@@ -29,9 +28,7 @@ pub view Editor() {
 
   <div class="editor">
     <header>
-      <button class="icon ghost" aria-label="All carols" on.click={game.leave()}>
-        <Icon name={icons.arrow_left}/>
-      </button>
+      <AllCarolsButton/>
       <h1 tabindex="-1" autofocus>"Write a carol"</h1>
       <MuteButton/>
     </header>
@@ -41,19 +38,7 @@ pub view Editor() {
         <Settings mistakes={@mistakes}/>
         <Lines mistakes={@mistakes}/>
       </div>
-      <section class="preview" aria-label="The four parts">
-        if @preview is some(keepsake) {
-          <Preview keepsake={keepsake}/>
-        } else {
-          <footer>
-            <button disabled><Icon name={icons.play}/>"Sing it"</button>
-            <button class="primary" disabled><Icon name={icons.bird}/>"Walk this carol"</button>
-          </footer>
-          <p class="waiting" role="status">
-            "The singers are waiting, with {@mistakes.size.with_noun("mistake", "mistakes")} to put right."
-          </p>
-        }
-      </section>
+      <Preview keepsake={@preview} mistake_count={@mistakes.size}/>
     </div>
   </div>
 }
@@ -175,7 +160,7 @@ view Lines(mistakes: [Mistake]) {
       </button>
     </div>
   }
-  <button id="add-line" disabled={@count >= most_lines} on.click={add_line()}>
+  <button id="add-line" class="outlined" disabled={@count >= most_lines} on.click={add_line()}>
     <Icon name={icons.plus}/>"Add a line"
   </button>
   <Mistakes field={:lines} mistakes={mistakes}/>
@@ -231,12 +216,25 @@ fn id_of(field: Field) -> HtmlName {
   }
 }
 
-view Preview(keepsake: Keepsake) {
-  <footer>
-    <SingButton keepsake={keepsake} is_primary={false}/>
-    <button class="primary" on.click={game.begin(keepsake.piece)}>
-      <Icon name={icons.bird}/>"Walk this carol"
-    </button>
-  </footer>
-  <Sheet keepsake={keepsake} follows_singing={false}/>
+// There's no keepsake while the draft has mistakes.
+view Preview(keepsake: read Keepsake?, mistake_count: Int) {
+  <section class="preview" aria-label="The four parts">
+    <footer>
+      <SingButton keepsake={keepsake}/>
+      <button
+        class="primary"
+        disabled={keepsake is none}
+        on.click={if keepsake is some(carol) { game.begin(carol.piece) }}
+      >
+        <Icon name={icons.bird}/>"Walk this carol"
+      </button>
+    </footer>
+    if keepsake is some(carol) {
+      <Sheet keepsake={carol} follows_singing={false}/>
+    } else {
+      <p class="waiting" role="status">
+        "The singers are waiting, with {mistake_count.with_noun("mistake", "mistakes")} to put right."
+      </p>
+    }
+  </section>
 }

@@ -18,15 +18,14 @@ h1 i { display: inline-block; color: var(--mist) }
 hgroup p { margin: 6px 0 4px; color: var(--flame); font-size: 16px; text-wrap: balance }
 .legend { margin: auto 0 0; color: var(--mist); font-size: 13px }
 
-footer { display: flex; flex-wrap: wrap; gap: 8px; justify-content: center; transition: opacity 0.3s }
+footer { --outlined-fill: #0b1232d8; display: flex; flex-wrap: wrap; gap: 8px; justify-content: center; transition: opacity 0.3s }
 footer[inert] { opacity: 0.35 }
-footer button { min-width: 110px; height: 46px; padding-inline: 16px; font-size: 15px }
-.sing:not(.primary), footer button:not(.primary) { border: 1px solid #9db4f050; background: #0b1232d8 }
+footer :global(button) { min-width: 110px; height: 46px; padding-inline: 16px; font-size: 15px }
 
 @media (width < 760px) or (height < 600px) {
   .finale { gap: 6px; padding: 10px 10px 12px }
   hgroup p { margin: 2px 0; font-size: 13px }
-  footer button { min-width: 0; height: 42px; padding-inline: 12px; font-size: 14px }
+  footer :global(button) { min-width: 0; height: 42px; padding-inline: 12px; font-size: 14px }
   /* There's no room for the singers here, so the landscape is dimmed behind the carol. */
   .finale { background: #070b22b8 }
 }
@@ -38,5 +37,5 @@ footer button { min-width: 110px; height: 46px; padding-inline: 16px; font-size:
   hgroup p { margin: 0; font-size: 12px }
   .legend { display: none }
   footer { gap: 4px; margin-top: auto }
-  footer button { gap: 4px; height: 32px; padding-inline: 8px; font-size: 13px }
+  footer :global(button) { gap: 4px; height: 32px; padding-inline: 8px; font-size: 13px }
 }

@@ -1,10 +1,10 @@
 // What's shown over the picture during a walk.
 import icons { Icon }
-import ../conductor
 import ../controls
 import ../game
 import ../rules/advice
 import ../rules/walk { Move }
+import ./buttons { MuteButton }
 import ./tap { TapButton }
 import ./words { Words }
 
@@ -48,16 +48,6 @@ pub view Hud() {
       </div>
     </footer>
   </div>
-}
-
-pub view MuteButton() {
-  <TapButton
-    class="icon ghost"
-    aria-label={if conductor.is_muted { "Unmute" } else { "Mute" }}
-    on.tap={conductor.toggle_mute()}
-  >
-    <Icon name={if conductor.is_muted { icons.volume_x } else { icons.volume_2 }}/>
-  </TapButton>
 }
 
 view MoveButton(move: Move, label: Str, effect: Str, on.hold: Int, children: view(), ...TapButton) {

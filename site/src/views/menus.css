@@ -18,7 +18,6 @@ h1 {
   text-shadow: 0 0 30px #8fc4ff80;
 }
 h2 { font: 24px / 1.2 var(--font-heading) }
-footer .other { border: 1px solid #9db4f050; background: #0b1232 }
 header p { max-width: 34em; margin: 10px auto 20px; color: var(--mist); font-size: 18px; line-height: 1.4; text-wrap: balance }
 
 .how { display: grid; gap: 8px 26px; margin: 0; padding: 0; color: var(--mist); list-style: none; text-align: start }
@@ -27,13 +26,11 @@ header p { max-width: 34em; margin: 10px auto 20px; color: var(--mist); font-siz
 .how b { color: var(--snow) }
 kbd { display: grid; flex: none; place-items: center; width: 26px; height: 26px; padding: 0; color: var(--flame); font-size: 15px }
 
-nav { display: flex; flex-wrap: wrap; gap: 14px; justify-content: center }
+nav { --outlined-fill: #0b1232c8; display: flex; flex-wrap: wrap; gap: 14px; justify-content: center }
 .song, .write {
   gap: 12px;
   height: auto;
   padding: 13px 24px 13px 18px;
-  border: 1px solid #9db4f050;
-  background: #0b1232c8;
   color: var(--snow);
   line-height: 1.3;
   text-align: start;

@@ -17,7 +17,7 @@ pub view Welcome() {
     </header>
     <nav aria-label="Carols">
       for song in Song.all { <SongButton song={song}/> }
-      <button class="write" on.click={game.open_editor()}>
+      <button class="write outlined" on.click={game.open_editor()}>
         <Icon name={icons.feather}/>"Write a carol"
       </button>
     </nav>
@@ -32,7 +32,7 @@ view SongButton(song: Song) {
   }
 
   <button
-    class="song"
+    class="song outlined"
     class.first={@is_first}
     autofocus={@is_first}
     on.click={game.begin(:song(song))}
@@ -63,8 +63,8 @@ pub view PauseDialog() {
     <h2>"The singers are catching their breath"</h2>
     <HowToPlay/>
     <footer>
-      <TapButton class="other" on.tap={game.leave()}>"All carols"</TapButton>
-      <TapButton class="other" on.tap={game.begin(game.journey.piece)}>"Start over"</TapButton>
+      <TapButton class="outlined" on.tap={game.leave()}>"All carols"</TapButton>
+      <TapButton class="outlined" on.tap={game.begin(game.journey.piece)}>"Start over"</TapButton>
       <TapButton class="primary" autofocus on.tap={game.resume()}>"Walk on"</TapButton>
     </footer>
   </dialog.Dialog>

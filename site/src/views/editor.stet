@@ -7,6 +7,7 @@ import ../rules/composition
 import ../rules/draft { DraftLine, Scale }
 import ../rules/keepsake { Keepsake }
 import ../rules/manuscript { Field, Mistake, fewest_lines, most_lines }
+import ../rules/undo_guard { UndoGuard }
 import ./buttons { AllCarolsButton, MuteButton, SingButton }
 import ./sheet { Sheet }
 
@@ -99,29 +100,17 @@ view Settings(mistakes: [Mistake]) {
 view Lines(mistakes: [Mistake]) {
   live count = drafts.current.lines.size
 
-  // The lines that the fields were made for, with whatever has been typed in them since.
-  var typed = drafts.current.lines
-  var editions = Map<Int, Int>()
+  var guard = UndoGuard(drafts.current.lines)
 
-  // Undo replays what was typed in a field, whichever line that has come to show. So a line that
-  // changes in any other way, here or in another tab, gets new fields, and they all do if any may
-  // have moved. Stet drops the second half of a double click or tap that lands on a new button.
   task renew_fields {
     restart on drafts.current.lines
 
-    lines = drafts.current.lines
-    is_changed = List.filled_by(@typed.size, index => lines.get(index) != @typed[index])
-    may_have_moved = lines.size < @typed.size or is_changed.count(it => it) > 1
-    for index in 0..@typed.size {
-      if may_have_moved or is_changed[index] { @editions.get_or_insert(index, 0) += 1 }
-    }
-
-    @typed = lines
+    @guard.follow(drafts.current.lines)
   }
 
   fn type_in(index: Int, make_change: pure fn(edit DraftLine)) {
     drafts.revise(it => make_change(edit it.lines[index]))
-    @typed = drafts.current.lines
+    @guard.accept_typing(drafts.current.lines)
   }
 
   fn add_line() {
@@ -134,7 +123,9 @@ view Lines(mistakes: [Mistake]) {
     Window.focus("add-line")
   }
 
-  for index, line in drafts.current.lines key (index, @editions.get(index)) {
+  // A removal renews the Remove buttons too, and Stet drops the second half of a double click or
+  // tap that lands on a new button.
+  for index, line in drafts.current.lines key @guard.key_of(index) {
     <div class="line">
       <Entry
         field={:tune(index)}

@@ -32,6 +32,7 @@ dialog { background: #111a40; color: var(--snow) }
 /* During a walk, notices keep to the top of the sky, clear of its buttons and of the pause's. Stet
    draws #notices after <main> or in an open dialog, and gives .toasts its place and height inline. */
 .walking :is(.toasts, #notices), .walking ~ #notices {
+  /* The 96 and the 118 below repeat `room_for_bars` in src/rules/stage.stet. */
   --sky: 96px;
   --toasts-inset: var(--sky) 1rem auto auto;
   top: var(--sky);

@@ -196,6 +196,17 @@ test "a notice from the screen before doesn't cover a walk's buttons" {
   expect_wren_on(tab, "alto")
 }
 
+// This fails if style.css and stage.stet come to disagree.
+test "in a tall window, a walk's notices begin where its sky does" {
+  set_time_limit(120s)
+  tab = open_tab("/?walk=silent_night-04")
+  tab.press_in(song_button("Silent Night"), "enter")
+  for width in [759, 760] {
+    tab.resize(width, 500)
+    expect tab.bounding_box(css(".toasts")).y == F64(stage.room_for_bars(width, 500).0)
+  }
+}
+
 test "in any window, no pile of notices covers the buttons of a walk or its pause" {
   set_time_limit(10m)
   tab = open_blank_tab()

@@ -21,9 +21,7 @@ pub data Stage {
 pub fn Stage.fitting(window: (Int, Int)) -> Stage {
   (width, height) = (window.0.clamp(240, 20_000), window.1.clamp(240, 20_000))
   zoom = min(F64(height) / 800.0, F64(width) / 560.0).clamp(0.5, 1.8)
-
-  // These leave room for the page's bars, whose sizes are in hud.css.
-  (top, footer) = if height < 500 { (58, 56) } else if width < 760 { (118, 150) } else { (96, 92) }
+  (top, footer) = room_for_bars(width, height)
   ground = height - footer - (46.0 * zoom).to_int_clamped(0, 100)
   floor = ground - (76.0 * zoom).to_int_clamped(0, 200)
   Stage {
@@ -36,6 +34,12 @@ pub fn Stage.fitting(window: (Int, Int)) -> Stage {
     wren_x: if width < 760 { width / 3 } else { width * 27 / 100 },
     zoom,
   }
+}
+
+// The room above the sky and below the lane, for the bars whose sizes are in hud.css. style.css
+// repeats the 118 and the 96, to put notices at the top of the sky.
+pub fn room_for_bars(width: Int, height: Int) -> (Int, Int) {
+  if height < 500 { (58, 56) } else if width < 760 { (118, 150) } else { (96, 92) }
 }
 
 pub fn Stage.y(self, note: Pitch) -> Int { @floor - (note - pitch.lowest) * @step_height }

@@ -1,18 +1,19 @@
 // Writes three parts under a player's tune.
 import ./draft { Scale }
 import ./harmony { Harmony, fits, penalty }
+import ./limits { most_beats }
 import ./notation { TunePitch }
 import ./pitch { Key, Pitch, Voice }
 
 // A chord, and how much there is to dislike in it or in the best way on from it.
 data Choice { chord: Harmony, cost: Cost }
 
-// No note adds more than 1,000, and a tune has at most 256.
-type Cost = Int where 0 <= it <= 256_000
+// No note adds more than 1,000, and a tune has no more notes than beats.
+type Cost = Int where 0 <= it <= 1000 * most_beats
 
 // Gives a chord for each note. The tests show that there always is one.
 pub fn harmonize(tune: [TunePitch], scale: Scale) -> List<Harmony>? {
-  require tune.size <= 256
+  require tune.size <= most_beats
   claim if result is some(chords) {
     chords.size == tune.size and every index in 0..tune.size {
       chords[index].soprano == tune[index] and is_full(chords[index], scale.key)
@@ -164,7 +165,7 @@ fn endings(allowed: [Choice], note: TunePitch, scale: Scale) -> List<Choice> {
 
 // The choices that can go on to one of `later`, each with the cost of its best way on.
 fn leading_to(later: [Choice], choices: [Choice]) -> List<Choice> {
-  require every it in later { it.cost <= 255_000 }
+  require every it in later { it.cost <= 1000 * (most_beats - 1) }
   require every it in choices { it.cost <= 500 }
   claim every it in result {
     (any choice in choices { choice.chord == it.chord })

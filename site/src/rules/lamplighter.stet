@@ -3,6 +3,7 @@
 import ./advice
 import ./carol { BeatLength, Carol, Lantern }
 import ./harmony { penalty }
+import ./limits { most_beats }
 import ./pitch { Pitch, Voice }
 import ./score { Score }
 import ./walk { Move, linger_beats, lookahead_ms }
@@ -16,7 +17,7 @@ table Pace | move_ms: Int {
   easy     | 650
 }
 
-type BeatCount = Int where 0 <= it <= 256
+type BeatCount = Int where 0 <= it <= most_beats
 type Steps = Int where -1 <= it <= 1
 
 // Where a lantern hangs: `steps` above a singer's ribbon, as the line's earlier bends leave that.

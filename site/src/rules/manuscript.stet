@@ -2,20 +2,20 @@
 import unicode
 import ./carol { Vowel }
 import ./draft { Draft, DraftLine, Scale }
+import ./limits {
+  fewest_bar_beats, fewest_line_beats, fewest_lines, longest_beat_ms, most_bar_beats, most_beats,
+  most_line_beats, most_line_characters, most_lines, most_title_characters, shortest_beat_ms,
+}
 import ./notation { TuneNote }
 import ./pitch { Key }
 
-pub const fewest_lines = 2
-pub const most_lines = 8
-const most_beats = 256
-
-pub type BarLength = Int where 2 <= it <= 12
-pub type Tempo = Int where 250 <= it <= 1000
+pub type BarLength = Int where fewest_bar_beats <= it <= most_bar_beats
+pub type Tempo = Int where shortest_beat_ms <= it <= longest_beat_ms
 
 // One note of the tune, and the syllable that's sung to it.
 pub data Sung { note: TuneNote, text: Text, vowel: Vowel }
 
-pub type Phrase = List<Sung> where 8 <= beats_in(it) <= 48
+pub type Phrase = List<Sung> where fewest_line_beats <= beats_in(it) <= most_line_beats
 
 pub fn beats_in(phrase: [Sung]) -> Int { phrase.sum(it => Int(it.note.beats)) }
 
@@ -26,8 +26,9 @@ pub type Manuscript {
   pub readonly beat_ms: Tempo,
   pub readonly phrases: List<Phrase>,
 }
-  claim fewest_lines <= @phrases.size <= most_lines
-  claim @phrases.sum(phrase => beats_in(phrase)) <= most_beats
+  claim 2 <= @phrases.size <= 8
+  claim every phrase in @phrases { 8 <= beats_in(phrase) <= 48 }
+  claim @phrases.sum(phrase => beats_in(phrase)) <= 256
 
 pub type Field = title | bar_beats | beat_ms | lines | tune(line: Int) | words(line: Int)
 
@@ -37,22 +38,26 @@ pub type Reading = correct(Manuscript) | faulty(List<Mistake>)
 
 pub fn read(draft: Draft) -> Reading {
   var mistakes = List<Mistake>()
-  if unicode.trim(draft.title).is_empty() or draft.title.char_count() > 40 {
-    mistakes.push(Mistake { field: :title, message: "A title needs 1 to 40 characters." })
+  if unicode.trim(draft.title).is_empty() or draft.title.char_count() > most_title_characters {
+    message = "A title needs 1 to {most_title_characters} characters."
+    mistakes.push(Mistake { field: :title, message })
   }
 
   bar_beats = BarLength.of(whole_number(draft.bar_beats) else 0)
   if bar_beats is none {
-    mistakes.push(Mistake { field: :bar_beats, message: "Give a whole number from 2 to 12." })
+    message = "Give a whole number from {fewest_bar_beats} to {most_bar_beats}."
+    mistakes.push(Mistake { field: :bar_beats, message })
   }
 
   beat_ms = Tempo.of(whole_number(draft.beat_ms) else 0)
   if beat_ms is none {
-    mistakes.push(Mistake { field: :beat_ms, message: "Give a whole number from 250 to 1000." })
+    message = "Give a whole number from {shortest_beat_ms} to {longest_beat_ms}."
+    mistakes.push(Mistake { field: :beat_ms, message })
   }
 
   if not (fewest_lines <= draft.lines.size <= most_lines) {
-    mistakes.push(Mistake { field: :lines, message: "A carol needs 2 to 8 lines." })
+    message = "A carol needs {fewest_lines} to {most_lines} lines."
+    mistakes.push(Mistake { field: :lines, message })
     return :faulty(mistakes)
   }
 
@@ -87,14 +92,16 @@ fn read_lines(draft: Draft, edit mistakes: List<Mistake>) -> List<Phrase> {
     syllables = read_words(line, index, edit mistakes)
     tune = notes else continue
     length = tune.sum(note => Int(note.beats))
-    if not (8 <= length <= 48) {
-      message = "This line has {length.with_noun("beat", "beats")}, and needs 8 to 48."
+    if not (fewest_line_beats <= length <= most_line_beats) {
+      found = length.with_noun("beat", "beats")
+      message = "This line has {found}, and needs {fewest_line_beats} to {most_line_beats}."
       mistakes.push(Mistake { field: :tune(index), message })
       continue
     }
 
     if beats <= most_beats < beats + length {
-      message = "This line takes the carol to {beats + length} beats, and it can have at most 256."
+      message =
+        "This line takes the carol to {beats + length} beats, and it can have at most {most_beats}."
       mistakes.push(Mistake { field: :tune(index), message })
     }
 
@@ -149,8 +156,9 @@ fn read_words(line: DraftLine, index: Int, edit mistakes: List<Mistake>) -> List
     not mistakes.is_empty()
   }
 
-  if line.words.char_count() > 160 {
-    message = "These words have {line.words.char_count()} characters, and can have at most 160."
+  length = line.words.char_count()
+  if length > most_line_characters {
+    message = "These words have {length} characters, and can have at most {most_line_characters}."
     mistakes.push(Mistake { field: :words(index), message })
     return none
   }

@@ -1,10 +1,11 @@
 // Reads the notes of any carol's tune, and the words that a player types.
 import unicode
 import ./carol { Vowel }
+import ./limits { most_note_beats }
 import ./pitch { Key, Pitch, Voice }
 
 pub type TunePitch = Pitch where Voice.soprano.can_sing(it)
-pub type NoteLength = Int where 1 <= it <= 16
+pub type NoteLength = Int where 1 <= it <= most_note_beats
 
 pub data TuneNote { pitch: TunePitch, beats: NoteLength }
 
@@ -13,7 +14,7 @@ pub table Fault | complaint: Str {
   not_a_note    | "isn't a note. Write a capital from A to G and an octave, as in G4 or G4:3."
   out_of_range  | "is out of range. The tune goes from C4 up to A5."
   not_in_key    | "isn't in this key, which supplies its own sharps and flats."
-  bad_length    | "needs a length of 1 to 16 beats."
+  bad_length    | "needs a length of 1 to {most_note_beats} beats."
 }
 
 // Reads a note such as "G4", "F#4" or "Bb4:3".

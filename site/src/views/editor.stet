@@ -6,7 +6,10 @@ import ../game
 import ../rules/composition
 import ../rules/draft { DraftLine, Scale }
 import ../rules/keepsake { Keepsake }
-import ../rules/manuscript { Field, Mistake, fewest_lines, most_lines }
+import ../rules/limits {
+  fewest_line_beats, fewest_lines, most_beats, most_line_beats, most_lines, most_note_beats,
+}
+import ../rules/manuscript { Field, Mistake }
 import ../rules/undo_guard { UndoGuard }
 import ./buttons { AllCarolsButton, MuteButton, SingButton }
 import ./sheet { Sheet }
@@ -49,7 +52,7 @@ view Guide() {
     <dt>"Tune"</dt>
     <dd>
       "Write notes from C4, which is middle C, up to A5. "<code>"G4:3 A4"</code>
-      " is a G of three beats and an A of one, and a note can have up to 16. The key supplies sharps and flats, so "
+      " is a G of three beats and an A of one, and a note can have up to {most_note_beats}. The key supplies sharps and flats, so "
       <code>"F#4"</code>" and "<code>"Bb4"</code>" only work where it has them."
     </dd>
     <dt>"Words"</dt>
@@ -59,7 +62,9 @@ view Guide() {
       ". Blank words are sung to “la”."
     </dd>
     <dt>"Lines"</dt>
-    <dd>"A carol has 2 to 8 lines of 8 to 48 beats, and at most 256 beats in all."</dd>
+    <dd>
+      "A carol has {fewest_lines} to {most_lines} lines of {fewest_line_beats} to {most_line_beats} beats, and at most {most_beats} beats in all."
+    </dd>
   </dl>
 }
 

@@ -35,6 +35,12 @@ test "the editor starts with an example that can be walked" {
   expect tab.texts(css("h1")) == ["The First Nowell"]
 }
 
+test "the editor's guide gives the limits on a note, a line and a carol" {
+  guide = open_draft(example).texts(css(".guide dd"))
+  expect guide[0].contains("a note can have up to 16.")
+  expect guide[2] == "A carol has 2 to 8 lines of 8 to 48 beats, and at most 256 beats in all."
+}
+
 test "the editor, and a walk that only hops, sing the tune that was typed and the parts that are drawn" {
   set_time_limit(120s)
   tab = open_tab("/")

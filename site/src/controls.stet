@@ -18,8 +18,8 @@ pub fn press_key(event: KeyEvent) {
 
 // A key that's pressed in a dialog never reaches the page, so the window catches M on its way.
 pub fn catch_mute_key() {
-  // Keep to `is` here. Stet 56 builds a comparison with `some(:mute)` into the wrong JavaScript,
-  // which only shows in a real browser.
+  // Keep to `is` here, and don't compare. Stet 56 builds `!= some(:mute)` as a test for none, which
+  // lets other keys through in a real browser, though not in the simulated one.
   window.on_keydown(key => if command_in(key) is some(:mute) { obey(key) }, capture: true)
 }
 
